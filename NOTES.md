@@ -1,0 +1,15 @@
+# Notes
+
+## Open questions about the spec
+- **How large may a coordinate be?** The spec says only "bounded". We allow ±1,000,000,000, the largest round bound at which a squared distance fits an Int.
+- **What is it to pass through a slot?** We take the slot to be two parallel walls, a whole number of units apart. The shape is rotated first and then slides straight through, and may touch both walls. Turning it on the way, as with a sofa in a doorway, isn't considered.
+- **Is a corner that doesn't turn a dent?** We say no. Repeated corners and corners in the middle of a side are accepted, in either direction of travel, since scans have them and they have only one meaning.
+
+## Rules that must always hold
+1. The squared diameter is exact, no two corners are farther apart, and the two that are named are that far apart.
+2. The whole part fits inside each rectangle and between the jaws of the width, and the corners that are named touch them.
+3. However the part lies, no direction is thinner than the width, and no rectangle has less area or less perimeter than the one that's returned for it.
+4. Rounding never picks a winner, and a tie goes to the earliest edge.
+5. An outline with a dent is never measured, and the refusal names the dent. A convex outline is never refused.
+6. The part passes through the slot at the rotations that are reported, and at no others.
+7. No outline within the bounds makes a call overflow, crash or hang.
