@@ -1,0 +1,112 @@
+// Accepts the outlines that are convex, and says what's wrong with the rest.
+
+part of calipers
+
+// A convex polygon that's ready to be measured.
+pub type Outline {
+  pub readonly corners: List<Point>,
+
+  // The numbers of the corners at which the outline really turns, in order.
+  turns: List<Size>,
+
+  // The points of those corners. A side runs from each to the next, and covers one or more edges.
+  vertices: List<Point>,
+  winding: Winding,
+}
+
+pub type Refusal =
+  // There aren't three corners that are out of line with each other.
+  | flat
+  // The outline turns the wrong way at this corner.
+  | dent(corner: Size)
+  // The outline goes back the way that it came at this corner.
+  | spike(corner: Size)
+  // Every corner turns the right way, but the outline crosses or retraces itself, as a star does.
+  | winds_more_than_once
+
+Refusal is Shown {
+  fn text(self) -> Text {
+    match self {
+      :flat => "the outline needs three corners that aren't on one line"
+      :dent(corner) => "the outline has a dent at corner {corner}"
+      :spike(corner) => "the outline doubles back at corner {corner}"
+      :winds_more_than_once => "the outline goes around more than once"
+    }
+  }
+}
+
+// Takes the corners in order, either clockwise or counterclockwise. A corner may repeat the one
+// before it, or lie in the middle of a side. If there are several dents or spikes, the first is
+// named.
+pub fn Outline.new(take corners: List<Point>) -> Outline fails Refusal {
+  turns = turning_corners(corners)
+  vertices = turns.map(corner => corners[corner])
+  if is_flat(vertices) { fail :flat }
+
+  winding = winding_of(vertices)
+  for at, corner in turns {
+    turn = turn_at(vertices, winding, at)
+    if turn < 0 { fail :dent(corner) }
+    if turn == 0 { fail :spike(corner) }
+  }
+
+  if not winds_once(vertices, winding) { fail :winds_more_than_once }
+  Outline { corners, turns, vertices, winding }
+}
+
+// Returns the corners at which the heading changes. Of a run of equal corners, that's the last.
+fn turning_corners(corners: [Point]) -> List<Size> {
+  var turns = List<Size>()
+  last = last_edge_with_length(corners) else return turns
+  var heading = edge_of(corners, last)
+  for corner in 0..corners.size {
+    edge = edge_of(corners, corner)
+    if not edge.is_zero() and not edge.has_direction_of(heading) {
+      turns.push(corner)
+      heading = edge
+    }
+  }
+
+  turns
+}
+
+fn last_edge_with_length(corners: [Point]) -> Size? {
+  for corner in reverse 0..corners.size {
+    if not edge_of(corners, corner).is_zero() { return corner }
+  }
+
+  none
+}
+
+fn turn_at(vertices: [Point], winding: Winding, at: Int) -> Int {
+  winding.turn(edge_of(vertices, before(at, vertices.size)), edge_of(vertices, at))
+}
+
+fn is_flat(vertices: [Point]) -> Bool {
+  for at in 0..vertices.size {
+    if turn_at(vertices, :counterclockwise, at) != 0 { return false }
+  }
+
+  true
+}
+
+// The sign of the area decides, since any one corner might be the dent, and most of them can be.
+fn winding_of(vertices: [Point]) -> Winding {
+  var twice_area: i128 = 0
+  for at, vertex in vertices {
+    twice_area += vertices[0].to(vertex).cross(edge_of(vertices, at))
+  }
+
+  if twice_area < 0 { :clockwise } else { :counterclockwise }
+}
+
+// Seen from the first vertex, the others have to go by in order, in less than half a turn.
+fn winds_once(vertices: [Point], winding: Winding) -> Bool {
+  for at in 2..vertices.size {
+    sight = vertices[0].to(vertices[at])
+    if winding.turn(vertices[0].to(vertices[at - 1]), sight) <= 0 { return false }
+    if winding.turn(vertices[0].to(vertices[1]), sight) <= 0 { return false }
+  }
+
+  true
+}

@@ -1,0 +1,111 @@
+import calipers { Outline, Point, max_coordinate }
+import random
+import ./shapes { extreme_corners, leftness, outline_of, points, random_corners, squared_distance }
+
+test "a coordinate beyond the bound makes no point" {
+  far = max_coordinate
+  expect Point.of(far, -far) == Point { x: 1_000_000_000, y: -1_000_000_000 }
+  expect Point.of(far + 1, 0) is none and Point.of(0, -far - 1) is none
+}
+
+test "a dent is named, whichever way the outline runs" {
+  expect outline_of([(0, 0), (4, 0), (4, 4), (2, 3), (0, 4)]) fails :dent(3)
+  expect outline_of([(0, 4), (2, 3), (4, 4), (4, 0), (0, 0)]) fails :dent(1)
+  expect outline_of([(2, 3), (0, 4), (0, 0), (4, 0), (4, 4)]) fails :dent(0)
+}
+
+test "the first dent is named, even where most corners are dents" {
+  expect outline_of([(0, 0), (10, 0), (6, 1), (4, 2), (2, 4), (1, 6), (0, 10)]) fails :dent(2)
+}
+
+test "a dent isn't hidden by a repeated corner" {
+  expect outline_of([(0, 0), (4, 0), (4, 4), (2, 3), (2, 3), (0, 4)]) fails :dent(4)
+  expect outline_of([(2, 3), (0, 4), (0, 0), (4, 0), (4, 4), (2, 3)]) fails :dent(0)
+}
+
+test "the slightest dent is found in the largest outline" {
+  far = max_coordinate
+  expect outline_of([(-far, -far), (far - 1, far - 2), (far, far - 1), (far, -far)]) fails :dent(1)
+}
+
+test "an outline that doubles back is refused" {
+  expect outline_of([(0, 0), (6, 0), (4, 0), (4, 4)]) fails :spike(1)
+}
+
+test "an outline with no inside is refused" {
+  expect Outline([]) fails :flat
+  expect outline_of([(1, 1)]) fails :flat
+  expect outline_of([(1, 1), (2, 2)]) fails :flat
+  expect outline_of([(1, 1), (1, 1), (1, 1)]) fails :flat
+  expect outline_of([(0, 0), (2, 2), (1, 1), (5, 5)]) fails :flat
+}
+
+test "an outline that crosses or retraces itself is refused" {
+  expect outline_of([(0, 5), (-3, -4), (5, 2), (-5, 2), (3, -4)]) fails :winds_more_than_once
+  expect outline_of([(0, 0), (1, 0), (0, 1), (0, 0), (1, 0), (0, 1)]) fails :winds_more_than_once
+  expect outline_of([(0, 0), (2, 0), (0, 2), (2, 2)]) fails :dent(2)
+}
+
+test "a refusal says what's wrong" {
+  expect "{calipers.Refusal.dent(3)}" == "the outline has a dent at corner 3"
+  expect "{calipers.Refusal.spike(1)}" == "the outline doubles back at corner 1"
+}
+
+test "a convex outline is accepted as it was given" (seed: u64) {
+  var rng = random.new(seed)
+  for corners in extreme_corners() + List.filled_by(20, _ => random_corners(edit rng)) {
+    expect Outline(corners).corners == corners
+  }
+}
+
+test "pushing a side in makes a dent there" (seed: u64) {
+  var rng = random.new(seed)
+  var corners = random_corners(edit rng)
+  corners.dedup()
+  if corners.any(point => max(point.x.abs(), point.y.abs()) > 1000) { return }
+
+  // At this scale, the mean of the corners is a whole point, and it's strictly inside.
+  count = corners.size
+  inside = Point { x: corners.sum(point => point.x), y: corners.sum(point => point.y) }
+  var dented = corners.map(point => Point { x: point.x * count, y: point.y * count })
+  at = 1 + rng.below(count - 1)
+  dented.insert(at, inside)
+  expect Outline(dented) fails :dent(corner) and corner == at
+}
+
+// A path is convex if it isn't flat, has all its corners to one side of every edge, and doesn't
+// pass the start of any edge twice.
+fn is_convex(corners: [Point]) -> Bool {
+  edges = List
+    .filled_by(corners.size, at => (corners[at], corners[(at + 1) % corners.size]))
+    .filter(((from, to)) => from != to)
+  has_left = edges.any(((from, to)) => corners.any(point => leftness(from, to, point) > 0))
+  has_right = edges.any(((from, to)) => corners.any(point => leftness(from, to, point) < 0))
+  has_left != has_right
+    and edges.all(((start, _)) => { edges.count(((from, to)) => passes(from, to, start)) == 1 })
+}
+
+fn passes(from: Point, to: Point, point: Point) -> Bool {
+  length = squared_distance(from, to)
+  leftness(from, to, point) == 0
+    and squared_distance(from, point) < length
+    and squared_distance(point, to) <= length
+}
+
+test "of all short paths on a 3 by 3 grid, just the convex ones are accepted" {
+  set_time_limit(120s)
+  for size in 0..=6 {
+    for code in 0..9.pow(size) {
+      cells = List.filled_by(size, at => code / 9.pow(at) % 9)
+      corners = cells.map(cell => Point { x: cell % 3, y: cell / 3 })
+      is_accepted = {
+        _ = Outline(corners)
+        true
+      } catch _ {
+        false
+      }
+
+      expect is_accepted == is_convex(corners)
+    }
+  }
+}
