@@ -6,7 +6,7 @@
 
 pub module
 
-part src/outline
+part src/outline, src/jaw, src/diameter
 
 import ./src/plane { Winding, after, before, edge_of }
 

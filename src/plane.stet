@@ -39,6 +39,14 @@ pub fn Winding.turn(self, from: Vector, to: Vector) -> Int {
   }
 }
 
+// Returns an edge turned by a right angle, so that it points into a shape that has this winding.
+pub fn Winding.inward(self, edge: Vector) -> Vector {
+  match self {
+    :counterclockwise => Vector { x: -edge.y, y: edge.x }
+    :clockwise => Vector { x: edge.y, y: -edge.x }
+  }
+}
+
 // The positions after and before `at`, in a list whose end is joined to its start.
 pub fn after(at: Int, size: Int) -> Int {
   if at + 1 < size { at + 1 } else { 0 }

@@ -1,6 +1,6 @@
 import calipers { Outline, Point, max_coordinate }
 import random
-import ./shapes { extreme_corners, leftness, outline_of, points, random_corners, squared_distance }
+import ./shapes { leftness, outline_of, random_corners, samples, squared_distance }
 
 test "a coordinate beyond the bound makes no point" {
   far = max_coordinate
@@ -52,10 +52,7 @@ test "a refusal says what's wrong" {
 }
 
 test "a convex outline is accepted as it was given" (seed: u64) {
-  var rng = random.new(seed)
-  for corners in extreme_corners() + List.filled_by(20, _ => random_corners(edit rng)) {
-    expect Outline(corners).corners == corners
-  }
+  for corners in samples(seed) { expect Outline(corners).corners == corners }
 }
 
 test "pushing a side in makes a dent there" (seed: u64) {

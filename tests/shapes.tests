@@ -84,3 +84,17 @@ pub fn extreme_corners() -> List<List<Point>> {
     points([(0, -far), (far, 0), (0, far), (-far, 0)]),
   ]
 }
+
+// Whether a result may name this corner: it's the last of its copies, and isn't within a side.
+pub fn is_true_corner(corners: [Point], at: Int) -> Bool {
+  next = corners[(at + 1) % corners.size]
+  earlier = corners[at..] + corners[..at]
+  previous = earlier.last_where(point => point != corners[at]) else panic("the outline is a point")
+  leftness(previous, corners[at], next) != 0
+}
+
+// The extreme outlines, and a batch of random ones.
+pub fn samples(seed: u64) -> List<List<Point>> {
+  var rng = random.new(seed)
+  extreme_corners() + List.filled_by(30, _ => random_corners(edit rng))
+}

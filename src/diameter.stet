@@ -1,0 +1,42 @@
+// Finds the two corners that are farthest apart.
+
+part of calipers
+
+pub data Diameter {
+  // The numbers of the two corners, with the lower one first.
+  first: Size,
+  second: Size,
+
+  // The square of their distance, which is exact.
+  squared: Int,
+}
+
+pub fn Diameter.length(self) -> F64 { F64(@squared).sqrt() }
+
+// Returns the farthest pair of corners. Of several, it's the pair with the lowest numbers.
+pub fn Outline.diameter(self) -> Diameter {
+  // Two jaws on a farthest pair can turn until one lies along the side that starts at its corner.
+  // So it's enough to pair the start of each side with the vertex that's opposite that side.
+  var best = @pair(0, 1), opposite: Size = 0
+  for vertex in 0..@vertices.size {
+    opposite = @roll_jaw(opposite, @winding.inward(@side_from(vertex)))
+    candidate = @pair(vertex, opposite)
+    if candidate.beats(best) { best = candidate }
+  }
+
+  best
+}
+
+fn Outline.pair(self, vertex: Size, other: Size) -> Diameter {
+  span = @vertices[vertex].to(@vertices[other])
+  Diameter {
+    first: min(@turns[vertex], @turns[other]),
+    second: max(@turns[vertex], @turns[other]),
+    squared: span.dot(span),
+  }
+}
+
+fn Diameter.beats(self, other: Diameter) -> Bool {
+  if @squared != other.squared { return @squared > other.squared }
+  (@first, @second) < (other.first, other.second)
+}

@@ -1,0 +1,20 @@
+// A jaw is a line that's pressed against the outline. Its position is the vertex that it rests on.
+
+part of calipers
+
+// Returns the vertex that's farthest in a direction. If a whole side is, returns that side's start.
+//
+// Any starting vertex gives the same answer, but a caller that turns the direction a little at a
+// time and passes the last answer takes linear time for a whole turn.
+fn Outline.roll_jaw(self, from: Size, direction: Vector) -> Size {
+  var at = from
+  while direction.dot(@side_from(at)) > 0 { at = after(at, @vertices.size) }
+  while direction.dot(@side_to(at)) < 0 { at = before(at, @vertices.size) }
+  if direction.dot(@side_to(at)) == 0 { before(at, @vertices.size) } else { at }
+}
+
+fn Outline.side_from(self, vertex: Size) -> Vector { edge_of(@vertices, vertex) }
+
+fn Outline.side_to(self, vertex: Size) -> Vector {
+  edge_of(@vertices, before(vertex, @vertices.size))
+}
