@@ -8,6 +8,7 @@ pub module
 
 part src/outline, src/jaw, src/diameter
 
+import ./src/fraction
 import ./src/plane { Winding, after, before, edge_of }
 
 pub const max_coordinate = plane.max_coordinate
@@ -16,3 +17,7 @@ pub type Coordinate = plane.Coordinate
 pub type Offset = plane.Offset
 pub type Point = plane.Point
 pub type Vector = plane.Vector
+
+pub type Fraction = fraction.Fraction
+pub type Numerator = fraction.Numerator
+pub type Denominator = fraction.Denominator
