@@ -6,7 +6,7 @@
 
 pub module
 
-part src/outline, src/jaw, src/diameter
+part src/outline, src/jaw, src/diameter, src/rectangle
 
 import ./src/fraction
 import ./src/plane { Winding, after, before, edge_of }

@@ -18,3 +18,9 @@ fn Outline.side_from(self, vertex: Size) -> Vector { edge_of(@vertices, vertex) 
 fn Outline.side_to(self, vertex: Size) -> Vector {
   edge_of(@vertices, before(vertex, @vertices.size))
 }
+
+// Returns the number of the corner that a jaw touches, or the lower one if it lies along a side.
+fn Outline.contact(self, vertex: Size, direction: Vector) -> Size {
+  is_flush = direction.dot(@side_from(vertex)) == 0
+  if is_flush { min(@turns[vertex], @turns[after(vertex, @turns.size)]) } else { @turns[vertex] }
+}

@@ -22,6 +22,11 @@ pub fn Point.to(self, other: Point) -> Vector { Vector { x: other.x - @x, y: oth
 
 pub fn Vector.is_zero(self) -> Bool { @x == 0 and @y == 0 }
 
+pub fn Vector.negated(self) -> Vector { Vector { x: -@x, y: -@y } }
+
+// Returns the angle from the x axis toward the y axis, in radians from -pi to pi.
+pub fn Vector.angle(self) -> F64 { F64(@y).atan2(F64(@x)) }
+
 pub fn Vector.dot(self, other: Vector) -> Int { @x * other.x + @y * other.y }
 
 // It's positive if the other vector points to the left of this one.

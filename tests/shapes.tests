@@ -98,3 +98,14 @@ pub fn samples(seed: u64) -> List<List<Point>> {
   var rng = random.new(seed)
   extreme_corners() + List.filled_by(30, _ => random_corners(edit rng))
 }
+
+// Returns the lowest-numbered true corner of those that score the most.
+pub fn farthest_corner(corners: [Point], score: fn(Point) -> Int) -> Int {
+  for at, corner in corners {
+    if corners.all(other => score(other) <= score(corner)) and is_true_corner(corners, at) {
+      return at
+    }
+  }
+
+  panic("no true corner is farthest")
+}

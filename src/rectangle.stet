@@ -1,0 +1,118 @@
+// Finds the tightest rectangles. A best one always stands on an edge, so each edge is tried.
+
+part of calipers
+
+// A rectangle that encloses an outline, and stands on one of its edges.
+pub type Rectangle {
+  pub readonly edge: Size,
+
+  // The corners that touch the other three sides, as seen when traveling along the edge. Where a
+  // side of the outline touches, the lower-numbered of its ends is named.
+  pub readonly behind: Size,
+  pub readonly ahead: Size,
+  pub readonly opposite: Size,
+
+  // The vector from the edge's start to its end, and the same turned to point into the outline.
+  pub readonly along: Vector,
+  pub readonly inward: Vector,
+
+  // The edge's start, and how far the rectangle reaches from there in each direction. Those
+  // distances are multiplied by the edge's length, which makes them whole numbers.
+  origin: Point,
+  reach_behind: Int,
+  reach_ahead: Int,
+  reach_inward: Int,
+}
+
+// Returns the enclosing rectangle of least area. A tie goes to the earliest edge.
+pub fn Outline.least_area_rectangle(self) -> Rectangle { @tightest(:area) }
+
+// Returns the enclosing rectangle of least perimeter. A tie goes to the earliest edge.
+pub fn Outline.least_perimeter_rectangle(self) -> Rectangle { @tightest(:perimeter) }
+
+pub fn Rectangle.area(self) -> Fraction { @exact(:area) }
+
+// The perimeter is seldom a fraction, but this always is.
+pub fn Rectangle.squared_half_perimeter(self) -> Fraction { @exact(:perimeter) }
+
+pub fn Rectangle.perimeter(self) -> F64 { 2.0 * (@base() + @height()) }
+
+// The length of the side that lies along the edge. It may be the shorter side.
+pub fn Rectangle.base(self) -> F64 { F64(@scaled_base()) / F64(@squared_edge()).sqrt() }
+
+pub fn Rectangle.height(self) -> F64 { F64(@reach_inward) / F64(@squared_edge()).sqrt() }
+
+// Returns the rectangle's own corners as (x, y), running the same way as the outline. The first two
+// are the ends of the base.
+pub fn Rectangle.corners(self) -> [(F64, F64); 4] {
+  [
+    @locate(-@reach_behind, 0),
+    @locate(@reach_ahead, 0),
+    @locate(@reach_ahead, @reach_inward),
+    @locate(-@reach_behind, @reach_inward),
+  ]
+}
+
+fn Rectangle.locate(self, ahead: i128, inward: i128) -> (F64, F64) {
+  scale = i128(@squared_edge())
+  x = @origin.x * scale + @along.x * ahead + @inward.x * inward
+  y = @origin.y * scale + @along.y * ahead + @inward.y * inward
+  (F64(x) / F64(scale), F64(y) / F64(scale))
+}
+
+// What a rectangle is judged by.
+type Goal = area | perimeter
+
+// Rolls three jaws around the outline, while a fourth lies along each edge in turn.
+fn Outline.tightest(self, goal: Goal) -> Rectangle {
+  var best: Rectangle? = none
+  var behind: Size = 0, ahead: Size = 0, opposite: Size = 0
+  for edge, origin in @corners {
+    along = edge_of(@corners, edge)
+    if along.is_zero() { continue }
+
+    back = along.negated()
+    inward = @winding.inward(along)
+    behind = @roll_jaw(behind, back)
+    ahead = @roll_jaw(ahead, along)
+    opposite = @roll_jaw(opposite, inward)
+    candidate = Rectangle {
+      edge,
+      behind: @contact(behind, back),
+      ahead: @contact(ahead, along),
+      opposite: @contact(opposite, inward),
+      along,
+      inward,
+      origin,
+      reach_behind: back.dot(origin.to(@vertices[behind])),
+      reach_ahead: along.dot(origin.to(@vertices[ahead])),
+      reach_inward: inward.dot(origin.to(@vertices[opposite])),
+    }
+
+    if best is some(rival) and not candidate.beats(rival, goal) { continue }
+    best = candidate
+  }
+
+  best else panic("an outline has an edge with some length")
+}
+
+fn Rectangle.beats(self, other: Rectangle, goal: Goal) -> Bool {
+  fraction.compare_ratios(@score(goal), @squared_edge(), other.score(goal), other.squared_edge())
+    < 0
+}
+
+fn Rectangle.exact(self, goal: Goal) -> Fraction { Fraction(@score(goal), @squared_edge()) }
+
+// Returns the area or the squared half perimeter, times the edge's squared length.
+fn Rectangle.score(self, goal: Goal) -> Numerator {
+  base = i128(@scaled_base())
+  height = i128(@reach_inward)
+  match goal {
+    :area => base * height
+    :perimeter => (base + height) * (base + height)
+  }
+}
+
+fn Rectangle.scaled_base(self) -> Int { @reach_behind + @reach_ahead }
+
+fn Rectangle.squared_edge(self) -> Int { @along.dot(@along) }
