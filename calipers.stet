@@ -6,7 +6,7 @@
 
 pub module
 
-part src/outline, src/jaw, src/diameter, src/rectangle
+part src/outline, src/jaw, src/diameter, src/rectangle, src/width
 
 import ./src/fraction
 import ./src/plane { Winding, after, before, edge_of }

@@ -61,7 +61,7 @@ fn Rectangle.locate(self, ahead: i128, inward: i128) -> (F64, F64) {
 }
 
 // What a rectangle is judged by.
-type Goal = area | perimeter
+type Goal = height | area | perimeter
 
 // Rolls three jaws around the outline, while a fourth lies along each edge in turn.
 fn Outline.tightest(self, goal: Goal) -> Rectangle {
@@ -103,11 +103,13 @@ fn Rectangle.beats(self, other: Rectangle, goal: Goal) -> Bool {
 
 fn Rectangle.exact(self, goal: Goal) -> Fraction { Fraction(@score(goal), @squared_edge()) }
 
-// Returns the area or the squared half perimeter, times the edge's squared length.
+// Returns the squared height, the area or the squared half perimeter, times the edge's squared
+// length.
 fn Rectangle.score(self, goal: Goal) -> Numerator {
   base = i128(@scaled_base())
   height = i128(@reach_inward)
   match goal {
+    :height => height * height
     :area => base * height
     :perimeter => (base + height) * (base + height)
   }

@@ -39,6 +39,10 @@ pub fn bounds_on_edge(corners: [Point], edge: Int) -> Bounds? {
   if from == to { none } else { bounds_toward(corners, to.x - from.x, to.y - from.y) }
 }
 
+pub fn squared_height(bounds: Bounds) -> Ratio {
+  Ratio { top: bounds.height.pow(2), bottom: bounds.scale }
+}
+
 pub fn area(bounds: Bounds) -> Ratio {
   Ratio { top: bounds.base.mul(bounds.height), bottom: bounds.scale }
 }
