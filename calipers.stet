@@ -6,7 +6,7 @@
 
 pub module
 
-part src/outline, src/jaw, src/diameter, src/rectangle, src/width
+part src/outline, src/jaw, src/diameter, src/rectangle, src/width, src/slot
 
 import ./src/fraction
 import ./src/plane { Winding, after, before, edge_of }

@@ -1,0 +1,140 @@
+// Finds the rotations at which an outline can slide through a slot.
+//
+// Two jaws roll through half a turn. For as long as they rest on the same two vertices, their
+// distance can rise and then fall, but never the reverse. So every range of rotations has in it one
+// at which a side lies along a wall, and whole numbers decide which ranges there are. Floats only
+// place their ends.
+
+part of calipers
+
+import math { pi }
+
+// The distance between a slot's walls.
+pub type Gap = Int where it >= 0
+
+pub type Passage =
+  | at_any_rotation
+  | at_no_rotation
+  // There's at least one range. They're in order, and each comes again after half a turn.
+  | within(List<RotationRange>)
+
+// Both ends are included. `to.angle` is at least 0 and less than pi, and `from.angle` is no
+// greater, so a range that spans the outline's present position starts below 0.
+pub data RotationRange { from: Jam, to: Jam }
+
+// A rotation at which the outline touches both walls, and the two corners that would jam if it
+// turned any further. The lower-numbered corner is first.
+pub data Jam { angle: F64, corners: (Size, Size) }
+
+// Says whether a rotation is in this range, give or take any number of half turns.
+pub fn RotationRange.has(self, angle: F64) -> Bool {
+  (angle - @from.angle).floor_mod(pi) <= @to.angle - @from.angle
+}
+
+// Returns the rotations that let the outline slide along the y axis between two walls, which it may
+// touch. A rotation is in radians, from the x axis toward the y axis.
+pub fn Outline.through_slot(self, gap: Gap) -> Passage {
+  if i128(gap) * gap >= @diameter().squared { return :at_any_rotation }
+
+  (starts, ends) = @range_limits(gap)
+  if starts.is_empty() { return :at_no_rotation }
+
+  // Turning the jaws one way is the same as turning the outline the other.
+  var ranges = List.filled_by(starts.size, at => match @winding {
+    :counterclockwise => range_between(ends[at], starts[at])
+    :clockwise => range_between(starts[at], ends[at])
+  })
+
+  ranges.sort_by(range => range.to.angle)
+  :within(ranges)
+}
+
+// One end of a range: the last heading in it at which a jaw lies along a side, how many radians the
+// jaws can turn beyond that, and the corners that then jam.
+data Limit { heading: Vector, slack: F64, corners: (Size, Size) }
+
+// Returns where each range starts and ends, in the direction that the jaws turn.
+fn Outline.range_limits(self, gap: Gap) -> (List<Limit>, List<Limit>) {
+  var starts = List<Limit>(), ends = List<Limit>()
+  var heading = @side_from(0)
+  var near: Size = 1, far = @roll_jaw(0, @winding.inward(heading))
+  var is_wrapped = false
+  for _ in 0..@vertices.size {
+    span = @vertices[near].to(@vertices[far])
+    corners = (min(@turns[near], @turns[far]), max(@turns[near], @turns[far]))
+
+    // The jaws turn until one of them lies along its next side.
+    var next = @side_from(near)
+    far_side = @side_from(far).negated()
+    if @winding.turn(next, far_side) > 0 {
+      near = after(near, @vertices.size)
+    } else {
+      next = far_side
+      far = after(far, @vertices.size)
+    }
+
+    if jams_between(heading, next, span, gap) {
+      if limit_near(heading, span, corners, gap) is some(end) {
+        if starts.is_empty() { is_wrapped = true }
+        ends.push(end)
+      }
+
+      if limit_near(next, span, corners, gap) is some(start) { starts.push(start) }
+    }
+
+    heading = next
+  }
+
+  // If the jaws began inside a range, they met its end first, and its start half a turn later.
+  if is_wrapped {
+    end = ends.remove(0)
+    ends.push(Limit { ..end, heading: end.heading.negated() })
+  }
+
+  (starts, ends)
+}
+
+// Returns a number that has the sign of the room to spare, when walls that run in this heading have
+// the two ends of a span between them.
+fn room(heading: Vector, span: Vector, gap: Gap) -> i128 {
+  across = i128(heading.cross(span))
+  i128(gap) * gap * heading.dot(heading) - across * across
+}
+
+// Says whether a span is too wide for the gap at any heading from one to the other.
+fn jams_between(from: Vector, to: Vector, span: Vector, gap: Gap) -> Bool {
+  passes_broadside = from.dot(span) < 0 and to.dot(span) > 0
+  if passes_broadside { return span.dot(span) > gap * gap }
+  room(from, span, gap) < 0 or room(to, span, gap) < 0
+}
+
+// Returns none if the span doesn't fit at this heading. It has to be longer than the gap.
+fn limit_near(heading: Vector, span: Vector, corners: (Size, Size), gap: Gap) -> Limit? {
+  spare = room(heading, span, gap)
+  if spare < 0 { return none }
+
+  // The slack is the angle of (along, across), taken from the angle of (excess, gap). Its sine is
+  // rearranged so that no floats are subtracted, which makes it exactly 0 for an exact fit.
+  along = F64(heading.dot(span).abs())
+  across = F64(heading.cross(span).abs())
+  excess = F64(span.dot(span) - gap * gap).sqrt()
+  sine = F64(span.dot(span)) * F64(spare) / (along * F64(gap) + across * excess)
+  cosine = along * excess + across * F64(gap)
+  Limit { heading, slack: sine.atan2(cosine), corners }
+}
+
+fn range_between(low: Limit, high: Limit) -> RotationRange {
+  between = F64(low.heading.cross(high.heading).abs()).atan2(F64(low.heading.dot(high.heading)))
+  to = (upright_rotation(high.heading) + high.slack).floor_mod(pi)
+  from = to - (low.slack + between + high.slack)
+  RotationRange {
+    from: Jam { angle: from, corners: low.corners },
+    to: Jam { angle: to, corners: high.corners },
+  }
+}
+
+// Returns the rotation, from 0 up to pi, that makes a heading parallel to the y axis.
+fn upright_rotation(heading: Vector) -> F64 {
+  rightward = if (heading.x, heading.y) > (0, 0) { heading } else { heading.negated() }
+  F64(rightward.x).atan2(F64(rightward.y))
+}
