@@ -13,6 +13,11 @@ pub type Outline {
   vertices: List<Point>,
   winding: Winding,
 }
+  // It has no dent: no corner is outside any edge.
+  claim encloses(@corners, @winding, @corners)
+  claim @vertices.size >= 3 and are_vertices(@corners, @turns, @vertices)
+  claim every at in 0..@vertices.size { turns_inward(@vertices, @winding, at) }
+  claim encloses(@vertices, @winding, @corners)
 
 pub type Refusal =
   // There aren't three corners that are out of line with each other.
@@ -39,27 +44,45 @@ Refusal is Shown {
 // before it, or lie in the middle of a side. If there are several dents or spikes, the first is
 // named.
 pub fn Outline.new(take corners: List<Point>) -> Outline fails Refusal {
+  claim if succeeds { result.corners == old corners }
+
   turns = turning_corners(corners)
   vertices = turns.map(corner => corners[corner])
   if is_flat(vertices) { fail :flat }
 
   winding = winding_of(vertices)
   for at, corner in turns {
+    invariant every done in 0..at { turns_inward(vertices, winding, done) }
+
     turn = turn_at(vertices, winding, at)
     if turn < 0 { fail :dent(corner) }
     if turn == 0 { fail :spike(corner) }
   }
 
   if not winds_once(vertices, winding) { fail :winds_more_than_once }
+  prove turns_inward(vertices, winding, 0)
+  proof checks_suffice(corners, turns, vertices, winding)
   Outline { corners, turns, vertices, winding }
 }
 
 // Returns the corners at which the heading changes. Of a run of equal corners, that's the last.
 fn turning_corners(corners: [Point]) -> List<Size> {
+  claim splits_into_sides(corners, result)
+
   var turns = List<Size>()
   last = last_edge_with_length(corners) else return turns
   var heading = edge_of(corners, last)
   for corner in 0..corners.size {
+    invariant are_in_order(turns, corner)
+    invariant heading == edge_of(corners, turns.last() else last)
+      and (heading.x != 0 or heading.y != 0)
+    invariant every done in 0..(turns.first() else corner) {
+      edge_keeps_to(edge_of(corners, last), corners, done)
+    }
+
+    invariant every side in 1..turns.size { is_side(corners, turns[side - 1], turns[side]) }
+    invariant every done in (turns.last() else 0)..corner { edge_keeps_to(heading, corners, done) }
+
     edge = edge_of(corners, corner)
     if not edge.is_zero() and not edge.has_direction_of(heading) {
       turns.push(corner)
@@ -67,11 +90,21 @@ fn turning_corners(corners: [Point]) -> List<Size> {
     }
   }
 
+  proof if turns.size > 0 {
+    last_side_wraps(corners, turns[turns.size - 1], last, turns[0])
+  }
+
   turns
 }
 
 fn last_edge_with_length(corners: [Point]) -> Size? {
+  claim if result is some(last) { is_last_with_length(corners, last) }
+
   for corner in reverse 0..corners.size {
+    invariant every later in corner..corners.size {
+      corners[later] == corners[successor(later, corners.size)]
+    }
+
     if not edge_of(corners, corner).is_zero() { return corner }
   }
 
@@ -79,10 +112,14 @@ fn last_edge_with_length(corners: [Point]) -> Size? {
 }
 
 fn turn_at(vertices: [Point], winding: Winding, at: Int) -> Int {
+  claim if 0 <= at < vertices.size { (result > 0) == turns_inward(vertices, winding, at) }
+
   winding.turn(edge_of(vertices, before(at, vertices.size)), edge_of(vertices, at))
 }
 
 fn is_flat(vertices: [Point]) -> Bool {
+  claim result or vertices.size >= 3
+
   for at in 0..vertices.size {
     if turn_at(vertices, :counterclockwise, at) != 0 { return false }
   }
@@ -102,7 +139,11 @@ fn winding_of(vertices: [Point]) -> Winding {
 
 // Seen from the first vertex, the others have to go by in order, in less than half a turn.
 fn winds_once(vertices: [Point], winding: Winding) -> Bool {
+  claim if result { fans_out(vertices, winding, vertices.size) }
+
   for at in 2..vertices.size {
+    invariant fans_out(vertices, winding, at)
+
     sight = vertices[0].to(vertices[at])
     if winding.turn(vertices[0].to(vertices[at - 1]), sight) <= 0 { return false }
     if winding.turn(vertices[0].to(vertices[1]), sight) <= 0 { return false }
