@@ -15,15 +15,26 @@ pub fn Diameter.length(self) -> F64 { F64(@squared).sqrt() }
 
 // Returns the farthest pair of corners. Of several, it's the pair with the lowest numbers.
 pub fn Outline.diameter(self) -> Diameter {
+  claim result.is_between_corners(@corners)
+  claim every a in @corners {
+    every b in @corners { squared_distance(a, b) <= result.squared }
+  }
+
   // Two jaws on a farthest pair can turn until one lies along the side that starts at its corner.
   // So it's enough to pair the start of each side with the vertex that's opposite that side.
   var best = @pair(0, 1), opposite: Size = 0
   for vertex in 0..@vertices.size {
+    invariant opposite < @vertices.size and best.is_between_corners(@corners)
+    invariant every side in 0..vertex { @is_covered(side, best.squared) }
+
+    prove turns_inward(@vertices, @winding, vertex)
     opposite = @roll_jaw(opposite, @winding.inward(@side_from(vertex)))
     candidate = @pair(vertex, opposite)
     if candidate.beats(best) { best = candidate }
+    proof opposite_covers(self, vertex, opposite, best.squared)
   }
 
+  proof corners_are_covered(self, best.squared)
   best
 }
 
@@ -39,4 +50,9 @@ fn Outline.pair(self, vertex: Size, other: Size) -> Diameter {
 fn Diameter.beats(self, other: Diameter) -> Bool {
   if @squared != other.squared { return @squared > other.squared }
   (@first, @second) < (other.first, other.second)
+}
+
+spec fn Diameter.is_between_corners(self, corners: [Point]) -> Bool {
+  @first <= @second < corners.size
+    and @squared == squared_distance(corners[@first], corners[@second])
 }

@@ -7,9 +7,20 @@ part of calipers
 // Any starting vertex gives the same answer, but a caller that turns the direction a little at a
 // time and passes the last answer takes linear time for a whole turn.
 fn Outline.roll_jaw(self, from: Size, direction: Vector) -> Size {
+  proved require from < @vertices.size, direction.x != 0 or direction.y != 0
+  claim @is_first_summit(result, direction_of(direction))
+
   var at = from
   while direction.dot(@side_from(at)) > 0 { at = after(at, @vertices.size) }
-  while direction.dot(@side_to(at)) < 0 { at = before(at, @vertices.size) }
+  while direction.dot(@side_to(at)) < 0 {
+    invariant at < @vertices.size
+      and level(@vertex_after(at), direction_of(direction))
+        <= level(@vertices[at], direction_of(direction))
+
+    at = before(at, @vertices.size)
+  }
+
+  proof level_side_has_start(self, at, direction_of(direction))
   if direction.dot(@side_to(at)) == 0 { before(at, @vertices.size) } else { at }
 }
 

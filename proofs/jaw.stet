@@ -1,0 +1,97 @@
+// Why a jaw that can't advance to either neighbor has no corner beyond it.
+
+part of calipers
+
+spec fn Outline.vertex_before(self, at: Int) -> Point { @vertices[predecessor(at, @vertices.size)] }
+
+spec fn Outline.vertex_after(self, at: Int) -> Point { @vertices[successor(at, @vertices.size)] }
+
+// Neither neighbor of this vertex is farther in the direction.
+spec fn Outline.is_summit(self, at: Int, toward: Direction) -> Bool {
+  0 <= at < @vertices.size
+    and level(@vertex_before(at), toward) <= level(@vertices[at], toward)
+    and level(@vertex_after(at), toward) <= level(@vertices[at], toward)
+}
+
+// It's a summit, and isn't the end of a level side.
+spec fn Outline.is_first_summit(self, at: Int, toward: Direction) -> Bool {
+  @is_summit(at, toward) and level(@vertex_before(at), toward) < level(@vertices[at], toward)
+}
+
+proof fn below_summit(
+  winding: Winding,
+  toward: Direction,
+  a: Point,
+  b: Point,
+  c: Point,
+  point: Point,
+) {
+  require depth(winding, a, b, c) > 0,
+    depth(winding, a, b, point) >= 0,
+    depth(winding, b, c, point) >= 0
+  require level(a, toward) <= level(b, toward), level(c, toward) <= level(b, toward)
+  claim level(point, toward) <= level(b, toward)
+
+  prove depth(winding, a, b, c) * (level(b, toward) - level(point, toward))
+    == depth(winding, b, c, point) * (level(b, toward) - level(a, toward))
+      + depth(winding, a, b, point) * (level(b, toward) - level(c, toward))
+}
+
+proof fn summit_is_outermost(outline: Outline, at: Int, toward: Direction) {
+  require outline.is_summit(at, toward)
+  claim is_outermost(outline.corners, toward, outline.vertices[at])
+
+  farthest = outline.corners[peak(outline.corners, toward, outline.corners.size)]
+  previous = predecessor(at, outline.vertices.size)
+  prove successor(previous, outline.vertices.size) == at
+  prove turns_inward(outline.vertices, outline.winding, at)
+  prove outline.vertices[at] == outline.corners[outline.turns[at]]
+  below_summit(
+    outline.winding,
+    toward,
+    outline.vertices[previous],
+    outline.vertices[at],
+    outline.vertex_after(at),
+    farthest,
+  )
+}
+
+proof fn level_points_are_in_line(
+  winding: Winding,
+  toward: Direction,
+  a: Point,
+  b: Point,
+  c: Point,
+) {
+  require toward.x != 0 or toward.y != 0
+  claim if level(a, toward) == level(b, toward) and level(b, toward) == level(c, toward) {
+    depth(winding, a, b, c) == 0
+  }
+
+  rise = level(b, toward) - level(a, toward)
+  other_rise = level(c, toward) - level(a, toward)
+  prove depth(:counterclockwise, a, b, c) * toward.x
+    == rise * (c.y - a.y) - other_rise * (b.y - a.y)
+  prove depth(:counterclockwise, a, b, c) * toward.y
+    == other_rise * (b.x - a.x) - rise * (c.x - a.x)
+}
+
+// Both ends of a level side at the top are summits, and its start is the first.
+proof fn level_side_has_start(outline: Outline, at: Int, toward: Direction) {
+  require outline.is_summit(at, toward), toward.x != 0 or toward.y != 0
+  claim outline.is_first_summit(at, toward)
+    or outline.is_first_summit(predecessor(at, outline.vertices.size), toward)
+
+  previous = predecessor(at, outline.vertices.size)
+  summit_is_outermost(outline, at, toward)
+  prove outline.vertex_before(previous)
+    == outline.corners[outline.turns[predecessor(previous, outline.vertices.size)]]
+  prove turns_inward(outline.vertices, outline.winding, previous)
+  level_points_are_in_line(
+    outline.winding,
+    toward,
+    outline.vertex_before(previous),
+    outline.vertices[previous],
+    outline.vertices[at],
+  )
+}
