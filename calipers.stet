@@ -7,7 +7,7 @@
 pub module
 
 part src/outline, src/jaw, src/diameter, src/rectangle, src/width, src/slot
-part src/terms, proofs/convexity, proofs/jaw, proofs/diameter
+part src/terms, proofs/convexity, proofs/jaw, proofs/diameter, proofs/rectangle
 
 import ./src/fraction
 import ./src/plane { Winding, after, before, edge_of }

@@ -94,10 +94,6 @@ proof fn opposite_covers(outline: Outline, side: Int, opposite: Int, limit: Int)
   }
 }
 
-spec fn aim(from: Point, to: Point) -> Direction {
-  Direction { x: to.x - from.x, y: to.y - from.y }
-}
-
 // Another point that's at least as far along the line from a through b is farther from a.
 proof fn beyond_is_farther(a: Point, b: Point, other: Point) {
   claim if other != b and level(other, aim(a, b)) >= level(b, aim(a, b)) {

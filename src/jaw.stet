@@ -32,6 +32,11 @@ fn Outline.side_to(self, vertex: Size) -> Vector {
 
 // Returns the number of the corner that a jaw touches, or the lower one if it lies along a side.
 fn Outline.contact(self, vertex: Size, direction: Vector) -> Size {
+  proved require vertex < @vertices.size
+  claim result < @corners.size
+    and level(@corners[result], direction_of(direction))
+      == level(@vertices[vertex], direction_of(direction))
+
   is_flush = direction.dot(@side_from(vertex)) == 0
   if is_flush { min(@turns[vertex], @turns[after(vertex, @turns.size)]) } else { @turns[vertex] }
 }

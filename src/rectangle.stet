@@ -25,15 +25,33 @@ pub type Rectangle {
 }
 
 // Returns the enclosing rectangle of least area. A tie goes to the earliest edge.
-pub fn Outline.least_area_rectangle(self) -> Rectangle { @tightest(:area) }
+pub fn Outline.least_area_rectangle(self) -> Rectangle {
+  claim result.fits(@corners)
+  claim is_best_edge(:area, @corners, result.edge, result.ratio(:area), @corners.size)
+
+  @tightest(:area)
+}
 
 // Returns the enclosing rectangle of least perimeter. A tie goes to the earliest edge.
-pub fn Outline.least_perimeter_rectangle(self) -> Rectangle { @tightest(:perimeter) }
+pub fn Outline.least_perimeter_rectangle(self) -> Rectangle {
+  claim result.fits(@corners)
+  claim is_best_edge(:perimeter, @corners, result.edge, result.ratio(:perimeter), @corners.size)
 
-pub fn Rectangle.area(self) -> Fraction { @exact(:area) }
+  @tightest(:perimeter)
+}
+
+pub fn Rectangle.area(self) -> Fraction {
+  claim ratio_of(result).equals(@ratio(:area))
+
+  @exact(:area)
+}
 
 // The perimeter is seldom a fraction, but this always is.
-pub fn Rectangle.squared_half_perimeter(self) -> Fraction { @exact(:perimeter) }
+pub fn Rectangle.squared_half_perimeter(self) -> Fraction {
+  claim ratio_of(result).equals(@ratio(:perimeter))
+
+  @exact(:perimeter)
+}
 
 pub fn Rectangle.perimeter(self) -> F64 { 2.0 * (@base() + @height()) }
 
@@ -65,28 +83,31 @@ type Goal = height | area | perimeter
 
 // Rolls three jaws around the outline, while a fourth lies along each edge in turn.
 fn Outline.tightest(self, goal: Goal) -> Rectangle {
+  claim result.fits(@corners)
+  claim is_best_edge(goal, @corners, result.edge, result.ratio(goal), @corners.size)
+
   var best: Rectangle? = none
   var behind: Size = 0, ahead: Size = 0, opposite: Size = 0
-  for edge, origin in @corners {
+  for edge in 0..@corners.size {
+    invariant behind < @vertices.size and ahead < @vertices.size and opposite < @vertices.size
+    invariant if best is some(leader) {
+      leader.edge < edge
+        and leader.fits(@corners)
+        and is_best_edge(goal, @corners, leader.edge, leader.ratio(goal), edge)
+    } else {
+      every earlier in 0..edge { not has_length(@corners, earlier) }
+    }
+
     along = edge_of(@corners, edge)
     if along.is_zero() { continue }
 
-    back = along.negated()
-    inward = @winding.inward(along)
-    behind = @roll_jaw(behind, back)
+    behind = @roll_jaw(behind, along.negated())
     ahead = @roll_jaw(ahead, along)
-    opposite = @roll_jaw(opposite, inward)
-    candidate = Rectangle {
-      edge,
-      behind: @contact(behind, back),
-      ahead: @contact(ahead, along),
-      opposite: @contact(opposite, inward),
-      along,
-      inward,
-      origin,
-      reach_behind: back.dot(origin.to(@vertices[behind])),
-      reach_ahead: along.dot(origin.to(@vertices[ahead])),
-      reach_inward: inward.dot(origin.to(@vertices[opposite])),
+    opposite = @roll_jaw(opposite, @winding.inward(along))
+    candidate = @rectangle_on(edge, behind, ahead, opposite)
+    proof score_is_measure(goal, @corners, candidate)
+    proof if best is some(rival) {
+      better_stays_best(goal, @corners, rival.edge, rival.ratio(goal), edge)
     }
 
     if best is some(rival) and not candidate.beats(rival, goal) { continue }
@@ -96,16 +117,54 @@ fn Outline.tightest(self, goal: Goal) -> Rectangle {
   best else panic("an outline has an edge with some length")
 }
 
+// Returns the rectangle that stands on an edge and reaches to three vertices.
+fn Outline.rectangle_on(self, edge: Size, behind: Size, ahead: Size, opposite: Size) -> Rectangle {
+  proved require has_length(@corners, edge)
+  proved require @is_summit(behind, direction_of(edge_of(@corners, edge).negated()))
+  proved require @is_summit(ahead, direction_of(edge_of(@corners, edge)))
+  proved require @is_summit(opposite, direction_of(@winding.inward(edge_of(@corners, edge))))
+  claim result.edge == edge and result.fits(@corners)
+
+  origin = @corners[edge]
+  along = edge_of(@corners, edge)
+  back = along.negated()
+  inward = @winding.inward(along)
+  proof summit_is_outermost(self, behind, direction_of(back))
+  proof summit_is_outermost(self, ahead, direction_of(along))
+  proof summit_is_outermost(self, opposite, direction_of(inward))
+  proof edge_is_outermost(self, edge, direction_of(inward).negated())
+  Rectangle {
+    edge,
+    behind: @contact(behind, back),
+    ahead: @contact(ahead, along),
+    opposite: @contact(opposite, inward),
+    along,
+    inward,
+    origin,
+    reach_behind: back.dot(origin.to(@vertices[behind])),
+    reach_ahead: along.dot(origin.to(@vertices[ahead])),
+    reach_inward: inward.dot(origin.to(@vertices[opposite])),
+  }
+}
+
 fn Rectangle.beats(self, other: Rectangle, goal: Goal) -> Bool {
+  claim result == not other.ratio(goal).is_at_most(@ratio(goal))
+
   fraction.compare_ratios(@score(goal), @squared_edge(), other.score(goal), other.squared_edge())
     < 0
 }
 
-fn Rectangle.exact(self, goal: Goal) -> Fraction { Fraction(@score(goal), @squared_edge()) }
+fn Rectangle.exact(self, goal: Goal) -> Fraction {
+  claim ratio_of(result).equals(@ratio(goal))
+
+  Fraction(@score(goal), @squared_edge())
+}
 
 // Returns the squared height, the area or the squared half perimeter, times the edge's squared
 // length.
 fn Rectangle.score(self, goal: Goal) -> Numerator {
+  claim result == @ratio(goal).top
+
   base = i128(@scaled_base())
   height = i128(@reach_inward)
   match goal {
@@ -118,3 +177,30 @@ fn Rectangle.score(self, goal: Goal) -> Numerator {
 fn Rectangle.scaled_base(self) -> Int { @reach_behind + @reach_ahead }
 
 fn Rectangle.squared_edge(self) -> Int { @along.dot(@along) }
+
+// It stands on its edge, no corner is outside it, and each of its other sides touches the corner
+// that's named for it.
+spec fn Rectangle.fits(self, corners: [Point]) -> Bool {
+  along = direction_of(@along)
+  inward = direction_of(@inward)
+  has_length(corners, @edge)
+    and @origin == corners[@edge]
+    and along == aim(@origin, corners[successor(@edge, corners.size)])
+    and (inward == along.left() or inward == along.left().negated())
+    and is_outermost(corners, inward.negated(), @origin)
+    and is_stopped_by(corners, along.negated(), @behind, @origin, @reach_behind)
+    and is_stopped_by(corners, along, @ahead, @origin, @reach_ahead)
+    and is_stopped_by(corners, inward, @opposite, @origin, @reach_inward)
+}
+
+// What the rectangle's own numbers say that its measure is.
+spec fn Rectangle.ratio(self, goal: Goal) -> Ratio {
+  base = @reach_behind + @reach_ahead
+  top = match goal {
+    :height => @reach_inward * @reach_inward
+    :area => base * @reach_inward
+    :perimeter => (base + @reach_inward) * (base + @reach_inward)
+  }
+
+  Ratio { top, bottom: direction_of(@along).squared() }
+}

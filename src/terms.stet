@@ -41,6 +41,14 @@ spec data Direction { x: Int, y: Int }
 
 spec fn direction_of(vector: Vector) -> Direction { Direction { x: vector.x, y: vector.y } }
 
+spec fn aim(from: Point, to: Point) -> Direction {
+  Direction { x: to.x - from.x, y: to.y - from.y }
+}
+
+spec fn Direction.negated(self) -> Direction { Direction { x: -@x, y: -@y } }
+
+spec fn Direction.left(self) -> Direction { Direction { x: -@y, y: @x } }
+
 spec fn Direction.squared(self) -> Int { @x * @x + @y * @y }
 
 // How far a point is in a direction, times that direction's length.
@@ -70,4 +78,72 @@ spec fn reach(points: [Point], toward: Direction) -> Int {
 // A jaw that's pressed in from this direction touches the point.
 spec fn is_outermost(points: [Point], toward: Direction, point: Point) -> Bool {
   level(point, toward) == reach(points, toward)
+}
+
+// The distance between two jaws that are pressed in from opposite sides, times the direction's
+// length.
+spec fn spread(points: [Point], across: Direction) -> Int {
+  reach(points, across) + reach(points, across.negated())
+}
+
+spec data Ratio { top: Int, bottom: Int }
+
+spec fn ratio_of(exact: Fraction) -> Ratio {
+  Ratio { top: exact.numerator, bottom: exact.denominator }
+}
+
+spec fn Ratio.is_at_most(self, other: Ratio) -> Bool { @top * other.bottom <= other.top * @bottom }
+
+spec fn Ratio.equals(self, other: Ratio) -> Bool { @top * other.bottom == other.top * @bottom }
+
+// The squared height, the area or the squared half perimeter of the rectangle that just holds some
+// points, when its height runs in a given direction.
+spec fn measure(goal: Goal, points: [Point], upward: Direction) -> Ratio {
+  height = spread(points, upward)
+  base = spread(points, upward.left())
+  top = match goal {
+    :height => height * height
+    :area => base * height
+    :perimeter => (base + height) * (base + height)
+  }
+
+  Ratio { top, bottom: upward.squared() }
+}
+
+spec fn has_length(corners: [Point], edge: Int) -> Bool {
+  0 <= edge < corners.size and corners[edge] != corners[successor(edge, corners.size)]
+}
+
+spec fn across_edge(corners: [Point], edge: Int) -> Direction {
+  aim(corners[edge], corners[successor(edge, corners.size)]).left()
+}
+
+// Of the first `count` edges, none has a measure below this value, and `best` is the first to have
+// it.
+spec fn is_best_edge(goal: Goal, corners: [Point], best: Int, value: Ratio, count: Int) -> Bool {
+  has_length(corners, best)
+    and value.bottom > 0
+    and value.equals(measure(goal, corners, across_edge(corners, best)))
+    and every edge in 0..count {
+      if has_length(corners, edge) {
+        is_no_better(measure(goal, corners, across_edge(corners, edge)), value, edge < best)
+      }
+    }
+}
+
+spec fn is_no_better(rival: Ratio, value: Ratio, is_earlier: Bool) -> Bool {
+  value.is_at_most(rival) and not (is_earlier and value.equals(rival))
+}
+
+// No corner is farther in a direction than the named one, which is this far beyond the origin.
+spec fn is_stopped_by(
+  corners: [Point],
+  toward: Direction,
+  corner: Int,
+  origin: Point,
+  distance: Int,
+) -> Bool {
+  0 <= corner < corners.size
+    and is_outermost(corners, toward, corners[corner])
+    and level(corners[corner], toward) - level(origin, toward) == distance
 }

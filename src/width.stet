@@ -20,11 +20,32 @@ pub fn Width.length(self) -> F64 { @squared.to_float().sqrt() }
 // Returns the least distance between parallel lines that have the outline between them. A tie goes
 // to the earliest edge.
 pub fn Outline.width(self) -> Width {
+  claim result.fits(@corners)
+  claim is_best_edge(:height, @corners, result.edge, ratio_of(result.squared), @corners.size)
+
   lowest = @tightest(:height)
+  proof reduced_is_best(
+    :height,
+    @corners,
+    lowest.edge,
+    lowest.ratio(:height),
+    ratio_of(lowest.exact(:height)),
+  )
   Width {
     edge: lowest.edge,
     opposite: lowest.opposite,
     direction: lowest.inward,
     squared: lowest.exact(:height),
   }
+}
+
+// The direction is square to the edge, and no corner is beyond the edge's jaw or the opposite
+// one's.
+spec fn Width.fits(self, corners: [Point]) -> Bool {
+  inward = direction_of(@direction)
+  has_length(corners, @edge)
+    and @opposite < corners.size
+    and (inward == across_edge(corners, @edge) or inward == across_edge(corners, @edge).negated())
+    and is_outermost(corners, inward.negated(), corners[@edge])
+    and is_outermost(corners, inward, corners[@opposite])
 }
