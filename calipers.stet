@@ -7,7 +7,13 @@
 pub module
 
 part src/outline, src/jaw, src/diameter, src/rectangle, src/width, src/slot
-part src/terms, proofs/convexity, proofs/jaw, proofs/diameter, proofs/rectangle
+part src/terms
+part proofs/convexity
+part proofs/jaw
+part proofs/diameter
+part proofs/rectangle
+part proofs/wedge
+part proofs/tilt
 
 import ./src/fraction
 import ./src/plane { Winding, after, before, edge_of }

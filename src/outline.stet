@@ -17,6 +17,7 @@ pub type Outline {
   claim encloses(@corners, @winding, @corners)
   claim @vertices.size >= 3 and are_vertices(@corners, @turns, @vertices)
   claim every at in 0..@vertices.size { turns_inward(@vertices, @winding, at) }
+  claim splits_into_sides(@corners, @turns)
   claim encloses(@vertices, @winding, @corners)
 
 pub type Refusal =

@@ -23,11 +23,13 @@ pub type Rectangle {
   reach_ahead: Int,
   reach_inward: Int,
 }
+  claim @reach_behind >= 0 and @reach_ahead >= 0 and @reach_inward >= 0
 
 // Returns the enclosing rectangle of least area. A tie goes to the earliest edge.
 pub fn Outline.least_area_rectangle(self) -> Rectangle {
   claim result.fits(@corners)
   claim is_best_edge(:area, @corners, result.edge, result.ratio(:area), @corners.size)
+  claim is_least(:area, @corners, result.ratio(:area))
 
   @tightest(:area)
 }
@@ -36,6 +38,7 @@ pub fn Outline.least_area_rectangle(self) -> Rectangle {
 pub fn Outline.least_perimeter_rectangle(self) -> Rectangle {
   claim result.fits(@corners)
   claim is_best_edge(:perimeter, @corners, result.edge, result.ratio(:perimeter), @corners.size)
+  claim is_least(:perimeter, @corners, result.ratio(:perimeter))
 
   @tightest(:perimeter)
 }
@@ -85,6 +88,7 @@ type Goal = height | area | perimeter
 fn Outline.tightest(self, goal: Goal) -> Rectangle {
   claim result.fits(@corners)
   claim is_best_edge(goal, @corners, result.edge, result.ratio(goal), @corners.size)
+  claim is_least(goal, @corners, result.ratio(goal))
 
   var best: Rectangle? = none
   var behind: Size = 0, ahead: Size = 0, opposite: Size = 0
@@ -114,7 +118,9 @@ fn Outline.tightest(self, goal: Goal) -> Rectangle {
     best = candidate
   }
 
-  best else panic("an outline has an edge with some length")
+  winner = best else panic("an outline has an edge with some length")
+  proof best_edge_is_least(self, goal, winner.edge, winner.ratio(goal))
+  winner
 }
 
 // Returns the rectangle that stands on an edge and reaches to three vertices.
@@ -133,6 +139,9 @@ fn Outline.rectangle_on(self, edge: Size, behind: Size, ahead: Size, opposite: S
   proof summit_is_outermost(self, ahead, direction_of(along))
   proof summit_is_outermost(self, opposite, direction_of(inward))
   proof edge_is_outermost(self, edge, direction_of(inward).negated())
+  proof is_within_reach(@corners, edge, direction_of(back))
+  proof is_within_reach(@corners, edge, direction_of(along))
+  proof is_within_reach(@corners, edge, direction_of(inward))
   Rectangle {
     edge,
     behind: @contact(behind, back),

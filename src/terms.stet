@@ -110,6 +110,13 @@ spec fn measure(goal: Goal, points: [Point], upward: Direction) -> Ratio {
   Ratio { top, bottom: upward.squared() }
 }
 
+// No direction at all has a measure below this value.
+spec fn is_least(goal: Goal, points: [Point], value: Ratio) -> Bool {
+  every upward: Direction {
+    if upward.x != 0 or upward.y != 0 { value.is_at_most(measure(goal, points, upward)) }
+  }
+}
+
 spec fn has_length(corners: [Point], edge: Int) -> Bool {
   0 <= edge < corners.size and corners[edge] != corners[successor(edge, corners.size)]
 }

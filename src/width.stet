@@ -22,21 +22,13 @@ pub fn Width.length(self) -> F64 { @squared.to_float().sqrt() }
 pub fn Outline.width(self) -> Width {
   claim result.fits(@corners)
   claim is_best_edge(:height, @corners, result.edge, ratio_of(result.squared), @corners.size)
+  claim is_least(:height, @corners, ratio_of(result.squared))
 
   lowest = @tightest(:height)
-  proof reduced_is_best(
-    :height,
-    @corners,
-    lowest.edge,
-    lowest.ratio(:height),
-    ratio_of(lowest.exact(:height)),
-  )
-  Width {
-    edge: lowest.edge,
-    opposite: lowest.opposite,
-    direction: lowest.inward,
-    squared: lowest.exact(:height),
-  }
+  squared = lowest.exact(:height)
+  proof reduced_is_best(:height, @corners, lowest.edge, lowest.ratio(:height), ratio_of(squared))
+  proof best_edge_is_least(self, :height, lowest.edge, ratio_of(squared))
+  Width { edge: lowest.edge, opposite: lowest.opposite, direction: lowest.inward, squared }
 }
 
 // The direction is square to the edge, and no corner is beyond the edge's jaw or the opposite
