@@ -18,6 +18,13 @@ spec fn Outline.is_first_summit(self, at: Int, toward: Direction) -> Bool {
   @is_summit(at, toward) and level(@vertex_before(at), toward) < level(@vertices[at], toward)
 }
 
+// How much farther a jaw could advance from this vertex.
+spec fn Outline.headroom(self, at: Int, toward: Direction) -> Int {
+  claim result >= 0
+
+  if 0 <= at < @vertices.size { reach(@vertices, toward) - level(@vertices[at], toward) } else { 0 }
+}
+
 proof fn below_summit(
   winding: Winding,
   toward: Direction,

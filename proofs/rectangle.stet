@@ -88,3 +88,19 @@ proof fn reduced_is_best(goal: Goal, corners: [Point], best: Int, value: Ratio, 
     order_chains(reduced, value, measure(goal, corners, across_edge(corners, edge)))
   }
 }
+
+proof fn triangle_is_bounded(winding: Winding, a: Point, b: Point, c: Point) {
+  claim depth(winding, a, b, c) <= max_twice_area
+
+  term_is_bounded(a.x, b.y - c.y)
+  term_is_bounded(b.x, c.y - a.y)
+  term_is_bounded(c.x, a.y - b.y)
+}
+
+proof fn term_is_bounded(x: Coordinate, rise: Int) {
+  claim max(x * rise, -x * rise) <= max_coordinate * max(rise, -rise)
+}
+
+proof fn product_is_small(a: Vector, b: Vector) {
+  claim a.x * b.x + a.y * b.y <= 2 * max_twice_area
+}

@@ -15,6 +15,8 @@ pub fn Diameter.length(self) -> F64 { F64(@squared).sqrt() }
 
 // Returns the farthest pair of corners. Of several, it's the pair with the lowest numbers.
 pub fn Outline.diameter(self) -> Diameter {
+  claim never panics
+  claim terminates
   claim result.is_between_corners(@corners)
   claim every a in @corners {
     every b in @corners { squared_distance(a, b) <= result.squared }

@@ -11,11 +11,18 @@ fn Outline.roll_jaw(self, from: Size, direction: Vector) -> Size {
   claim @is_first_summit(result, direction_of(direction))
 
   var at = from
-  while direction.dot(@side_from(at)) > 0 { at = after(at, @vertices.size) }
+  while direction.dot(@side_from(at)) > 0 {
+    invariant at < @vertices.size
+    decreases @headroom(at, direction_of(direction))
+
+    at = after(at, @vertices.size)
+  }
+
   while direction.dot(@side_to(at)) < 0 {
     invariant at < @vertices.size
       and level(@vertex_after(at), direction_of(direction))
         <= level(@vertices[at], direction_of(direction))
+    decreases @headroom(at, direction_of(direction))
 
     at = before(at, @vertices.size)
   }

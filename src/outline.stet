@@ -45,6 +45,8 @@ Refusal is Shown {
 // before it, or lie in the middle of a side. If there are several dents or spikes, the first is
 // named.
 pub fn Outline.new(take corners: List<Point>) -> Outline fails Refusal {
+  claim never panics
+  claim terminates
   claim if succeeds { result.corners == old corners }
 
   turns = turning_corners(corners)

@@ -62,4 +62,9 @@ pub fn before(at: Int, size: Int) -> Int {
 }
 
 // Returns the vector from one point of a closed path to the next.
-pub fn edge_of(path: [Point], at: Int) -> Vector { path[at].to(path[after(at, path.size)]) }
+pub fn edge_of(path: [Point], at: Int) -> Vector {
+  require 0 <= at < path.size
+  claim never panics
+
+  path[at].to(path[after(at, path.size)])
+}

@@ -2,6 +2,9 @@
 
 part of calipers
 
+// Twice the area of the largest triangle.
+const max_twice_area = 4 * max_coordinate * max_coordinate
+
 // A rectangle that encloses an outline, and stands on one of its edges.
 pub type Rectangle {
   pub readonly edge: Size,
@@ -23,10 +26,18 @@ pub type Rectangle {
   reach_ahead: Int,
   reach_inward: Int,
 }
-  claim @reach_behind >= 0 and @reach_ahead >= 0 and @reach_inward >= 0
+  claim @along.x != 0 or @along.y != 0
+
+  // These bounds keep the squared half perimeter within an i128.
+  claim @reach_behind >= 0
+    and @reach_ahead >= 0
+    and @reach_behind + @reach_ahead <= 2 * max_twice_area
+  claim 0 <= @reach_inward <= max_twice_area
 
 // Returns the enclosing rectangle of least area. A tie goes to the earliest edge.
 pub fn Outline.least_area_rectangle(self) -> Rectangle {
+  claim never panics
+  claim terminates
   claim result.fits(@corners)
   claim is_best_edge(:area, @corners, result.edge, result.ratio(:area), @corners.size)
   claim is_least(:area, @corners, result.ratio(:area))
@@ -36,6 +47,8 @@ pub fn Outline.least_area_rectangle(self) -> Rectangle {
 
 // Returns the enclosing rectangle of least perimeter. A tie goes to the earliest edge.
 pub fn Outline.least_perimeter_rectangle(self) -> Rectangle {
+  claim never panics
+  claim terminates
   claim result.fits(@corners)
   claim is_best_edge(:perimeter, @corners, result.edge, result.ratio(:perimeter), @corners.size)
   claim is_least(:perimeter, @corners, result.ratio(:perimeter))
@@ -44,6 +57,8 @@ pub fn Outline.least_perimeter_rectangle(self) -> Rectangle {
 }
 
 pub fn Rectangle.area(self) -> Fraction {
+  claim never panics
+  claim terminates
   claim ratio_of(result).equals(@ratio(:area))
 
   @exact(:area)
@@ -51,6 +66,8 @@ pub fn Rectangle.area(self) -> Fraction {
 
 // The perimeter is seldom a fraction, but this always is.
 pub fn Rectangle.squared_half_perimeter(self) -> Fraction {
+  claim never panics
+  claim terminates
   claim ratio_of(result).equals(@ratio(:perimeter))
 
   @exact(:perimeter)
@@ -118,6 +135,7 @@ fn Outline.tightest(self, goal: Goal) -> Rectangle {
     best = candidate
   }
 
+  prove is_side(@corners, @turns[0], @turns[1]) and has_length(@corners, @turns[0])
   winner = best else panic("an outline has an edge with some length")
   proof best_edge_is_least(self, goal, winner.edge, winner.ratio(goal))
   winner
@@ -142,6 +160,13 @@ fn Outline.rectangle_on(self, edge: Size, behind: Size, ahead: Size, opposite: S
   proof is_within_reach(@corners, edge, direction_of(back))
   proof is_within_reach(@corners, edge, direction_of(along))
   proof is_within_reach(@corners, edge, direction_of(inward))
+  proof triangle_is_bounded(
+    @winding,
+    origin,
+    @corners[successor(edge, @corners.size)],
+    @vertices[opposite],
+  )
+  proof product_is_small(along, @vertices[behind].to(@vertices[ahead]))
   Rectangle {
     edge,
     behind: @contact(behind, back),

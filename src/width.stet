@@ -20,6 +20,8 @@ pub fn Width.length(self) -> F64 { @squared.to_float().sqrt() }
 // Returns the least distance between parallel lines that have the outline between them. A tie goes
 // to the earliest edge.
 pub fn Outline.width(self) -> Width {
+  claim never panics
+  claim terminates
   claim result.fits(@corners)
   claim is_best_edge(:height, @corners, result.edge, ratio_of(result.squared), @corners.size)
   claim is_least(:height, @corners, ratio_of(result.squared))
