@@ -49,12 +49,9 @@ proof fn triple_is_ordered(vertices: [Point], winding: Winding, i: Int, j: Int, 
     triple_is_ordered(vertices, winding, j, k - 1, k)
     four_in_order(winding, vertices[j], vertices[k - 1], vertices[k], vertices[0], vertices[i])
   } else if i < j - 1 {
-    fan_is_ordered(vertices, winding, j - 1, j)
     triple_is_ordered(vertices, winding, i, j - 1, j)
     triple_is_ordered(vertices, winding, j - 1, j, k)
     four_in_order(winding, vertices[j], vertices[k], vertices[0], vertices[i], vertices[j - 1])
-  } else {
-    prove turns_inward(vertices, winding, j)
   }
 }
 
@@ -69,6 +66,7 @@ proof fn vertex_is_inside(vertices: [Point], winding: Winding, side: Int, at: In
   } else if at < side {
     triple_is_ordered(vertices, winding, at, side, side + 1)
   } else if at > side + 1 {
+    // The vertex comes after the side.
     triple_is_ordered(vertices, winding, side, side + 1, at)
   }
 }
@@ -121,7 +119,6 @@ proof fn straight_run(corners: [Point], heading: Vector, from: Int, to: Int) {
   claim keeps_to(heading, corners[from], corners[to])
 
   if from != to {
-    prove edge_keeps_to(heading, corners, from)
     straight_run(corners, heading, successor(from, corners.size), to)
   }
 }
@@ -136,7 +133,6 @@ proof fn crosses_alike(heading: Vector, from: Point, to: Point, x: Int, y: Int) 
   dy = to.y - from.y
   scale = heading.x * heading.x + heading.y * heading.y
   share = heading.x * dx + heading.y * dy
-  prove scale > 0
   prove scale * dx == share * heading.x
   prove scale * dy == share * heading.y
   prove from == to or share > 0
@@ -147,7 +143,6 @@ proof fn headings_agree(first: Vector, from: Point, to: Point, a: Point, b: Poin
   require first.x != 0 or first.y != 0, a != b, keeps_to(first, a, b), keeps_to(first, from, to)
   claim keeps_to(a.to(b), from, to)
 
-  crosses_alike(first, a, b, to.x - from.x, to.y - from.y)
   crosses_alike(first, a, b, from.y - to.y, to.x - from.x)
 }
 
@@ -170,10 +165,7 @@ proof fn last_side_wraps(corners: [Point], start: Int, last: Int, end: Int) {
   require every edge in 0..end { edge_keeps_to(edge_of(corners, last), corners, edge) }
   claim is_side(corners, start, end)
 
-  prove start <= last
-  prove edge_keeps_to(edge_of(corners, start), corners, last)
   prove every edge in 0..end { edge_keeps_to(edge_of(corners, start), corners, edge) } by {
-    prove edge_keeps_to(edge_of(corners, last), corners, edge)
     headings_agree(
       edge_of(corners, last),
       corners[edge],
@@ -231,7 +223,6 @@ proof fn edge_lies_along_side(corners: [Point], start: Int, end: Int, edge: Int)
 
   straight_run(corners, edge_of(corners, start), start, edge)
   straight_run(corners, edge_of(corners, start), edge, end)
-  prove edge_keeps_to(edge_of(corners, start), corners, edge)
 }
 
 // A point on a side is inside any line that both its ends are.
@@ -297,6 +288,8 @@ proof fn checks_suffice(corners: [Point], turns: [Size], vertices: [Point], wind
     end = successor(side, count)
     edge_lies_along_side(corners, turns[side], turns[end], edge)
     vertex_is_inside(vertices, winding, line, side)
+
+    // The other end of the corner's side is inside the line too.
     vertex_is_inside(vertices, winding, line, end)
     stays_inside(
       winding,
@@ -318,8 +311,9 @@ proof fn checks_suffice(corners: [Point], turns: [Size], vertices: [Point], wind
     side_is_found(turns, corners.size, edge, 0)
     side = side_of(turns, edge, 0)
     end = successor(side, count)
+
+    // The edge is on the same line as its side.
     edge_lies_along_side(corners, turns[side], turns[end], edge)
-    prove turns_inward(vertices, winding, side)
     shares_line(
       winding,
       edge_of(corners, turns[side]),

@@ -36,11 +36,6 @@ proof fn rising_ends_meet(
   claim b == d
 
   aside = toward.x * (d.y - b.y) - toward.y * (d.x - b.x)
-  prove toward.squared() > 0
-  prove toward.squared() * depth(:counterclockwise, a, b, d)
-    == (level(b, toward) - level(a, toward)) * aside
-  prove toward.squared() * depth(:counterclockwise, c, d, b)
-    == (level(c, toward) - level(d, toward)) * aside
   signs_match(
     toward.squared(),
     depth(:counterclockwise, a, b, d),
@@ -53,22 +48,14 @@ proof fn rising_ends_meet(
     level(d, toward) - level(c, toward),
     aside,
   )
-  prove aside == 0
-  prove toward.squared() * (d.x - b.x) == 0
-  prove toward.squared() * (d.y - b.y) == 0
 }
 
 proof fn first_summit_is_unique(outline: Outline, toward: Direction, at: Int, other: Int) {
   require outline.is_first_summit(at, toward), outline.is_first_summit(other, toward)
   claim outline.vertices[at] == outline.vertices[other]
 
-  count = outline.vertices.size
   summit_is_outermost(outline, at, toward)
   summit_is_outermost(outline, other, toward)
-  prove successor(predecessor(at, count), count) == at
-    and successor(predecessor(other, count), count) == other
-  prove outline.vertices[at] == outline.corners[outline.turns[at]]
-  prove outline.vertices[other] == outline.corners[outline.turns[other]]
   rising_ends_meet(
     outline.winding,
     toward,
@@ -99,12 +86,6 @@ proof fn beyond_is_farther(a: Point, b: Point, other: Point) {
   claim if other != b and level(other, aim(a, b)) >= level(b, aim(a, b)) {
     squared_distance(a, other) > squared_distance(a, b)
   }
-
-  prove squared_distance(a, other)
-    == squared_distance(a, b)
-      + squared_distance(b, other)
-      + 2 * (level(other, aim(a, b)) - level(b, aim(a, b)))
-  prove other == b or squared_distance(b, other) > 0
 }
 
 // Neither neighbor of a vertex is farther from the point.
@@ -152,12 +133,7 @@ proof fn far_end_is_opposite(outline: Outline, side: Int, at: Int) {
 
   start = outline.vertices[side]
   far = outline.vertices[at]
-  prove turns_inward(outline.vertices, outline.winding, side)
-    and turns_inward(outline.vertices, outline.winding, at)
-  prove start != outline.vertex_after(side)
-  prove far != outline.vertex_after(at) and far != outline.vertex_before(at)
   depth_is_level(outline, side, far, outline.vertex_after(at))
-  depth_is_level(outline, side, far, outline.vertex_before(at))
   beyond_is_farther(start, far, outline.vertex_before(at))
   beyond_is_farther(start, far, outline.vertex_after(at))
   beyond_is_farther(far, start, outline.vertex_after(side))
@@ -193,11 +169,10 @@ proof fn vertices_are_covered(outline: Outline, limit: Int, a: Int, b: Int) {
     vertices_are_covered(outline, limit, b, successor(a, count))
   } else if level(outline.vertex_after(b), outline.into_side(a))
       <= level(end, outline.into_side(a)) {
+    // As the jaws turn, the side that starts at a is the first to lie along one.
     far_end_is_opposite(outline, a, b)
-    prove outline.is_covered(a, limit)
   } else {
     far_end_is_opposite(outline, b, a)
-    prove outline.is_covered(b, limit)
   }
 }
 

@@ -50,9 +50,6 @@ proof fn summit_is_outermost(outline: Outline, at: Int, toward: Direction) {
 
   farthest = outline.corners[peak(outline.corners, toward, outline.corners.size)]
   previous = predecessor(at, outline.vertices.size)
-  prove successor(previous, outline.vertices.size) == at
-  prove turns_inward(outline.vertices, outline.winding, at)
-  prove outline.vertices[at] == outline.corners[outline.turns[at]]
   below_summit(
     outline.winding,
     toward,
@@ -91,9 +88,6 @@ proof fn level_side_has_start(outline: Outline, at: Int, toward: Direction) {
 
   previous = predecessor(at, outline.vertices.size)
   summit_is_outermost(outline, at, toward)
-  prove outline.vertex_before(previous)
-    == outline.corners[outline.turns[predecessor(previous, outline.vertices.size)]]
-  prove turns_inward(outline.vertices, outline.winding, previous)
   level_points_are_in_line(
     outline.winding,
     toward,

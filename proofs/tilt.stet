@@ -22,12 +22,6 @@ spec fn is_edge_minimum(goal: Goal, corners: [Point], value: Ratio) -> Bool {
 proof fn measure_is_symmetric(goal: Goal, corners: [Point], upward: Direction) {
   claim measure(goal, corners, upward.negated()) == measure(goal, corners, upward)
   claim goal is :height or measure(goal, corners, upward.left()) == measure(goal, corners, upward)
-
-  prove upward.negated().negated() == upward and upward.left().left() == upward.negated()
-  prove upward.negated().left() == upward.left().negated()
-    and upward.left().negated().negated() == upward.left()
-  prove spread(corners, upward.negated()) == spread(corners, upward)
-  prove spread(corners, upward.negated().left()) == spread(corners, upward.left())
 }
 
 spec fn Outline.jaw_wedge(self, toward: Direction) -> Wedge { @wedge_at(@first_summit(toward)) }
@@ -73,6 +67,8 @@ proof fn two_jaws(outline: Outline, goal: Goal, value: Ratio, toward: Direction)
   wedge_rotates(outline.winding, far, toward.negated())
   prove toward.negated().negated() == toward
   overlap_is_inside(outline.winding, near, far.negated(), toward)
+
+  // Both jaws are steady in the overlap.
   stays_steady(outline.corners, outline.winding, near, wedge)
   stays_steady(outline.corners, outline.winding, far, wedge.negated())
   measure_is_symmetric(goal, outline.corners, far.from)
@@ -91,12 +87,10 @@ proof fn spread_blends(
     == inner.blend(winding, toward, spread(corners, inner.from), spread(corners, inner.to))
   claim spread(corners, inner.from) >= 0 and spread(corners, inner.to) >= 0
 
-  stays_steady(corners, winding, wedge, inner)
   stays_steady(corners, winding, wedge.negated(), inner.negated())
   reach_blends(corners, winding, inner, toward)
   reach_blends(corners, winding, inner.negated(), toward.negated())
   is_within_reach(corners, inner.pivot(corners), inner.from.negated())
-  is_within_reach(corners, inner.pivot(corners), inner.to.negated())
 }
 
 // Each measure is a product of two lengths, which have these values in some direction.
@@ -109,11 +103,6 @@ spec fn Factors.over(self, toward: Direction) -> Ratio {
 proof fn sum_exceeds_root(a: Int, b: Int, root: Int) {
   require a >= 0, b >= 0, a * b >= root * root
   claim a + b >= 2 * root
-
-  prove (a - b) * (a - b) >= 0
-  prove (a + b) * (a + b) >= 4 * root * root
-
-  if a + b < 2 * root { prove (a + b) * (a + b) < (2 * root) * (2 * root) }
 }
 
 proof fn mixed_product_is_bounded(value: Ratio, wedge: Wedge, start: Factors, end: Factors) {
@@ -127,10 +116,8 @@ proof fn mixed_product_is_bounded(value: Ratio, wedge: Wedge, start: Factors, en
   cross = sweep(:counterclockwise, wedge.from, wedge.to)
   least_start = value.top * wedge.from.squared()
   least_end = value.top * wedge.to.squared()
-  prove least_start >= 0 and least_end >= 0
   prove least_start * least_end
     == (value.top * dot) * (value.top * dot) + (value.top * cross) * (value.top * cross)
-  prove (value.top * cross) * (value.top * cross) >= 0
   product_grows(
     least_start,
     least_end,
@@ -168,8 +155,6 @@ proof fn product_is_bounded(
   b = sweep(winding, wedge.from, toward)
   dot = wedge.from.x * wedge.to.x + wedge.from.y * wedge.to.y
   mixed_product_is_bounded(value, wedge, start, end)
-  prove whole * whole * toward.squared()
-    == a * a * wedge.from.squared() + 2 * a * b * dot + b * b * wedge.to.squared()
   blend_is_bounded(
     value,
     whole,
@@ -214,13 +199,7 @@ proof fn blend_is_bounded(
   claim value.top * squared <= inside.first * inside.second * value.bottom
 
   margin = inside.first * inside.second * value.bottom - value.top * squared
-  prove (whole * inside.first) * (whole * inside.second)
-    == (a * start.first + b * end.first) * (a * start.second + b * end.second)
   prove whole * whole * margin == a * a * start_margin + a * b * mixed_margin + b * b * end_margin
-  mul_nonnegative(a * a, start_margin)
-  mul_nonnegative(a * b, mixed_margin)
-  mul_nonnegative(b * b, end_margin)
-  prove whole * whole * margin >= 0
 }
 
 spec fn factors(goal: Goal, corners: [Point], upward: Direction) -> Factors {
@@ -272,10 +251,9 @@ proof fn factors_blend(
   spec start = factors(goal, corners, wedge.from)
   spec end = factors(goal, corners, wedge.to)
   spec inside = factors(goal, corners, upward)
-  claim wedge.blends(winding, upward, start.first, end.first, inside.first) by { cases goal }
-  claim wedge.blends(winding, upward, start.second, end.second, inside.second) by { cases goal }
+  claim wedge.blends(winding, upward, start.first, end.first, inside.first)
+  claim wedge.blends(winding, upward, start.second, end.second, inside.second)
 
-  prove sweep(winding, wedge.from.left(), wedge.to.left()) == sweep(winding, wedge.from, wedge.to)
   prove sweep(winding, upward.left(), wedge.to.left()) == sweep(winding, upward, wedge.to)
   prove sweep(winding, wedge.from.left(), upward.left()) == sweep(winding, wedge.from, upward)
 }
@@ -296,7 +274,6 @@ proof fn tilt_is_no_better(outline: Outline, goal: Goal, value: Ratio, upward: D
   if goal is not :height {
     two_jaws(outline, goal, value, upward.left().negated())
     wedge_rotates(winding, sideways, upward.left().negated())
-    prove upward.left().negated().left() == upward
     overlap_is_inside(winding, upright, sideways.left(), upward)
     measure_is_symmetric(goal, corners, sideways.from)
     measure_is_symmetric(goal, corners, sideways.to)
@@ -322,7 +299,6 @@ proof fn best_edge_is_least(outline: Outline, goal: Goal, best: Int, value: Rati
   require is_best_edge(goal, outline.corners, best, value, outline.corners.size), value.top >= 0
   claim is_least(goal, outline.corners, value)
 
-  prove is_edge_minimum(goal, outline.corners, value)
   prove every upward: Direction {
     if upward.x != 0 or upward.y != 0 { value.is_at_most(measure(goal, outline.corners, upward)) }
   } by {

@@ -61,8 +61,6 @@ proof fn earlier_end_is_inside(winding: Winding, a: Wedge, b: Wedge, toward: Dir
   if sweep(winding, a.from, b.from) >= 0 {
     later_start_is_inside(winding, a, b, toward)
     turns_relate(winding, a.from, b.from, b.to, a.to)
-  } else {
-    later_start_is_inside(winding, b, a, toward)
   }
 }
 
@@ -72,8 +70,12 @@ proof fn overlap_is_inside(winding: Winding, a: Wedge, b: Wedge, toward: Directi
   claim a.contains(winding, a.overlap(winding, b)) and b.contains(winding, a.overlap(winding, b))
 
   later_start_is_inside(winding, a, b, toward)
-  later_start_is_inside(winding, b, a, toward)
   earlier_end_is_inside(winding, a, b, toward)
+
+  // Either wedge may be the one that starts later.
+  later_start_is_inside(winding, b, a, toward)
+
+  // Either may be the one that ends earlier.
   earlier_end_is_inside(winding, b, a, toward)
 }
 
@@ -105,10 +107,6 @@ proof fn shared_corner_is_steady(corners: [Point], wedge: Wedge, corner: Int) {
   require is_outermost(corners, wedge.from, corners[corner]),
     is_outermost(corners, wedge.to, corners[corner])
   claim is_steady(corners, wedge)
-
-  is_within_reach(corners, corner, wedge.middle())
-  is_within_reach(corners, wedge.pivot(corners), wedge.from)
-  is_within_reach(corners, wedge.pivot(corners), wedge.to)
 }
 
 proof fn level_blends(winding: Winding, wedge: Wedge, toward: Direction, point: Point) {
@@ -124,9 +122,6 @@ proof fn reach_blends(corners: [Point], winding: Winding, wedge: Wedge, toward: 
 
   farthest = peak(corners, toward, corners.size)
   pivot = wedge.pivot(corners)
-  is_within_reach(corners, farthest, wedge.from)
-  is_within_reach(corners, farthest, wedge.to)
-  is_within_reach(corners, pivot, toward)
   level_blends(winding, wedge, toward, corners[farthest])
   level_blends(winding, wedge, toward, corners[pivot])
   mul_monotonic(
@@ -174,8 +169,6 @@ proof fn side_is_like_edge(outline: Outline, side: Int, toward: Direction) {
   start = outline.turns[side]
   end = outline.turns[successor(side, outline.turns.size)]
   heading = edge_of(outline.corners, start)
-  prove is_side(outline.corners, start, end)
-  prove turns_inward(outline.vertices, outline.winding, side)
   edge_is_outermost(outline, start, outward)
   straight_run(outline.corners, heading, start, end)
   crosses_alike(heading, outline.vertices[side], outline.vertex_after(side), -toward.y, toward.x)
@@ -188,12 +181,9 @@ proof fn summit_has_wedge(outline: Outline, at: Int, toward: Direction) {
 
   wedge = outline.wedge_at(at)
   previous = predecessor(at, outline.vertices.size)
-  prove outline.vertex_after(previous) == outline.vertices[at]
   side_is_like_edge(outline, previous, toward)
   side_is_like_edge(outline, previous, wedge.to)
   side_is_like_edge(outline, at, toward)
-  is_within_reach(outline.corners, outline.turns[previous], wedge.to)
-  prove turns_inward(outline.vertices, outline.winding, at)
   level_points_are_in_line(
     outline.winding,
     wedge.to,
@@ -201,6 +191,5 @@ proof fn summit_has_wedge(outline: Outline, at: Int, toward: Direction) {
     outline.vertices[at],
     outline.vertex_after(at),
   )
-  prove sweep(outline.winding, wedge.from, wedge.to) > 0
   shared_corner_is_steady(outline.corners, wedge, outline.turns[at])
 }

@@ -19,11 +19,9 @@ pub fn Fraction.new(numerator: Numerator, denominator: Denominator = 1) -> Fract
 
   common = denominator.gcd(Int(numerator % denominator))
   prove denominator == denominator / common * common
-  prove numerator % denominator == numerator % denominator / common * common
   prove numerator
     == (numerator / denominator * (denominator / common) + numerator % denominator / common)
       * common
-  prove numerator == numerator / common * common
   Fraction { numerator: numerator / common, denominator: denominator / common }
 }
 

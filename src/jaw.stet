@@ -12,7 +12,6 @@ fn Outline.roll_jaw(self, from: Size, direction: Vector) -> Size {
 
   var at = from
   while direction.dot(@side_from(at)) > 0 {
-    invariant at < @vertices.size
     decreases @headroom(at, direction_of(direction))
 
     at = after(at, @vertices.size)

@@ -55,15 +55,12 @@ pub fn Outline.new(take corners: List<Point>) -> Outline fails Refusal {
 
   winding = winding_of(vertices)
   for at, corner in turns {
-    invariant every done in 0..at { turns_inward(vertices, winding, done) }
-
     turn = turn_at(vertices, winding, at)
     if turn < 0 { fail :dent(corner) }
     if turn == 0 { fail :spike(corner) }
   }
 
   if not winds_once(vertices, winding) { fail :winds_more_than_once }
-  prove turns_inward(vertices, winding, 0)
   proof checks_suffice(corners, turns, vertices, winding)
   Outline { corners, turns, vertices, winding }
 }
@@ -104,10 +101,6 @@ fn last_edge_with_length(corners: [Point]) -> Size? {
   claim if result is some(last) { is_last_with_length(corners, last) }
 
   for corner in reverse 0..corners.size {
-    invariant every later in corner..corners.size {
-      corners[later] == corners[successor(later, corners.size)]
-    }
-
     if not edge_of(corners, corner).is_zero() { return corner }
   }
 
@@ -145,8 +138,6 @@ fn winds_once(vertices: [Point], winding: Winding) -> Bool {
   claim if result { fans_out(vertices, winding, vertices.size) }
 
   for at in 2..vertices.size {
-    invariant fans_out(vertices, winding, at)
-
     sight = vertices[0].to(vertices[at])
     if winding.turn(vertices[0].to(vertices[at - 1]), sight) <= 0 { return false }
     if winding.turn(vertices[0].to(vertices[1]), sight) <= 0 { return false }

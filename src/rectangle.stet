@@ -110,7 +110,6 @@ fn Outline.tightest(self, goal: Goal) -> Rectangle {
   var best: Rectangle? = none
   var behind: Size = 0, ahead: Size = 0, opposite: Size = 0
   for edge in 0..@corners.size {
-    invariant behind < @vertices.size and ahead < @vertices.size and opposite < @vertices.size
     invariant if best is some(leader) {
       leader.edge < edge
         and leader.fits(@corners)
@@ -135,7 +134,6 @@ fn Outline.tightest(self, goal: Goal) -> Rectangle {
     best = candidate
   }
 
-  prove is_side(@corners, @turns[0], @turns[1]) and has_length(@corners, @turns[0])
   winner = best else panic("an outline has an edge with some length")
   proof best_edge_is_least(self, goal, winner.edge, winner.ratio(goal))
   winner
@@ -166,6 +164,10 @@ fn Outline.rectangle_on(self, edge: Size, behind: Size, ahead: Size, opposite: S
     @corners[successor(edge, @corners.size)],
     @vertices[opposite],
   )
+
+  // The height is that triangle's.
+  prove inward.dot(origin.to(@vertices[opposite]))
+    == depth(@winding, origin, @corners[successor(edge, @corners.size)], @vertices[opposite])
   proof product_is_small(along, @vertices[behind].to(@vertices[ahead]))
   Rectangle {
     edge,

@@ -27,10 +27,12 @@ pub fn Outline.width(self) -> Width {
   claim is_least(:height, @corners, ratio_of(result.squared))
 
   lowest = @tightest(:height)
-  squared = lowest.exact(:height)
-  proof reduced_is_best(:height, @corners, lowest.edge, lowest.ratio(:height), ratio_of(squared))
-  proof best_edge_is_least(self, :height, lowest.edge, ratio_of(squared))
-  Width { edge: lowest.edge, opposite: lowest.opposite, direction: lowest.inward, squared }
+  Width {
+    edge: lowest.edge,
+    opposite: lowest.opposite,
+    direction: lowest.inward,
+    squared: lowest.exact(:height),
+  }
 }
 
 // The direction is square to the edge, and no corner is beyond the edge's jaw or the opposite
