@@ -13,3 +13,11 @@
 5. An outline with a dent is never measured, and the refusal names the dent. A convex outline is never refused.
 6. The part passes through the slot at the rotations that are reported, and at no others.
 7. No outline within the bounds makes a call overflow, crash or hang.
+
+## Other rules
+- An outline's direction of travel is the sign of its area, and counterclockwise if that's 0. A dent is a turn against it. Of several dents and spikes, the lowest-numbered is named.
+- Only a corner at which the outline really turns is named as a contact or a dent. Of a run of equal corners that's the last, so a closing copy of corner 0 goes by 0.
+- An edge of no length is never named. An edge that's only part of a side can be.
+- Where a whole side touches a jaw, the lower-numbered of its ends is named.
+- Of several farthest pairs, the one with the lowest first corner is named, and then the lowest second.
+- A slot's ranges are sorted by their ends, which are at least 0 and less than pi.
