@@ -49,6 +49,8 @@ test "an outline that crosses or retraces itself is refused" {
 test "a refusal says what's wrong" {
   expect "{calipers.Refusal.dent(3)}" == "the outline has a dent at corner 3"
   expect "{calipers.Refusal.spike(1)}" == "the outline doubles back at corner 1"
+  expect "{calipers.Refusal.flat}" == "the outline needs three corners that aren't on one line"
+  expect "{calipers.Refusal.winds_more_than_once}" == "the outline goes around more than once"
 }
 
 test "a convex outline is accepted as it was given" (seed: u64) {
