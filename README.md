@@ -55,7 +55,7 @@ Corners are numbered from 0 as you gave them, and edge i runs from corner i to t
 
 An exact value that needn't be whole is a `Fraction` in lowest terms, with `numerator`, `denominator`, `compare` and `to_float`. Where edges tie, the earliest wins.
 
-A slot's walls run along the y axis, `gap` apart. The outline is rotated first and then slides through, and may touch both walls. The answer is `:at_any_rotation`, `:at_no_rotation` or `:within(ranges)`. Angles are in radians, from the x axis toward the y axis. Each range includes its ends and repeats every half turn, and the first may start below 0, so test a rotation with `range.has(angle)`. An exact fit gives a range of one angle.
+A slot's walls run along the y axis, `gap` apart. The outline is rotated first and then slides through, and may touch both walls. The answer is `:at_any_rotation`, `:at_no_rotation` or `:within(ranges)`. Angles are in radians, from the x axis toward the y axis. Each range includes its ends and repeats every half turn, and the first may start below 0, so test a rotation with `range.has(angle)`. An exact fit gives a range of one angle. The ends are rounded, so `has` counts an angle within 1e-14 radians of an end as that end. That covers the rounding in angles of up to four full turns either way.
 
 Each call takes time in proportion to the number of corners, apart from sorting a slot's ranges. For 3.5 million corners, each took under a quarter of a second.
 

@@ -26,9 +26,14 @@ pub data RotationRange { from: Jam, to: Jam }
 // turned any further. The lower-numbered corner is first.
 pub data Jam { angle: F64, corners: (Size, Size) }
 
-// Says whether a rotation is in this range, give or take any number of half turns.
+// How many radians rounding may put between a range's end and the same rotation as a caller works
+// it out. It can't hide a jam, since the shortest within the bounds lasts 7e-10 radians.
+const rounding = 1e-14
+
+// Says whether a rotation is in this range, give or take any number of half turns. One that's
+// within rounding of an end counts as that end, or an exact fit would only pass by luck.
 pub fn RotationRange.has(self, angle: F64) -> Bool {
-  (angle - @from.angle).floor_mod(pi) <= @to.angle - @from.angle
+  (angle - @from.angle + rounding).floor_mod(pi) <= @to.angle - @from.angle + 2.0 * rounding
 }
 
 // Returns the rotations that let the outline slide along the y axis between two walls, which it may

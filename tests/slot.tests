@@ -4,11 +4,19 @@ import random
 import calipers { Jam, Outline, Passage, Point, RotationRange, max_coordinate }
 
 import ./model { bounds_on_edge, squared_height }
-import ./shapes { outline_of, samples }
+import ./shapes { outline_of, samples, squared_distance }
 
 fn ranges_of(passage: Passage) -> List<RotationRange> {
   :within(ranges) = passage else panic("expected some ranges")
   ranges
+}
+
+fn allows(passage: Passage, angle: F64) -> Bool {
+  match passage {
+    :at_any_rotation => true
+    :at_no_rotation => false
+    :within(ranges) => ranges.any(range => range.has(angle))
+  }
 }
 
 test "a plank goes through upright, and can lean until a diagonal jams" {
@@ -50,6 +58,22 @@ test "a jam by less than floats can show is still a jam" {
   expect range.from.angle.is_near(0.0, 1e-14) and range.to.angle.is_near(pi - 1e-9, 1e-14)
 }
 
+test "a tilted plank that fits exactly passes after every half turn, and not just beside it" {
+  passage = outline_of([(0, 0), (12, 5), (2, 29), (-10, 24)]).through_slot(13)
+  upright = -(5.0 / 12.0).atan() + F64(each(-8..=8)) * pi
+  expect allows(passage, upright)
+  expect not allows(passage, upright + each(-1e-13, 1e-13))
+}
+
+test "a triangle that touches both walls as it lies needn't be turned" {
+  expect allows(outline_of([(0, 0), (6, 4), (2, 3)]).through_slot(6), 0.0)
+}
+
+test "what isn't an angle is in no range" {
+  passage = outline_of([(0, 0), (4, 0), (0, 3)]).through_slot(4)
+  expect not allows(passage, each(F64.nan(), F64.infinity(), -F64.infinity()))
+}
+
 fn rotated_x(point: Point, angle: F64) -> F64 {
   F64(point.x) * angle.cos() - F64(point.y) * angle.sin()
 }
@@ -75,12 +99,7 @@ test "the outline fits at the rotations that are reported, and at no others" (se
       passage = outline.through_slot(gap)
       for _ in 0..20 {
         angle = (rng.float() - 0.5) * 4.0 * pi
-        is_allowed = match passage {
-          :at_any_rotation => true
-          :at_no_rotation => false
-          :within(ranges) => ranges.any(range => range.has(angle))
-        }
-
+        is_allowed = allows(passage, angle)
         room = F64(gap) - extent(corners, angle)
         expect if is_allowed { room > -tolerance(corners) } else { room < tolerance(corners) }
       }
@@ -148,4 +167,51 @@ fn touches_both_walls(corners: [Point], jam: Jam, gap: Int) -> Bool {
   first < second
     and apart.abs().is_near(F64(gap), tolerance(corners))
     and extent(corners, jam.angle).is_near(F64(gap), tolerance(corners))
+}
+
+test "a range has both its ends after every half turn, and nothing just past them" (seed: u64) {
+  var rng = random.new(seed)
+  for corners in samples(seed) {
+    outline = Outline(corners)
+    for gap in telling_gaps(outline, edit rng) {
+      :within(ranges) = outline.through_slot(gap) else continue
+      for range in ranges {
+        shift = F64(rng.below(17) - 8) * pi
+        (from, to) = (range.from.angle + shift, range.to.angle + shift)
+        expect range.has(from) and range.has(to)
+        expect not range.has(from - 1e-13) and not range.has(to + 1e-13)
+      }
+    }
+  }
+}
+
+// At a quarter turn, whole numbers say exactly whether the outline fits.
+test "an outline that touches both walls passes, and a unit less stops it" (seed: u64) {
+  for corners in samples(seed) {
+    outline = Outline(corners)
+    for quarter in -4..=4 {
+      xs = corners.map(point => if quarter % 2 == 0 { point.x } else { point.y }).sorted()
+      gap = xs[xs.size - 1] - xs[0]
+      angle = F64(quarter) * pi / 2.0
+      expect allows(outline.through_slot(gap), angle)
+      expect not allows(outline.through_slot(gap - 1), angle)
+    }
+  }
+}
+
+// Random rotations would miss a very short jam, but in each, some pair of corners is broadside.
+test "two corners that are farther apart than the gap never pass broadside" (seed: u64) {
+  var rng = random.new(seed)
+  for corners in samples(seed) {
+    outline = Outline(corners)
+    for gap in telling_gaps(outline, edit rng) {
+      passage = outline.through_slot(gap)
+      for at, a in corners {
+        for b in corners[..at] {
+          if squared_distance(a, b) <= gap * gap { continue }
+          expect not allows(passage, -F64(b.y - a.y).atan2(F64(b.x - a.x)))
+        }
+      }
+    }
+  }
 }
