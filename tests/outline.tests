@@ -1,6 +1,6 @@
-import calipers { Outline, Point, max_coordinate }
+import calipers { Outline, Point, Refusal, max_coordinate }
 import random
-import ./shapes { leftness, outline_of, random_corners, samples, squared_distance }
+import ./shapes { leftness, outline_of, previous_point, random_corners, samples, squared_distance }
 
 test "a coordinate beyond the bound makes no point" {
   far = max_coordinate
@@ -30,6 +30,16 @@ test "the slightest dent is found in the largest outline" {
 
 test "an outline that doubles back is refused" {
   expect outline_of([(0, 0), (6, 0), (4, 0), (4, 4)]) fails :spike(1)
+}
+
+test "a spike goes by its own number, whatever repeats or runs straight before it" {
+  expect outline_of([(0, 0), (2, 0), (2, 0), (6, 0), (4, 0), (4, 4)]) fails :spike(3)
+  expect outline_of([(0, 0), (6, 0), (6, 0), (4, 0), (4, 4)]) fails :spike(2)
+}
+
+test "of a dent and a spike, the lower-numbered is named" {
+  expect outline_of([(0, 0), (6, 0), (4, 0), (4, 4), (2, 3), (0, 4)]) fails :spike(1)
+  expect outline_of([(2, 3), (0, 4), (0, 0), (6, 0), (4, 0), (4, 4)]) fails :dent(0)
 }
 
 test "an outline with no inside is refused" {
@@ -91,20 +101,56 @@ fn passes(from: Point, to: Point, point: Point) -> Bool {
     and squared_distance(point, to) <= length
 }
 
-test "of all short paths on a 3 by 3 grid, just the convex ones are accepted" {
+// Works out the refusal for a path that isn't convex, one corner at a time.
+fn plain_refusal(corners: [Point]) -> Refusal {
+  if corners.all(a => corners.all(b => leftness(corners[0], a, b) == 0)) { return :flat }
+
+  var area: i128 = 0
+  for at in 1..corners.size { area += leftness(corners[0], corners[at - 1], corners[at]) }
+
+  for at, corner in corners {
+    next = corners[(at + 1) % corners.size]
+    if next == corner { continue }
+
+    previous = previous_point(corners, at)
+    turn = leftness(previous, corner, next)
+    if (area >= 0 and turn < 0) or (area < 0 and turn > 0) { return :dent(at) }
+
+    longer_edge = max(squared_distance(previous, corner), squared_distance(corner, next))
+    if turn == 0 and squared_distance(previous, next) < longer_edge { return :spike(at) }
+  }
+
+  :winds_more_than_once
+}
+
+fn expect_plain_verdict(corners: [Point]) {
+  if is_convex(corners) {
+    expect Outline(corners) succeeds
+  } else {
+    expect Outline(corners) fails refusal and refusal == plain_refusal(corners)
+  }
+}
+
+test "of all short paths on a 3 by 3 grid, the convex are accepted and the rest are told why not" {
   set_time_limit(120s)
   for size in 0..=6 {
     for code in 0..9.pow(size) {
       cells = List.filled_by(size, at => code / 9.pow(at) % 9)
-      corners = cells.map(cell => Point { x: cell % 3, y: cell / 3 })
-      is_accepted = {
-        _ = Outline(corners)
-        true
-      } catch _ {
-        false
-      }
-
-      expect is_accepted == is_convex(corners)
+      expect_plain_verdict(cells.map(cell => Point { x: cell % 3, y: cell / 3 }))
     }
+  }
+}
+
+test "any path at all gets the verdict that's worked out plainly" (corners: List<Point>) {
+  expect_plain_verdict(corners)
+}
+
+test "so does a convex outline with a corner copied elsewhere, or traced twice" (seed: u64) {
+  var rng = random.new(seed)
+  for corners in samples(seed) {
+    var damaged = copy corners
+    damaged.insert(rng.below(corners.size + 1), corners[rng.below(corners.size)])
+    expect_plain_verdict(damaged)
+    expect_plain_verdict(corners + damaged)
   }
 }

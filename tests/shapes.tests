@@ -87,10 +87,13 @@ pub fn extreme_corners() -> List<List<Point>> {
 
 // Whether a result may name this corner: it's the last of its copies, and isn't within a side.
 pub fn is_true_corner(corners: [Point], at: Int) -> Bool {
-  next = corners[(at + 1) % corners.size]
+  leftness(previous_point(corners, at), corners[at], corners[(at + 1) % corners.size]) != 0
+}
+
+// Returns the nearest point before a corner that isn't a copy of it.
+pub fn previous_point(corners: [Point], at: Int) -> Point {
   earlier = corners[at..] + corners[..at]
-  previous = earlier.last_where(point => point != corners[at]) else panic("the outline is a point")
-  leftness(previous, corners[at], next) != 0
+  earlier.last_where(point => point != corners[at]) else panic("the outline is a point")
 }
 
 // The extreme outlines, and a batch of random ones.
