@@ -9,6 +9,7 @@ pub module
 part src/outline, src/jaw, src/diameter, src/rectangle, src/width, src/slot
 part src/terms
 part proofs/convexity
+part proofs/refusal
 part proofs/jaw
 part proofs/diameter
 part proofs/rectangle

@@ -2,11 +2,6 @@
 
 part of calipers
 
-spec fn sweep(winding: Winding, from: Direction, to: Direction) -> Int {
-  leftward = from.x * to.y - from.y * to.x
-  if winding is :counterclockwise { leftward } else { -leftward }
-}
-
 spec data Wedge { from: Direction, to: Direction }
 
 spec fn Wedge.left(self) -> Wedge { Wedge { from: @from.left(), to: @to.left() } }

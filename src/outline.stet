@@ -49,17 +49,29 @@ pub fn Outline.new(take corners: List<Point>) -> Outline fails Refusal {
   claim terminates
   claim if succeeds { result.corners == old corners }
 
+  // A refusal is true of the path, and names its first dent or spike if it has one.
+  spec path = old corners
+  claim (fails :flat) == is_on_one_line(path)
+  claim if fails :dent(corner) { is_dent(path, corner) and is_sound(path, corner) }
+  claim if fails :spike(corner) { is_spike(path, corner) and is_sound(path, corner) }
+  claim if succeeds or fails :winds_more_than_once { is_sound(path, path.size) }
+
   turns = turning_corners(corners)
   vertices = turns.map(corner => corners[corner])
+  proof flat_means_one_line(corners, turns, vertices)
   if is_flat(vertices) { fail :flat }
 
   winding = winding_of(vertices)
   for at, corner in turns {
+    invariant every earlier in 0..at { turns_inward(vertices, winding, earlier) }
+
+    proof first_fault_is_named(corners, turns, vertices, at)
     turn = turn_at(vertices, winding, at)
     if turn < 0 { fail :dent(corner) }
     if turn == 0 { fail :spike(corner) }
   }
 
+  proof sound_up_to(corners, turns, vertices, turns.size, corners.size)
   if not winds_once(vertices, winding) { fail :winds_more_than_once }
   proof checks_suffice(corners, turns, vertices, winding)
   Outline { corners, turns, vertices, winding }
@@ -68,6 +80,7 @@ pub fn Outline.new(take corners: List<Point>) -> Outline fails Refusal {
 // Returns the corners at which the heading changes. Of a run of equal corners, that's the last.
 fn turning_corners(corners: [Point]) -> List<Size> {
   claim splits_into_sides(corners, result)
+  claim are_true_corners(corners, result, corners.size) and sides_join(corners, result)
 
   var turns = List<Size>()
   last = last_edge_with_length(corners) else return turns
@@ -82,8 +95,15 @@ fn turning_corners(corners: [Point]) -> List<Size> {
 
     invariant every side in 1..turns.size { is_side(corners, turns[side - 1], turns[side]) }
     invariant every done in (turns.last() else 0)..corner { edge_keeps_to(heading, corners, done) }
+    invariant is_same_way(direction_of(heading), arrival(corners, corner))
+    invariant are_true_corners(corners, turns, corner)
+    invariant every side in 0..turns.size {
+      leads_to(corners, if side == 0 { last } else { turns[side - 1] }, turns[side])
+    }
 
     edge = edge_of(corners, corner)
+    proof heading_finds_turn(corners, heading, corner, edge)
+    proof one_more_corner(corners, turns, corner)
     if not edge.is_zero() and not edge.has_direction_of(heading) {
       turns.push(corner)
       heading = edge
@@ -92,6 +112,7 @@ fn turning_corners(corners: [Point]) -> List<Size> {
 
   proof if turns.size > 0 {
     last_side_wraps(corners, turns[turns.size - 1], last, turns[0])
+    same_way_is_shared(departure(corners, last), direction_of(heading), arrival(corners, turns[0]))
   }
 
   turns
@@ -99,6 +120,7 @@ fn turning_corners(corners: [Point]) -> List<Size> {
 
 fn last_edge_with_length(corners: [Point]) -> Size? {
   claim if result is some(last) { is_last_with_length(corners, last) }
+  claim (result else -1) == latest_edge(corners, corners.size)
 
   for corner in reverse 0..corners.size {
     if not edge_of(corners, corner).is_zero() { return corner }
@@ -108,13 +130,14 @@ fn last_edge_with_length(corners: [Point]) -> Size? {
 }
 
 fn turn_at(vertices: [Point], winding: Winding, at: Int) -> Int {
-  claim if 0 <= at < vertices.size { (result > 0) == turns_inward(vertices, winding, at) }
+  claim if 0 <= at < vertices.size { result == vertex_turn(vertices, winding, at) }
 
   winding.turn(edge_of(vertices, before(at, vertices.size)), edge_of(vertices, at))
 }
 
 fn is_flat(vertices: [Point]) -> Bool {
   claim result or vertices.size >= 3
+  claim result == never_turns(vertices)
 
   for at in 0..vertices.size {
     if turn_at(vertices, :counterclockwise, at) != 0 { return false }
@@ -125,8 +148,12 @@ fn is_flat(vertices: [Point]) -> Bool {
 
 // The sign of the area decides, since any one corner might be the dent, and most of them can be.
 fn winding_of(vertices: [Point]) -> Winding {
+  claim result == direction_of_travel(vertices)
+
   var twice_area: i128 = 0
   for at, vertex in vertices {
+    invariant twice_area == fan_area(vertices, at)
+
     twice_area += vertices[0].to(vertex).cross(edge_of(vertices, at))
   }
 

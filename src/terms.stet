@@ -51,6 +51,14 @@ spec fn Direction.left(self) -> Direction { Direction { x: -@y, y: @x } }
 
 spec fn Direction.squared(self) -> Int { @x * @x + @y * @y }
 
+spec fn Direction.dot(self, other: Direction) -> Int { @x * other.x + @y * other.y }
+
+// It's positive if going from one direction to the other turns the same way as this winding.
+spec fn sweep(winding: Winding, from: Direction, to: Direction) -> Int {
+  leftward = from.x * to.y - from.y * to.x
+  if winding is :counterclockwise { leftward } else { -leftward }
+}
+
 // How far a point is in a direction, times that direction's length.
 spec fn level(point: Point, toward: Direction) -> Int { point.x * toward.x + point.y * toward.y }
 
@@ -153,4 +161,72 @@ spec fn is_stopped_by(
   0 <= corner < corners.size
     and is_outermost(corners, toward, corners[corner])
     and level(corners[corner], toward) - level(origin, toward) == distance
+}
+
+// The rest are for saying what's wrong with a path that may not be convex.
+
+spec fn is_on_one_line(points: [Point]) -> Bool {
+  every a in points {
+    every b in points {
+      every c in points { depth(:counterclockwise, a, b, c) == 0 }
+    }
+  }
+}
+
+spec fn shoelace_term(from: Point, to: Point) -> Int { from.x * to.y - from.y * to.x }
+
+// What the first `count` edges add to twice a closed path's area.
+spec fn shoelace(path: [Point], count: Int) -> Int {
+  if count <= 0 or count > path.size { return 0 }
+  shoelace(path, count - 1) + shoelace_term(path[count - 1], path[successor(count - 1, path.size)])
+}
+
+spec fn direction_of_travel(path: [Point]) -> Winding {
+  if shoelace(path, path.size) >= 0 { :counterclockwise } else { :clockwise }
+}
+
+// Of the first `count` edges, the last that has some length, or -1 if none has.
+spec fn latest_edge(path: [Point], count: Int) -> Int {
+  claim result == -1 or (result < count and has_length(path, result))
+  claim every later in result + 1..count { not has_length(path, later) }
+
+  if count <= 0 { return -1 }
+  if has_length(path, count - 1) { count - 1 } else { latest_edge(path, count - 1) }
+}
+
+// The heading in which a path leaves a corner. It's zero if the next corner is a copy.
+spec fn departure(path: [Point], corner: Int) -> Direction {
+  if not (0 <= corner < path.size) { return Direction { x: 0, y: 0 } }
+  aim(path[corner], path[successor(corner, path.size)])
+}
+
+// The heading in which a closed path arrives at a corner, from the last point that isn't a copy.
+spec fn arrival(path: [Point], corner: Int) -> Direction {
+  earlier = latest_edge(path, corner)
+  departure(path, if earlier >= 0 { earlier } else { latest_edge(path, path.size) })
+}
+
+spec fn bend(path: [Point], winding: Winding, corner: Int) -> Int {
+  sweep(winding, arrival(path, corner), departure(path, corner))
+}
+
+spec fn is_dent(path: [Point], corner: Int) -> Bool {
+  bend(path, direction_of_travel(path), corner) < 0
+}
+
+spec fn is_spike(path: [Point], corner: Int) -> Bool {
+  bend(path, :counterclockwise, corner) == 0
+    and arrival(path, corner).dot(departure(path, corner)) < 0
+}
+
+// None of the first `count` corners is a dent or a spike.
+spec fn is_sound(path: [Point], count: Int) -> Bool {
+  every corner in 0..count { not is_dent(path, corner) and not is_spike(path, corner) }
+}
+
+// The path really turns here: this isn't an early copy of a corner, or in the middle of a side.
+spec fn is_true_corner(path: [Point], corner: Int) -> Bool {
+  opaque
+
+  bend(path, :counterclockwise, corner) != 0 or is_spike(path, corner)
 }
