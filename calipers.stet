@@ -10,6 +10,7 @@ part src/outline, src/jaw, src/diameter, src/rectangle, src/width, src/slot
 part src/terms
 part proofs/convexity
 part proofs/refusal
+part proofs/acceptance
 part proofs/jaw
 part proofs/diameter
 part proofs/rectangle

@@ -237,6 +237,25 @@ spec fn never_turns(vertices: [Point]) -> Bool {
   every at in 0..vertices.size { vertex_turn(vertices, :counterclockwise, at) == 0 }
 }
 
+proof fn all_on_line(points: [Point], origin: Point, line: Direction) {
+  require line.x != 0 or line.y != 0
+  require every at in 0..points.size {
+    sweep(:counterclockwise, line, aim(origin, points[at])) == 0
+  }
+
+  claim is_on_one_line(points)
+
+  prove every a in 0..points.size {
+    every b in 0..points.size {
+      every c in 0..points.size {
+        depth(:counterclockwise, points[a], points[b], points[c]) == 0
+      }
+    }
+  } by {
+    parallels_are_parallel(line, aim(points[a], points[b]), aim(points[a], points[c]))
+  }
+}
+
 // A path that never bends stays on the line by which it arrived at its first corner.
 proof fn stays_on_line(corners: [Point], corner: Int) {
   require every at in 0..corners.size { bend(corners, :counterclockwise, at) == 0 }
@@ -265,20 +284,14 @@ proof fn flat_means_one_line(corners: [Point], turns: [Size], vertices: [Point])
       if turns.find(corner) is some(at) { vertex_turns_as_corner(corners, turns, vertices, at) }
     }
 
-    prove every a in 0..corners.size {
-      every b in 0..corners.size {
-        every c in 0..corners.size {
-          depth(:counterclockwise, corners[a], corners[b], corners[c]) == 0
-        }
-      }
+    line = arrival(corners, 0)
+    prove every corner in 0..corners.size {
+      sweep(:counterclockwise, line, aim(corners[0], corners[corner])) == 0
+        and (line.x != 0 or line.y != 0 or corners[corner] == corners[0])
     } by {
-      stays_on_line(corners, a)
-      stays_on_line(corners, b)
-      stays_on_line(corners, c)
-      line = arrival(corners, 0)
-      if line.x != 0 or line.y != 0 {
-        parallels_are_parallel(line, aim(corners[a], corners[b]), aim(corners[a], corners[c]))
-      }
+      stays_on_line(corners, corner)
     }
+
+    if corners.size > 0 and (line.x != 0 or line.y != 0) { all_on_line(corners, corners[0], line) }
   }
 }

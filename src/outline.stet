@@ -47,10 +47,12 @@ Refusal is Shown {
 pub fn Outline.new(take corners: List<Point>) -> Outline fails Refusal {
   claim never panics
   claim terminates
-  claim if succeeds { result.corners == old corners }
+
+  spec path = old corners
+  claim succeeds == is_convex(path)
+  claim if succeeds { result.corners == path }
 
   // A refusal is true of the path, and names its first dent or spike if it has one.
-  spec path = old corners
   claim (fails :flat) == is_on_one_line(path)
   claim if fails :dent(corner) { is_dent(path, corner) and is_sound(path, corner) }
   claim if fails :spike(corner) { is_spike(path, corner) and is_sound(path, corner) }
@@ -62,6 +64,7 @@ pub fn Outline.new(take corners: List<Point>) -> Outline fails Refusal {
   if is_flat(vertices) { fail :flat }
 
   winding = winding_of(vertices)
+  proof if is_convex(corners) { convex_passes_checks(corners, turns, vertices) }
   for at, corner in turns {
     invariant every earlier in 0..at { turns_inward(vertices, winding, earlier) }
 
@@ -74,6 +77,7 @@ pub fn Outline.new(take corners: List<Point>) -> Outline fails Refusal {
   proof sound_up_to(corners, turns, vertices, turns.size, corners.size)
   if not winds_once(vertices, winding) { fail :winds_more_than_once }
   proof checks_suffice(corners, turns, vertices, winding)
+  proof fan_goes_around_once(corners, turns, vertices, winding)
   Outline { corners, turns, vertices, winding }
 }
 
@@ -162,7 +166,7 @@ fn winding_of(vertices: [Point]) -> Winding {
 
 // Seen from the first vertex, the others have to go by in order, in less than half a turn.
 fn winds_once(vertices: [Point], winding: Winding) -> Bool {
-  claim if result { fans_out(vertices, winding, vertices.size) }
+  claim result == fans_out(vertices, winding, vertices.size)
 
   for at in 2..vertices.size {
     sight = vertices[0].to(vertices[at])

@@ -230,3 +230,20 @@ spec fn is_true_corner(path: [Point], corner: Int) -> Bool {
 
   bend(path, :counterclockwise, corner) != 0 or is_spike(path, corner)
 }
+
+spec fn goes_around_once(path: [Point]) -> Bool {
+  every later in 0..path.size {
+    every earlier in 0..later {
+      if is_true_corner(path, earlier) and is_true_corner(path, later) {
+        path[earlier] != path[later]
+      }
+    }
+  }
+}
+
+// It has an inside, which is on the same side of every edge, and it turns at no point twice.
+spec fn is_convex(path: [Point]) -> Bool {
+  not is_on_one_line(path)
+    and (encloses(path, :counterclockwise, path) or encloses(path, :clockwise, path))
+    and goes_around_once(path)
+}
