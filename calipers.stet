@@ -16,6 +16,7 @@ part proofs/diameter
 part proofs/rectangle
 part proofs/wedge
 part proofs/tilt
+part proofs/half_turn
 
 import ./src/fraction
 import ./src/plane { Winding, after, before, edge_of }

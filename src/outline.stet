@@ -19,6 +19,7 @@ pub type Outline {
   claim every at in 0..@vertices.size { turns_inward(@vertices, @winding, at) }
   claim splits_into_sides(@corners, @turns)
   claim encloses(@vertices, @winding, @corners)
+  claim fans_out(@vertices, @winding, @vertices.size)
 
 pub type Refusal =
   // There aren't three corners that are out of line with each other.

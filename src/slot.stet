@@ -39,6 +39,14 @@ pub fn RotationRange.has(self, angle: F64) -> Bool {
 // Returns the rotations that let the outline slide along the y axis between two walls, which it may
 // touch. A rotation is in radians, from the x axis toward the y axis.
 pub fn Outline.through_slot(self, gap: Gap) -> Passage {
+  claim never panics
+  claim terminates
+  claim if result is :within(ranges) {
+    ranges.size > 0 and every range in ranges {
+      can_jam(@corners, range.from.corners, gap) and can_jam(@corners, range.to.corners, gap)
+    }
+  }
+
   if i128(gap) * gap >= @diameter().squared { return :at_any_rotation }
 
   (starts, ends) = @range_limits(gap)
@@ -54,17 +62,40 @@ pub fn Outline.through_slot(self, gap: Gap) -> Passage {
   :within(ranges)
 }
 
+// These are two corners, in order, that are farther apart than the gap.
+spec fn can_jam(corners: [Point], pair: (Size, Size), gap: Int) -> Bool {
+  pair.0 < pair.1 < corners.size and squared_distance(corners[pair.0], corners[pair.1]) > gap * gap
+}
+
 // One end of a range: the last heading in it at which a jaw lies along a side, how many radians the
 // jaws can turn beyond that, and the corners that then jam.
 data Limit { heading: Vector, slack: F64, corners: (Size, Size) }
 
 // Returns where each range starts and ends, in the direction that the jaws turn.
 fn Outline.range_limits(self, gap: Gap) -> (List<Limit>, List<Limit>) {
+  proved require can_matter(gap)
+  claim result.0.size == result.1.size
+  claim can_all_jam(@corners, result.0, gap) and can_all_jam(@corners, result.1, gap)
+
   var starts = List<Limit>(), ends = List<Limit>()
   var heading = @side_from(0)
   var near: Size = 1, far = @roll_jaw(0, @winding.inward(heading))
   var is_wrapped = false
-  for _ in 0..@vertices.size {
+  spec top = far
+  proof half_turn_begins(self, top)
+  for step in 0..@vertices.size {
+    invariant @is_partway(top, step, near, far)
+    invariant far != 1 or direction_of(heading) == @side(0).negated()
+    invariant starts.size <= step and ends.size <= step and (ends.size > 0 or not is_wrapped)
+
+    // Each change between fitting and jamming has been noted.
+    invariant starts.size + @count_fit(@side(0), 1, top, gap)
+      == ends.size + @count_fit(direction_of(heading), near, far, gap)
+    invariant can_all_jam(@corners, starts, gap) and can_all_jam(@corners, ends, gap)
+
+    proof half_turn_goes_on(self, top, step, near, far)
+    proof jaw_slides_along_side(self, near, far, gap)
+    proof long_span_can_jam(self, near, far, gap)
     span = @vertices[near].to(@vertices[far])
     corners = (min(@turns[near], @turns[far]), max(@turns[near], @turns[far]))
 
@@ -90,6 +121,8 @@ fn Outline.range_limits(self, gap: Gap) -> (List<Limit>, List<Limit>) {
     heading = next
   }
 
+  proof half_turn_ends(self, top, gap)
+
   // If the jaws began inside a range, they met its end first, and its start half a turn later.
   if is_wrapped {
     end = ends.remove(0)
@@ -102,19 +135,37 @@ fn Outline.range_limits(self, gap: Gap) -> (List<Limit>, List<Limit>) {
 // Returns a number that has the sign of the room to spare, when walls that run in this heading have
 // the two ends of a span between them.
 fn room(heading: Vector, span: Vector, gap: Gap) -> i128 {
+  proved require can_matter(gap)
+  claim result == leeway(direction_of(heading), direction_of(span), gap)
+
   across = i128(heading.cross(span))
   i128(gap) * gap * heading.dot(heading) - across * across
 }
 
 // Says whether a span is too wide for the gap at any heading from one to the other.
 fn jams_between(from: Vector, to: Vector, span: Vector, gap: Gap) -> Bool {
+  proved require can_matter(gap)
+  claim result == is_jam(direction_of(from), direction_of(to), direction_of(span), gap)
+  claim if result {
+    direction_of(span).squared() > gap * gap
+  } else {
+    leeway(direction_of(from), direction_of(span), gap) >= 0
+      and leeway(direction_of(to), direction_of(span), gap) >= 0
+  }
+
+  proof short_span_fits(direction_of(from), direction_of(span), gap)
+  proof short_span_fits(direction_of(to), direction_of(span), gap)
   passes_broadside = from.dot(span) < 0 and to.dot(span) > 0
   if passes_broadside { return span.dot(span) > gap * gap }
   room(from, span, gap) < 0 or room(to, span, gap) < 0
 }
 
-// Returns none if the span doesn't fit at this heading. It has to be longer than the gap.
+// Returns none if the span doesn't fit at this heading.
 fn limit_near(heading: Vector, span: Vector, corners: (Size, Size), gap: Gap) -> Limit? {
+  proved require can_matter(gap), direction_of(span).squared() > gap * gap
+  claim (result is none) == (leeway(direction_of(heading), direction_of(span), gap) < 0)
+  claim if result is some(limit) { limit.corners == corners }
+
   spare = room(heading, span, gap)
   if spare < 0 { return none }
 
