@@ -17,6 +17,7 @@ part proofs/rectangle
 part proofs/wedge
 part proofs/tilt
 part proofs/half_turn
+part proofs/slot
 
 import ./src/fraction
 import ./src/plane { Winding, after, before, edge_of }

@@ -41,12 +41,15 @@ pub fn RotationRange.has(self, angle: F64) -> Bool {
 pub fn Outline.through_slot(self, gap: Gap) -> Passage {
   claim never panics
   claim terminates
+  claim (result is :at_any_rotation) == always_slides_through(@corners, gap)
+  claim (result is :at_no_rotation) == never_slides_through(@corners, gap)
   claim if result is :within(ranges) {
     ranges.size > 0 and every range in ranges {
       can_jam(@corners, range.from.corners, gap) and can_jam(@corners, range.to.corners, gap)
     }
   }
 
+  proof diameter_decides(@corners, @diameter(), gap)
   if i128(gap) * gap >= @diameter().squared { return :at_any_rotation }
 
   (starts, ends) = @range_limits(gap)
@@ -62,6 +65,17 @@ pub fn Outline.through_slot(self, gap: Gap) -> Passage {
   :within(ranges)
 }
 
+// What a slot says agrees with the diameter and the width.
+pub proof fn slot_agrees_with_calipers(outline: Outline, gap: Gap) {
+  spec passage = outline.through_slot(gap)
+  spec width = outline.width().squared
+  claim (passage is :at_any_rotation) == (gap * gap >= outline.diameter().squared)
+  claim (passage is :at_no_rotation) == (gap * gap * width.denominator < width.numerator)
+
+  diameter_decides(outline.corners, outline.diameter(), gap)
+  width_decides(outline.corners, outline.width().edge, ratio_of(width), gap)
+}
+
 // These are two corners, in order, that are farther apart than the gap.
 spec fn can_jam(corners: [Point], pair: (Size, Size), gap: Int) -> Bool {
   pair.0 < pair.1 < corners.size and squared_distance(corners[pair.0], corners[pair.1]) > gap * gap
@@ -73,8 +87,9 @@ data Limit { heading: Vector, slack: F64, corners: (Size, Size) }
 
 // Returns where each range starts and ends, in the direction that the jaws turn.
 fn Outline.range_limits(self, gap: Gap) -> (List<Limit>, List<Limit>) {
-  proved require can_matter(gap)
+  proved require can_matter(gap), not always_slides_through(@corners, gap)
   claim result.0.size == result.1.size
+  claim result.0.is_empty() == never_slides_through(@corners, gap)
   claim can_all_jam(@corners, result.0, gap) and can_all_jam(@corners, result.1, gap)
 
   var starts = List<Limit>(), ends = List<Limit>()
@@ -83,6 +98,7 @@ fn Outline.range_limits(self, gap: Gap) -> (List<Limit>, List<Limit>) {
   var is_wrapped = false
   spec top = far
   proof half_turn_begins(self, top)
+  proof grip_begins(self, top, gap)
   for step in 0..@vertices.size {
     invariant @is_partway(top, step, near, far)
     invariant far != 1 or direction_of(heading) == @side(0).negated()
@@ -92,7 +108,14 @@ fn Outline.range_limits(self, gap: Gap) -> (List<Limit>, List<Limit>) {
     invariant starts.size + @count_fit(@side(0), 1, top, gap)
       == ends.size + @count_fit(direction_of(heading), near, far, gap)
     invariant can_all_jam(@corners, starts, gap) and can_all_jam(@corners, ends, gap)
+    invariant @grips(direction_of(heading), near, far)
+    invariant if starts.is_empty() and ends.is_empty() {
+      @is_alike_until(direction_of(heading), gap)
+    } else {
+      not never_slides_through(@corners, gap)
+    }
 
+    proof grip_goes_on(self, direction_of(heading), near, far, gap)
     proof half_turn_goes_on(self, top, step, near, far)
     proof jaw_slides_along_side(self, near, far, gap)
     proof long_span_can_jam(self, near, far, gap)
@@ -122,6 +145,7 @@ fn Outline.range_limits(self, gap: Gap) -> (List<Limit>, List<Limit>) {
   }
 
   proof half_turn_ends(self, top, gap)
+  proof if starts.is_empty() { half_turn_is_enough(self, top, gap) }
 
   // If the jaws began inside a range, they met its end first, and its start half a turn later.
   if is_wrapped {

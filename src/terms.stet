@@ -125,6 +125,21 @@ spec fn is_least(goal: Goal, points: [Point], value: Ratio) -> Bool {
   }
 }
 
+// The points fit between two walls that are this far apart, and run in this direction.
+spec fn slides_through(points: [Point], walls: Direction, gap: Int) -> Bool {
+  spread(points, walls.left()) * spread(points, walls.left()) <= gap * gap * walls.squared()
+}
+
+spec fn always_slides_through(points: [Point], gap: Int) -> Bool {
+  every walls: Direction { slides_through(points, walls, gap) }
+}
+
+spec fn never_slides_through(points: [Point], gap: Int) -> Bool {
+  every walls: Direction {
+    if walls.x != 0 or walls.y != 0 { not slides_through(points, walls, gap) }
+  }
+}
+
 spec fn has_length(corners: [Point], edge: Int) -> Bool {
   0 <= edge < corners.size and corners[edge] != corners[successor(edge, corners.size)]
 }

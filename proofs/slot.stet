@@ -1,0 +1,546 @@
+// Why the slot's jaws, which only stop where one lies along a side, can speak for every rotation.
+
+part of calipers
+
+// The diameter and the width.
+
+proof fn root_is_smaller(a: Int, b: Int) {
+  require a * a <= b * b, b >= 0
+  claim a <= b
+}
+
+proof fn span_is_spread(points: [Point], walls: Direction, near: Point, far: Point, gap: Int) {
+  require spread(points, walls.left()).abs()
+    == sweep(:counterclockwise, walls, aim(near, far)).abs()
+  claim slides_through(points, walls, gap) == (leeway(walls, aim(near, far), gap) >= 0)
+}
+
+proof fn short_outline_slides(points: [Point], walls: Direction, gap: Int) {
+  require points.size > 0
+  require every a in points {
+    every b in points { squared_distance(a, b) <= gap * gap }
+  }
+
+  claim slides_through(points, walls, gap)
+
+  near = points[peak(points, walls.left().negated(), points.size)]
+  far = points[peak(points, walls.left(), points.size)]
+  prove squared_distance(near, far) <= gap * gap
+  short_span_fits(walls, aim(near, far), gap)
+  span_is_spread(points, walls, near, far, gap)
+}
+
+proof fn long_pair_jams(points: [Point], a: Int, b: Int, gap: Int) {
+  require 0 <= a < points.size, 0 <= b < points.size
+  require squared_distance(points[a], points[b]) > gap * gap
+  claim not slides_through(points, aim(points[a], points[b]).left(), gap)
+
+  length = squared_distance(points[a], points[b])
+  walls = aim(points[a], points[b]).left()
+  is_within_reach(points, a, walls.left())
+  is_within_reach(points, b, walls.left().negated())
+  prove spread(points, walls.left()) >= length
+  prove walls.squared() == length
+  product_grows(length, length, spread(points, walls.left()), spread(points, walls.left()))
+  prove gap * gap * length < length * length
+}
+
+proof fn diameter_decides(corners: [Point], diameter: Diameter, gap: Int) {
+  require diameter.is_between_corners(corners)
+  require every a in corners {
+    every b in corners { squared_distance(a, b) <= diameter.squared }
+  }
+
+  claim always_slides_through(corners, gap) == (diameter.squared <= gap * gap)
+  claim not (always_slides_through(corners, gap) and never_slides_through(corners, gap))
+
+  if diameter.squared <= gap * gap {
+    prove every walls: Direction { slides_through(corners, walls, gap) } by {
+      short_outline_slides(corners, walls, gap)
+    }
+
+    prove slides_through(corners, Direction { x: 0, y: 1 }, gap)
+  } else {
+    long_pair_jams(corners, diameter.first, diameter.second, gap)
+  }
+}
+
+proof fn ratio_decides(width: Ratio, other: Ratio, limit: Int) {
+  require width.bottom > 0, other.bottom > 0, width.is_at_most(other)
+  claim if other.top <= limit * other.bottom { width.top <= limit * width.bottom }
+}
+
+proof fn width_decides(corners: [Point], edge: Int, width: Ratio, gap: Int) {
+  require is_best_edge(:height, corners, edge, width, corners.size),
+    is_least(:height, corners, width)
+  claim never_slides_through(corners, gap) == (gap * gap * width.bottom < width.top)
+
+  if gap * gap * width.bottom < width.top {
+    prove every walls: Direction {
+      if walls.x != 0 or walls.y != 0 { not slides_through(corners, walls, gap) }
+    } by {
+      prove walls.left().squared() == walls.squared() and walls.squared() > 0
+      ratio_decides(width, measure(:height, corners, walls.left()), gap * gap)
+    }
+  } else {
+    along = aim(corners[edge], corners[successor(edge, corners.size)])
+    measure_is_defined(:height, corners, edge)
+    ratio_decides(measure(:height, corners, along.left()), width, gap * gap)
+    prove along.left().squared() == along.squared()
+    prove slides_through(corners, along, gap)
+  }
+}
+
+// The jaws: they stay pressed against the outline as they turn.
+
+// The headings in which a jaw can rest on this vertex.
+spec fn Outline.headings_at(self, at: Int) -> Wedge {
+  Wedge { from: @side(predecessor(at, @vertices.size)), to: @side(at) }
+}
+
+spec fn Outline.grips(self, heading: Direction, near: Int, far: Int) -> Bool {
+  (heading.x != 0 or heading.y != 0)
+    and 0 <= near < @vertices.size
+    and 0 <= far < @vertices.size
+    and @headings_at(near).spans(@winding, heading)
+    and @headings_at(far).negated().spans(@winding, heading)
+}
+
+spec fn inward_of(winding: Winding, heading: Direction) -> Direction {
+  if winding is :counterclockwise { heading.left() } else { heading.left().negated() }
+}
+
+proof fn side_rises(outline: Outline, side: Int, heading: Direction) {
+  require 0 <= side < outline.vertices.size
+
+  spec inward = inward_of(outline.winding, heading)
+  claim level(outline.vertex_after(side), inward) - level(outline.vertices[side], inward)
+    == sweep(outline.winding, heading, outline.side(side))
+}
+
+proof fn jaw_is_outermost(outline: Outline, heading: Direction, at: Int) {
+  require 0 <= at < outline.vertices.size, outline.headings_at(at).spans(outline.winding, heading)
+  claim is_outermost(
+    outline.corners,
+    inward_of(outline.winding, heading.negated()),
+    outline.vertices[at],
+  )
+
+  previous = predecessor(at, outline.vertices.size)
+  side_rises(outline, previous, heading.negated())
+  side_rises(outline, at, heading.negated())
+  prove successor(previous, outline.vertices.size) == at
+  summit_is_outermost(outline, at, inward_of(outline.winding, heading.negated()))
+}
+
+proof fn grip_is_spread(outline: Outline, heading: Direction, near: Int, far: Int, gap: Int) {
+  require outline.grips(heading, near, far)
+  claim sweep(outline.winding, heading, outline.span(near, far)) >= 0
+  claim slides_through(outline.corners, heading, gap)
+    == (leeway(heading, outline.span(near, far), gap) >= 0)
+
+  inward = inward_of(outline.winding, heading)
+  jaw_is_outermost(outline, heading, near)
+  jaw_is_outermost(outline, heading.negated(), far)
+  prove inward_of(outline.winding, heading.negated()) == inward.negated()
+  prove heading.negated().negated() == heading
+  is_within_reach(outline.corners, outline.turns[near], inward)
+  prove spread(outline.corners, heading.left()) == spread(outline.corners, inward)
+  prove spread(outline.corners, inward) == sweep(outline.winding, heading, outline.span(near, far))
+  span_is_spread(outline.corners, heading, outline.vertices[near], outline.vertices[far], gap)
+}
+
+proof fn is_on_bound(winding: Winding, wedge: Wedge, toward: Direction) {
+  require wedge.spans(winding, toward), toward.x != 0 or toward.y != 0
+  claim sweep(winding, toward, wedge.to) > 0 or is_same_way(toward, wedge.to)
+
+  square_is_not_parallel(toward, wedge.to)
+  if is_same_way(toward, wedge.to.negated()) {
+    same_way_turns_alike(toward, wedge.to.negated(), wedge.from)
+  }
+}
+
+// Whatever is on the way from a direction in a wedge to the wedge's end is in it too.
+proof fn stays_in_wedge(winding: Winding, wedge: Wedge, from: Direction, to: Direction) {
+  require wedge.spans(winding, from), from.x != 0 or from.y != 0
+  require sweep(winding, from, to) > 0 or is_same_way(from, to), sweep(winding, to, wedge.to) >= 0
+  claim wedge.spans(winding, to)
+
+  is_on_bound(winding, wedge, from)
+  if is_same_way(from, to) {
+    same_way_turns_alike(from, to, wedge.from)
+  } else if is_same_way(from, wedge.to) {
+    same_way_turns_alike(from, wedge.to, to)
+  } else {
+    turns_relate(winding, wedge.from, from, to, wedge.to)
+  }
+}
+
+// The same two vertices are gripped on the way to whichever jaw next lies along a side.
+spec fn Outline.next_heading(self, near: Int, far: Int) -> Direction {
+  far_side = @side(far).negated()
+  if sweep(@winding, @side(near), far_side) > 0 { @side(near) } else { far_side }
+}
+
+proof fn grip_lasts(outline: Outline, heading: Direction, near: Int, far: Int) {
+  require outline.grips(heading, near, far)
+
+  spec next = outline.next_heading(near, far)
+  claim outline.grips(next, near, far)
+  claim sweep(outline.winding, heading, next) > 0 or is_same_way(heading, next)
+
+  is_on_bound(outline.winding, outline.headings_at(near), heading)
+  is_on_bound(outline.winding, outline.headings_at(far).negated(), heading)
+  stays_in_wedge(outline.winding, outline.headings_at(near), heading, next)
+  stays_in_wedge(outline.winding, outline.headings_at(far).negated(), heading, next)
+}
+
+proof fn jaw_moves_on(outline: Outline, at: Int) {
+  require 0 <= at < outline.vertices.size
+
+  spec wedge = outline.headings_at(successor(at, outline.vertices.size))
+  claim wedge.spans(outline.winding, outline.side(at))
+  claim wedge.negated().spans(outline.winding, outline.side(at).negated())
+
+  sides_turn_inward(outline, successor(at, outline.vertices.size))
+  prove wedge.from == outline.side(at)
+}
+
+proof fn wedge_is_convex(winding: Winding, outer: Wedge, inner: Wedge, toward: Direction) {
+  require outer.contains(winding, inner), inner.spans(winding, toward)
+  claim outer.spans(winding, toward)
+
+  turns_relate(winding, outer.from, inner.from, toward, inner.to)
+  turns_relate(winding, inner.from, toward, inner.to, outer.to)
+}
+
+// The headings between two stops: each is a blend of the two.
+
+// The leeway's cross term, when it's worked out for a blend of the wedge's bounds.
+spec fn mixed_leeway(winding: Winding, wedge: Wedge, span: Direction, gap: Int) -> Int {
+  gap * gap * wedge.from.dot(wedge.to)
+    - sweep(winding, wedge.from, span) * sweep(winding, wedge.to, span)
+}
+
+proof fn leeway_scales(
+  toward: Direction,
+  scale: Int,
+  scaled: Direction,
+  span: Direction,
+  gap: Int,
+) {
+  require scaled == Direction { x: scale * toward.x, y: scale * toward.y }
+  claim leeway(scaled, span, gap) == scale * scale * leeway(toward, span, gap)
+}
+
+proof fn leeway_adds(
+  winding: Winding,
+  wedge: Wedge,
+  a: Int,
+  b: Int,
+  blend: Direction,
+  span: Direction,
+  gap: Int,
+) {
+  require blend.x == a * wedge.from.x + b * wedge.to.x, blend.y == a * wedge.from.y + b * wedge.to.y
+  claim leeway(blend, span, gap)
+    == a * a * leeway(wedge.from, span, gap)
+      + 2 * a * b * mixed_leeway(winding, wedge, span, gap)
+      + b * b * leeway(wedge.to, span, gap)
+}
+
+proof fn leeway_blends(
+  winding: Winding,
+  wedge: Wedge,
+  toward: Direction,
+  span: Direction,
+  gap: Int,
+) {
+  spec whole = sweep(winding, wedge.from, wedge.to)
+  spec a = sweep(winding, toward, wedge.to)
+  spec b = sweep(winding, wedge.from, toward)
+  claim whole * whole * leeway(toward, span, gap)
+    == a * a * leeway(wedge.from, span, gap)
+      + 2 * a * b * mixed_leeway(winding, wedge, span, gap)
+      + b * b * leeway(wedge.to, span, gap)
+
+  prove whole * toward.x == a * wedge.from.x + b * wedge.to.x
+  prove whole * toward.y == a * wedge.from.y + b * wedge.to.y
+  blend = Direction { x: a * wedge.from.x + b * wedge.to.x, y: a * wedge.from.y + b * wedge.to.y }
+  leeway_scales(toward, whole, blend, span, gap)
+  leeway_adds(winding, wedge, a, b, blend, span, gap)
+}
+
+proof fn blend_keeps_sign(
+  whole: Int,
+  inside: Int,
+  a: Int,
+  b: Int,
+  start: Int,
+  mixed: Int,
+  end: Int,
+) {
+  require whole > 0, a >= 0, b > 0
+  require whole * whole * inside == a * a * start + 2 * a * b * mixed + b * b * end
+  claim if start >= 0 and mixed >= 0 and end >= 0 { inside >= 0 }
+  claim if start < 0 and mixed <= 0 and end < 0 { inside < 0 }
+}
+
+proof fn jam_is_mixed(winding: Winding, wedge: Wedge, span: Direction, gap: Int) {
+  require sweep(winding, wedge.from, span) >= 0, sweep(winding, wedge.to, span) >= 0
+  require leeway(wedge.from, span, gap) < 0, leeway(wedge.to, span, gap) < 0
+  claim mixed_leeway(winding, wedge, span, gap) <= 0
+
+  start = sweep(winding, wedge.from, span)
+  end = sweep(winding, wedge.to, span)
+  dot = gap * gap * wedge.from.dot(wedge.to)
+  cross = gap * gap * sweep(:counterclockwise, wedge.from, wedge.to)
+  start_room = gap * gap * wedge.from.squared()
+  end_room = gap * gap * wedge.to.squared()
+  prove start_room * end_room == dot * dot + cross * cross
+  product_grows(start_room, end_room, start * start, end * end)
+  root_is_smaller(dot, start * end)
+}
+
+proof fn products_keep_order(excess: Int, a: Int, b: Int, c: Int, d: Int) {
+  require excess * a * a <= c * c, excess * b * b <= d * d, a >= 0, b >= 0, c * d >= 0
+  claim excess * a * b <= c * d
+
+  if excess > 0 {
+    product_grows(excess * a * a, excess * b * b, c * c, d * d)
+    root_is_smaller(excess * a * b, c * d)
+  }
+}
+
+proof fn fit_is_mixed(winding: Winding, wedge: Wedge, span: Direction, gap: Int) {
+  require sweep(winding, wedge.from, span) >= 0, sweep(winding, wedge.to, span) >= 0
+  require leeway(wedge.from, span, gap) >= 0, leeway(wedge.to, span, gap) >= 0
+  require sweep(winding, wedge.from, wedge.to) > 0, span.squared() > gap * gap
+  require wedge.from.dot(span) >= 0 or wedge.to.dot(span) <= 0
+  claim mixed_leeway(winding, wedge, span, gap) >= 0
+
+  length = span.squared()
+  excess = length - gap * gap
+  start = sweep(winding, wedge.from, span)
+  end = sweep(winding, wedge.to, span)
+  start_along = gap * wedge.from.dot(span)
+  end_along = gap * wedge.to.dot(span)
+
+  // The span leans the same way at both bounds.
+  prove sweep(winding, wedge.from, wedge.to) * length
+    == start * wedge.to.dot(span) - end * wedge.from.dot(span)
+  prove wedge.from.dot(span) * wedge.to.dot(span) >= 0
+  mul_nonnegative(gap * gap, wedge.from.dot(span) * wedge.to.dot(span))
+
+  prove length * leeway(wedge.from, span, gap) == start_along * start_along - excess * start * start
+  prove length * leeway(wedge.to, span, gap) == end_along * end_along - excess * end * end
+  prove length * mixed_leeway(winding, wedge, span, gap)
+    == start_along * end_along - excess * start * end
+  products_keep_order(excess, start, end, start_along, end_along)
+}
+
+// The jaws pass no start or end of a range on the way from one heading to the next.
+spec fn is_uneventful(from: Direction, to: Direction, span: Direction, gap: Int) -> Bool {
+  not is_jam(from, to, span, gap) or (leeway(from, span, gap) < 0 and leeway(to, span, gap) < 0)
+}
+
+proof fn wedge_is_alike(
+  winding: Winding,
+  wedge: Wedge,
+  toward: Direction,
+  span: Direction,
+  gap: Int,
+) {
+  require wedge.surrounds(winding, toward), is_uneventful(wedge.from, wedge.to, span, gap)
+  require sweep(winding, wedge.from, span) >= 0, sweep(winding, wedge.to, span) >= 0
+  claim (leeway(toward, span, gap) >= 0) == (leeway(wedge.from, span, gap) >= 0)
+
+  if span.squared() <= gap * gap {
+    short_span_fits(wedge.from, span, gap)
+    short_span_fits(toward, span, gap)
+    return
+  }
+
+  if leeway(wedge.from, span, gap) < 0 {
+    jam_is_mixed(winding, wedge, span, gap)
+  } else {
+    fit_is_mixed(winding, wedge, span, gap)
+  }
+
+  leeway_blends(winding, wedge, toward, span, gap)
+  blend_keeps_sign(
+    sweep(winding, wedge.from, wedge.to),
+    leeway(toward, span, gap),
+    sweep(winding, toward, wedge.to),
+    sweep(winding, wedge.from, toward),
+    leeway(wedge.from, span, gap),
+    mixed_leeway(winding, wedge, span, gap),
+    leeway(wedge.to, span, gap),
+  )
+}
+
+// The half turn: until a range starts or ends, every heading fits just as the first did.
+
+spec fn Outline.is_like_first(self, walls: Direction, gap: Int) -> Bool {
+  opaque
+
+  slides_through(@corners, walls, gap) == slides_through(@corners, @side(0), gap)
+}
+
+spec fn Outline.is_alike_until(self, heading: Direction, gap: Int) -> Bool {
+  opaque
+
+  @is_like_first(heading, gap) and every walls: Direction {
+    if sweep(@winding, @side(0), walls) > 0 and sweep(@winding, walls, heading) >= 0 {
+      @is_like_first(walls, gap)
+    }
+  }
+}
+
+proof fn grip_begins(outline: Outline, top: Int, gap: Int) {
+  require outline.is_top(top)
+  claim outline.grips(outline.side(0), 1, top) and outline.is_alike_until(outline.side(0), gap)
+
+  jaw_moves_on(outline, 0)
+  sides_turn_inward(outline, top)
+}
+
+proof fn stays_alike(
+  outline: Outline,
+  heading: Direction,
+  next: Direction,
+  near: Int,
+  far: Int,
+  gap: Int,
+) {
+  require outline.grips(heading, near, far), outline.grips(next, near, far)
+  require sweep(outline.winding, heading, next) > 0 or is_same_way(heading, next)
+  require outline.is_alike_until(heading, gap),
+    is_uneventful(heading, next, outline.span(near, far), gap)
+  claim outline.is_alike_until(next, gap)
+
+  winding = outline.winding
+  wedge = Wedge { from: heading, to: next }
+  grip_is_spread(outline, heading, near, far, gap)
+  grip_is_spread(outline, next, near, far, gap)
+  short_span_fits(heading, outline.span(near, far), gap)
+  short_span_fits(next, outline.span(near, far), gap)
+  prove outline.is_like_first(next, gap)
+  prove every walls: Direction {
+    if sweep(winding, outline.side(0), walls) > 0 and sweep(winding, walls, next) >= 0 {
+      outline.is_like_first(walls, gap)
+    }
+  } by {
+    if is_same_way(heading, next) {
+      same_way_turns_alike(heading, next, walls)
+      prove sweep(winding, walls, heading) >= 0
+    } else if sweep(winding, walls, heading) < 0 {
+      wedge_is_convex(winding, outline.headings_at(near), wedge, walls)
+      wedge_is_convex(winding, outline.headings_at(far).negated(), wedge, walls)
+      grip_is_spread(outline, walls, near, far, gap)
+      wedge_is_alike(winding, wedge, walls, outline.span(near, far), gap)
+    }
+  }
+}
+
+proof fn grip_goes_on(outline: Outline, heading: Direction, near: Int, far: Int, gap: Int) {
+  require outline.grips(heading, near, far)
+
+  spec count = outline.vertices.size
+  spec next = outline.next_heading(near, far)
+  spec span = outline.span(near, far)
+  claim if sweep(outline.winding, outline.side(near), outline.side(far).negated()) > 0 {
+    outline.grips(next, successor(near, count), far)
+  } else {
+    outline.grips(next, near, successor(far, count))
+  }
+
+  claim if leeway(heading, span, gap) >= 0 or leeway(next, span, gap) >= 0 {
+    not never_slides_through(outline.corners, gap)
+  }
+
+  claim if outline.is_alike_until(heading, gap) and is_uneventful(heading, next, span, gap) {
+    outline.is_alike_until(next, gap)
+  }
+
+  grip_lasts(outline, heading, near, far)
+  jaw_moves_on(outline, near)
+  jaw_moves_on(outline, far)
+  grip_is_spread(outline, heading, near, far, gap)
+  grip_is_spread(outline, next, near, far, gap)
+  if outline.is_alike_until(heading, gap) and is_uneventful(heading, next, span, gap) {
+    stays_alike(outline, heading, next, near, far, gap)
+  }
+}
+
+proof fn walls_have_no_front(points: [Point], walls: Direction, gap: Int) {
+  claim slides_through(points, walls.negated(), gap) == slides_through(points, walls, gap)
+
+  prove walls.negated().left() == walls.left().negated()
+  prove walls.negated().left().negated() == walls.left()
+}
+
+proof fn same_way_fits_alike(a: Direction, b: Direction, span: Direction, gap: Int) {
+  require is_same_way(a, b)
+  claim leeway(a, span, gap).sign() == leeway(b, span, gap).sign()
+
+  mixed = sweep(:counterclockwise, a, span) * b.dot(span)
+    + sweep(:counterclockwise, b, span) * a.dot(span)
+  prove a.squared() * leeway(b, span, gap) - b.squared() * leeway(a, span, gap)
+    == sweep(:counterclockwise, a, b) * mixed
+  signs_match(b.squared(), leeway(a, span, gap), a.squared(), leeway(b, span, gap))
+}
+
+proof fn same_way_is_alike(outline: Outline, top: Int, walls: Direction, gap: Int) {
+  require outline.grips(outline.side(0), 1, top), is_same_way(outline.side(0), walls)
+  claim outline.is_like_first(walls, gap)
+
+  first = outline.side(0)
+  same_way_turns_alike(first, walls, outline.headings_at(1).to)
+  same_way_turns_alike(first, walls, outline.headings_at(top).negated().to)
+  stays_in_wedge(outline.winding, outline.headings_at(1), first, walls)
+  stays_in_wedge(outline.winding, outline.headings_at(top).negated(), first, walls)
+  grip_is_spread(outline, first, 1, top, gap)
+  grip_is_spread(outline, walls, 1, top, gap)
+  same_way_fits_alike(first, walls, outline.span(1, top), gap)
+}
+
+proof fn any_heading_is_alike(outline: Outline, top: Int, walls: Direction, gap: Int) {
+  require outline.grips(outline.side(0), 1, top),
+    outline.is_alike_until(outline.side(0).negated(), gap)
+  require walls.x != 0 or walls.y != 0
+  claim outline.is_like_first(walls, gap)
+
+  first = outline.side(0)
+  walls_have_no_front(outline.corners, walls, gap)
+  square_is_not_parallel(first, walls)
+  if sweep(outline.winding, first, walls) > 0 {
+    prove sweep(outline.winding, walls, first.negated()) > 0
+  } else if sweep(outline.winding, first, walls) < 0 {
+    prove sweep(outline.winding, first, walls.negated()) > 0
+    prove sweep(outline.winding, walls.negated(), first.negated()) > 0
+    prove outline.is_like_first(walls.negated(), gap)
+  } else if first.dot(walls) > 0 {
+    same_way_is_alike(outline, top, walls, gap)
+  } else {
+    same_way_is_alike(outline, top, walls.negated(), gap)
+  }
+}
+
+proof fn half_turn_is_enough(outline: Outline, top: Int, gap: Int) {
+  require outline.grips(outline.side(0), 1, top),
+    outline.is_alike_until(outline.side(0).negated(), gap)
+  claim always_slides_through(outline.corners, gap) or never_slides_through(outline.corners, gap)
+
+  if slides_through(outline.corners, outline.side(0), gap) {
+    prove every walls: Direction { slides_through(outline.corners, walls, gap) } by {
+      if walls.x != 0 or walls.y != 0 { any_heading_is_alike(outline, top, walls, gap) }
+    }
+  } else {
+    prove every walls: Direction {
+      if walls.x != 0 or walls.y != 0 { not slides_through(outline.corners, walls, gap) }
+    } by {
+      any_heading_is_alike(outline, top, walls, gap)
+    }
+  }
+}
