@@ -53,11 +53,11 @@ pub fn Winding.inward(self, edge: Vector) -> Vector {
 }
 
 // The positions after and before `at`, in a list whose end is joined to its start.
-pub fn after(at: Int, size: Int) -> Int {
+pub fn after(at: Size, size: Size) -> Int {
   if at + 1 < size { at + 1 } else { 0 }
 }
 
-pub fn before(at: Int, size: Int) -> Int {
+pub fn before(at: Size, size: Size) -> Int {
   if at > 0 { at - 1 } else { size - 1 }
 }
 

@@ -91,10 +91,10 @@ pub fn Rectangle.corners(self) -> [(F64, F64); 4] {
   ]
 }
 
-fn Rectangle.locate(self, ahead: i128, inward: i128) -> (F64, F64) {
+fn Rectangle.locate(self, ahead: Int, inward: Int) -> (F64, F64) {
   scale = i128(@squared_edge())
-  x = @origin.x * scale + @along.x * ahead + @inward.x * inward
-  y = @origin.y * scale + @along.y * ahead + @inward.y * inward
+  x = @origin.x * scale + @along.x * i128(ahead) + @inward.x * i128(inward)
+  y = @origin.y * scale + @along.y * i128(ahead) + @inward.y * i128(inward)
   (F64(x) / F64(scale), F64(y) / F64(scale))
 }
 
