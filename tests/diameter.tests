@@ -37,5 +37,6 @@ test "the diameter is the largest of all pairs" (seed: u64) {
     diameter = Outline(corners).diameter()
     expect diameter == plain_diameter(corners)
     expect corners.all(a => corners.all(b => squared_distance(a, b) <= diameter.squared))
+    expect (diameter.length().powi(2) / F64(diameter.squared)).is_near(1.0, 1e-15)
   }
 }

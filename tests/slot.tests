@@ -65,6 +65,20 @@ test "a tilted plank that fits exactly passes after every half turn, and not jus
   expect not allows(passage, upright + each(-1e-13, 1e-13))
 }
 
+test "an exact fit is a range of one angle, at any size and tilt" (seed: u64) {
+  var rng = random.new(seed)
+
+  // The vector (x, y) has a whole length, so the plank has a whole width.
+  m = 2 + rng.below(3000)
+  n = 1 + rng.below(m - 1)
+  (x, y) = (m * m - n * n, 2 * m * n)
+  k = 2 + rng.below(30)
+  plank = outline_of([(0, 0), (x, y), (x - k * y, y + k * x), (-k * y, k * x)])
+  [range] = ranges_of(plank.through_slot(m * m + n * n)) else panic("expected one range")
+  expect range.from.angle == range.to.angle
+  expect range.has(-F64(y).atan2(F64(x)))
+}
+
 test "a triangle that touches both walls as it lies needn't be turned" {
   expect allows(outline_of([(0, 0), (6, 4), (2, 3)]).through_slot(6), 0.0)
 }

@@ -30,6 +30,7 @@ test "the width is the least over all the edges, and no tilt is thinner" (seed: 
     width = Outline(corners).width()
     (edge, least) = best_edge(corners, squared_height)
     expect width.edge == edge and ratio_of(width.squared).compare(least) == 0
+    expect (width.length().powi(2) / least.to_float()).is_near(1.0, 2e-15)
 
     (from, to) = (corners[edge], corners[(edge + 1) % corners.size])
     expect width.opposite == farthest_corner(corners, point => leftness(from, to, point).abs())
