@@ -15,11 +15,7 @@ proof fn fan_goes_around_once(
   prove every j in 0..vertices.size {
     every i in 0..j { vertices[i] != vertices[j] }
   } by {
-    if i > 0 {
-      fan_is_ordered(vertices, winding, i, j)
-    } else {
-      prove depth(winding, vertices[0], vertices[1], vertices[max(j, 2)]) > 0
-    }
+    if i > 0 { fan_is_ordered(vertices, winding, i, j) }
   }
 
   prove every later in 0..corners.size {
@@ -30,7 +26,6 @@ proof fn fan_goes_around_once(
     }
   } by {
     if turns.find(earlier) is some(i) and turns.find(later) is some(j) {
-      prove i < j
       prove vertices[i] != vertices[j]
     }
   }
@@ -55,7 +50,6 @@ proof fn sides_enclose(corners: [Point], turns: [Size], vertices: [Point], windi
     }
   } by {
     start = turns[side]
-    prove depth(winding, corners[start], corners[successor(start, corners.size)], corners[at]) >= 0
     side_keeps_heading(corners, turns, vertices, side)
     same_way_same_side(
       winding,
@@ -74,7 +68,6 @@ proof fn spike_pins_point(winding: Winding, a: Point, b: Point, c: Point, point:
   claim sweep(:counterclockwise, aim(b, c), aim(b, point)) == 0
 
   same_way_same_side(winding, b, a, c, point)
-  prove depth(winding, b, a, point) == -depth(winding, a, b, point)
 }
 
 proof fn spike_is_sharp(corners: [Point], turns: [Size], vertices: [Point], at: Int) {
@@ -89,9 +82,7 @@ proof fn spike_is_sharp(corners: [Point], turns: [Size], vertices: [Point], at: 
   leaving = departure(corners, turns[at])
   vertex_turns_as_corner(corners, turns, vertices, at)
   prove is_true_corner(corners, turns[at])
-  prove is_spike(corners, turns[at])
   side_keeps_heading(corners, turns, vertices, previous)
-  side_keeps_heading(corners, turns, vertices, at)
   same_way_turns_alike(departure(corners, turns[previous]), arrival(corners, turns[at]), leaving)
   same_way_turns_alike(departure(corners, turns[previous]), departure(vertices, previous), leaving)
   same_way_turns_alike(leaving, departure(vertices, at), departure(vertices, previous))
@@ -110,7 +101,6 @@ proof fn convex_turns_inward(
 
   previous = predecessor(at, turns.size)
   next = successor(at, turns.size)
-  prove depth(winding, vertices[previous], vertices[at], corners[turns[next]]) >= 0
   if vertex_turn(vertices, :counterclockwise, at) == 0 {
     spike_is_sharp(corners, turns, vertices, at)
     line = departure(vertices, at)
@@ -138,13 +128,7 @@ proof fn fan_grows(vertices: [Point], winding: Winding, count: Int) {
   end = vertices[successor(count - 1, vertices.size)]
   prove fan_area(vertices, count)
     == fan_area(vertices, count - 1) + depth(:counterclockwise, start, end, vertices[0])
-  prove depth(winding, start, end, vertices[0]) >= 0
-  if count > 2 {
-    fan_grows(vertices, winding, count - 1)
-  } else {
-    prove shoelace(vertices, 0) == 0
-    prove fan_area(vertices, 1) == 0
-  }
+  if count > 2 { fan_grows(vertices, winding, count - 1) }
 }
 
 // A vertex is never on the way between two points that are inside both its sides.
@@ -179,7 +163,6 @@ proof fn is_not_between(vertices: [Point], winding: Winding, i: Int, j: Int, k: 
   claim not is_same_way(aim(vertices[i], vertices[j]), aim(vertices[j], vertices[k]))
 
   previous = predecessor(j, vertices.size)
-  prove turns_inward(vertices, winding, j) and successor(previous, vertices.size) == j
   if is_same_way(aim(vertices[i], vertices[j]), aim(vertices[j], vertices[k])) {
     vertex_sticks_out(
       winding,
@@ -199,7 +182,6 @@ proof fn one_is_between(a: Point, b: Point, c: Point) {
     or is_same_way(aim(c, a), aim(a, b))
 
   square_is_not_parallel(aim(a, b), aim(b, c))
-  square_is_not_parallel(aim(c, a), aim(a, b))
   if is_same_way(aim(b, a), aim(b, c)) { same_way_turns_alike(aim(b, a), aim(b, c), aim(c, a)) }
 }
 
@@ -230,8 +212,9 @@ proof fn convex_fans_out(vertices: [Point], winding: Winding) {
   } by {
     prove depth(winding, vertices[at - 1], vertices[successor(at - 1, vertices.size)], vertices[0])
       >= 0
-    prove depth(winding, vertices[0], vertices[successor(0, vertices.size)], vertices[at]) >= 0
     no_three_in_line(vertices, winding, at - 1, at)
+
+    // Nor is the vertex in line with the first side.
     no_three_in_line(vertices, winding, 1, at)
   }
 }
@@ -248,12 +231,13 @@ proof fn convex_passes_checks(corners: [Point], turns: [Size], vertices: [Point]
   }
 
   sides_enclose(corners, turns, vertices, winding)
-  prove encloses(vertices, winding, vertices)
   prove every at in 0..vertices.size { turns_inward(vertices, winding, at) } by {
     convex_turns_inward(corners, turns, vertices, winding, at)
   }
 
   fan_grows(vertices, winding, vertices.size)
+
+  // So the area's sign gives the side that the inside is on.
   prove direction_of_travel(vertices) == winding
   prove every j in 0..vertices.size {
     every i in 0..j { vertices[i] != vertices[j] }

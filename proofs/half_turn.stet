@@ -73,10 +73,8 @@ proof fn sides_turn_inward(outline: Outline, at: Int) {
   claim outline.rise(predecessor(at, outline.vertices.size), at) > 0
 
   previous = predecessor(at, outline.vertices.size)
-  prove turns_inward(outline.vertices, outline.winding, at)
   prove outline.side(previous) == aim(outline.vertices[previous], outline.vertices[at])
   prove outline.side(at) == aim(outline.vertices[at], outline.vertex_after(at))
-  prove outline.rise(previous, at) == vertex_turn(outline.vertices, outline.winding, at)
 }
 
 proof fn rise_is_level(outline: Outline, base: Int, side: Int) {
@@ -96,6 +94,7 @@ proof fn keeps_falling(outline: Outline, base: Int, from: Int, to: Int) {
   if to > from { keeps_falling(outline, base, from, to - 1) }
   next = successor(to, outline.vertices.size)
   if next == 0 {
+    // The last side falls to vertex 0, which comes before the base.
     triple_is_ordered(outline.vertices, outline.winding, 0, base, base + 1)
   } else {
     triple_is_ordered(outline.vertices, outline.winding, base, base + 1, next)
@@ -120,7 +119,6 @@ proof fn has_no_valley(outline: Outline, base: Int, side: Int) {
   rise_is_level(outline, base, side)
   rise_is_level(outline, base, next)
   if outline.rise(base, next) >= 0 {
-    prove predecessor(next, outline.vertices.size) == side
     summit_is_outermost(outline, next, outward)
     is_within_reach(outline.corners, outline.turns[base], outward)
     depth_is_level(outline, base, outline.vertices[next], outline.vertices[base])
@@ -149,7 +147,6 @@ proof fn half_turn_begins(outline: Outline, top: Int) {
   rise_is_level(outline, 0, top)
   rise_is_level(outline, 0, predecessor(top, count))
   sides_turn_inward(outline, 0)
-  prove outline.rise(0, count - 1) == -outline.rise(count - 1, 0)
 }
 
 proof fn half_turn_goes_on(outline: Outline, top: Int, step: Int, near: Int, far: Int) {
@@ -164,10 +161,7 @@ proof fn half_turn_goes_on(outline: Outline, top: Int, step: Int, near: Int, far
     outline.is_partway(top, step + 1, near, successor(far, count))
   }
 
-  prove sweep(outline.winding, outline.side(near), outline.side(far).negated())
-    == -outline.rise(near, far)
   prove outline.rise(near, 0) == -outline.rise(0, near)
-  prove outline.rise(near, near) == 0
   if near == top {
     // The near jaw waits at the top.
     if far > top and outline.rise(top, far) < 0 { keeps_falling(outline, top, far, count - 1) }

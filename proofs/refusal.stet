@@ -13,10 +13,6 @@ proof fn same_way_turns_alike(a: Direction, b: Direction, other: Direction) {
   claim sweep(:counterclockwise, a, other).sign() == sweep(:counterclockwise, b, other).sign()
   claim a.dot(other).sign() == b.dot(other).sign()
 
-  prove a.squared() > 0
-  prove a.squared() * b.x == a.dot(b) * a.x
-  prove a.squared() * b.y == a.dot(b) * a.y
-
   signs_match(
     a.squared(),
     sweep(:counterclockwise, b, other),
@@ -75,10 +71,6 @@ proof fn heading_finds_turn(corners: [Point], heading: Vector, corner: Int, edge
   )
 
   leaving = departure(corners, corner)
-  prove leaving == direction_of(edge)
-  prove arrival(corners, corner + 1)
-    == if edge.is_zero() { arrival(corners, corner) } else { leaving }
-  prove edge.has_direction_of(heading) == is_same_way(direction_of(heading), leaving)
   same_way_turns_alike(direction_of(heading), arrival(corners, corner), leaving)
   square_is_not_parallel(direction_of(heading), leaving)
 }
@@ -86,9 +78,6 @@ proof fn heading_finds_turn(corners: [Point], heading: Vector, corner: Int, edge
 proof fn square_is_not_parallel(a: Direction, b: Direction) {
   require a.x != 0 or a.y != 0
   claim if sweep(:counterclockwise, a, b) == 0 and a.dot(b) == 0 { b.x == 0 and b.y == 0 }
-
-  prove a.squared() * b.x == a.dot(b) * a.x - sweep(:counterclockwise, a, b) * a.y
-  prove a.squared() * b.y == a.dot(b) * a.y + sweep(:counterclockwise, a, b) * a.x
 }
 
 spec fn is_reduced_to(corners: [Point], turns: [Size], vertices: [Point]) -> Bool {
@@ -110,7 +99,6 @@ proof fn side_keeps_heading(corners: [Point], turns: [Size], vertices: [Point], 
 
   start = turns[side]
   end = turns[successor(side, turns.size)]
-  prove start != end
   prove departure(corners, start).squared() > 0
   straight_run(corners, edge_of(corners, start), successor(start, corners.size), end)
 }
@@ -125,7 +113,6 @@ proof fn vertex_turns_as_corner(corners: [Point], turns: [Size], vertices: [Poin
   same_way_turns_alike(departure(corners, turns[previous]), arrival(corners, turns[at]), leaving)
   if turns.size >= 2 {
     side_keeps_heading(corners, turns, vertices, previous)
-    side_keeps_heading(corners, turns, vertices, at)
     same_way_turns_alike(
       departure(corners, turns[previous]),
       departure(vertices, previous),
@@ -149,11 +136,6 @@ proof fn parallels_are_parallel(heading: Direction, a: Direction, b: Direction) 
   require heading.x != 0 or heading.y != 0
   require sweep(:counterclockwise, heading, a) == 0, sweep(:counterclockwise, heading, b) == 0
   claim sweep(:counterclockwise, a, b) == 0
-
-  prove heading.x * sweep(:counterclockwise, a, b)
-    == a.x * sweep(:counterclockwise, heading, b) - b.x * sweep(:counterclockwise, heading, a)
-  prove heading.y * sweep(:counterclockwise, a, b)
-    == a.y * sweep(:counterclockwise, heading, b) - b.y * sweep(:counterclockwise, heading, a)
 }
 
 proof fn straight_run_area(corners: [Point], heading: Vector, from: Int, to: Int) {
@@ -174,8 +156,6 @@ proof fn straight_run_area(corners: [Point], heading: Vector, from: Int, to: Int
       aim(corners[from], corners[next]),
       aim(corners[next], corners[to]),
     )
-    prove shoelace(corners, from + 1)
-      == shoelace(corners, from) + shoelace_term(corners[from], corners[next])
   }
 }
 

@@ -9,12 +9,6 @@ proof fn root_is_smaller(a: Int, b: Int) {
   claim a <= b
 }
 
-proof fn span_is_spread(points: [Point], walls: Direction, near: Point, far: Point, gap: Int) {
-  require spread(points, walls.left()).abs()
-    == sweep(:counterclockwise, walls, aim(near, far)).abs()
-  claim slides_through(points, walls, gap) == (leeway(walls, aim(near, far), gap) >= 0)
-}
-
 proof fn short_outline_slides(points: [Point], walls: Direction, gap: Int) {
   require points.size > 0
   require every a in points {
@@ -27,7 +21,6 @@ proof fn short_outline_slides(points: [Point], walls: Direction, gap: Int) {
   far = points[peak(points, walls.left(), points.size)]
   prove squared_distance(near, far) <= gap * gap
   short_span_fits(walls, aim(near, far), gap)
-  span_is_spread(points, walls, near, far, gap)
 }
 
 proof fn long_pair_jams(points: [Point], a: Int, b: Int, gap: Int) {
@@ -41,8 +34,6 @@ proof fn long_pair_jams(points: [Point], a: Int, b: Int, gap: Int) {
   is_within_reach(points, b, walls.left().negated())
   prove spread(points, walls.left()) >= length
   prove walls.squared() == length
-  product_grows(length, length, spread(points, walls.left()), spread(points, walls.left()))
-  prove gap * gap * length < length * length
 }
 
 proof fn diameter_decides(corners: [Point], diameter: Diameter, gap: Int) {
@@ -79,15 +70,12 @@ proof fn width_decides(corners: [Point], edge: Int, width: Ratio, gap: Int) {
     prove every walls: Direction {
       if walls.x != 0 or walls.y != 0 { not slides_through(corners, walls, gap) }
     } by {
-      prove walls.left().squared() == walls.squared() and walls.squared() > 0
       ratio_decides(width, measure(:height, corners, walls.left()), gap * gap)
     }
   } else {
     along = aim(corners[edge], corners[successor(edge, corners.size)])
     measure_is_defined(:height, corners, edge)
     ratio_decides(measure(:height, corners, along.left()), width, gap * gap)
-    prove along.left().squared() == along.squared()
-    prove slides_through(corners, along, gap)
   }
 }
 
@@ -129,7 +117,6 @@ proof fn jaw_is_outermost(outline: Outline, heading: Direction, at: Int) {
   previous = predecessor(at, outline.vertices.size)
   side_rises(outline, previous, heading.negated())
   side_rises(outline, at, heading.negated())
-  prove successor(previous, outline.vertices.size) == at
   summit_is_outermost(outline, at, inward_of(outline.winding, heading.negated()))
 }
 
@@ -143,18 +130,15 @@ proof fn grip_is_spread(outline: Outline, heading: Direction, near: Int, far: In
   jaw_is_outermost(outline, heading, near)
   jaw_is_outermost(outline, heading.negated(), far)
   prove inward_of(outline.winding, heading.negated()) == inward.negated()
-  prove heading.negated().negated() == heading
   is_within_reach(outline.corners, outline.turns[near], inward)
   prove spread(outline.corners, heading.left()) == spread(outline.corners, inward)
   prove spread(outline.corners, inward) == sweep(outline.winding, heading, outline.span(near, far))
-  span_is_spread(outline.corners, heading, outline.vertices[near], outline.vertices[far], gap)
 }
 
 proof fn is_on_bound(winding: Winding, wedge: Wedge, toward: Direction) {
   require wedge.spans(winding, toward), toward.x != 0 or toward.y != 0
   claim sweep(winding, toward, wedge.to) > 0 or is_same_way(toward, wedge.to)
 
-  square_is_not_parallel(toward, wedge.to)
   if is_same_way(toward, wedge.to.negated()) {
     same_way_turns_alike(toward, wedge.to.negated(), wedge.from)
   }
@@ -166,7 +150,6 @@ proof fn stays_in_wedge(winding: Winding, wedge: Wedge, from: Direction, to: Dir
   require sweep(winding, from, to) > 0 or is_same_way(from, to), sweep(winding, to, wedge.to) >= 0
   claim wedge.spans(winding, to)
 
-  is_on_bound(winding, wedge, from)
   if is_same_way(from, to) {
     same_way_turns_alike(from, to, wedge.from)
   } else if is_same_way(from, wedge.to) {
@@ -190,8 +173,9 @@ proof fn grip_lasts(outline: Outline, heading: Direction, near: Int, far: Int) {
   claim sweep(outline.winding, heading, next) > 0 or is_same_way(heading, next)
 
   is_on_bound(outline.winding, outline.headings_at(near), heading)
-  is_on_bound(outline.winding, outline.headings_at(far).negated(), heading)
   stays_in_wedge(outline.winding, outline.headings_at(near), heading, next)
+
+  // The far jaw stays on its vertex too.
   stays_in_wedge(outline.winding, outline.headings_at(far).negated(), heading, next)
 }
 
@@ -203,7 +187,6 @@ proof fn jaw_moves_on(outline: Outline, at: Int) {
   claim wedge.negated().spans(outline.winding, outline.side(at).negated())
 
   sides_turn_inward(outline, successor(at, outline.vertices.size))
-  prove wedge.from == outline.side(at)
 }
 
 proof fn wedge_is_convex(winding: Winding, outer: Wedge, inner: Wedge, toward: Direction) {
@@ -264,26 +247,10 @@ proof fn leeway_blends(
       + 2 * a * b * mixed_leeway(winding, wedge, span, gap)
       + b * b * leeway(wedge.to, span, gap)
 
-  prove whole * toward.x == a * wedge.from.x + b * wedge.to.x
-  prove whole * toward.y == a * wedge.from.y + b * wedge.to.y
+  // Scaled up, the direction is this blend of the bounds.
   blend = Direction { x: a * wedge.from.x + b * wedge.to.x, y: a * wedge.from.y + b * wedge.to.y }
   leeway_scales(toward, whole, blend, span, gap)
   leeway_adds(winding, wedge, a, b, blend, span, gap)
-}
-
-proof fn blend_keeps_sign(
-  whole: Int,
-  inside: Int,
-  a: Int,
-  b: Int,
-  start: Int,
-  mixed: Int,
-  end: Int,
-) {
-  require whole > 0, a >= 0, b > 0
-  require whole * whole * inside == a * a * start + 2 * a * b * mixed + b * b * end
-  claim if start >= 0 and mixed >= 0 and end >= 0 { inside >= 0 }
-  claim if start < 0 and mixed <= 0 and end < 0 { inside < 0 }
 }
 
 proof fn jam_is_mixed(winding: Winding, wedge: Wedge, span: Direction, gap: Int) {
@@ -330,7 +297,6 @@ proof fn fit_is_mixed(winding: Winding, wedge: Wedge, span: Direction, gap: Int)
   prove sweep(winding, wedge.from, wedge.to) * length
     == start * wedge.to.dot(span) - end * wedge.from.dot(span)
   prove wedge.from.dot(span) * wedge.to.dot(span) >= 0
-  mul_nonnegative(gap * gap, wedge.from.dot(span) * wedge.to.dot(span))
 
   prove length * leeway(wedge.from, span, gap) == start_along * start_along - excess * start * start
   prove length * leeway(wedge.to, span, gap) == end_along * end_along - excess * end * end
@@ -357,7 +323,6 @@ proof fn wedge_is_alike(
 
   if span.squared() <= gap * gap {
     short_span_fits(wedge.from, span, gap)
-    short_span_fits(toward, span, gap)
     return
   }
 
@@ -367,16 +332,8 @@ proof fn wedge_is_alike(
     fit_is_mixed(winding, wedge, span, gap)
   }
 
+  // All three of the blend's terms now have one sign.
   leeway_blends(winding, wedge, toward, span, gap)
-  blend_keeps_sign(
-    sweep(winding, wedge.from, wedge.to),
-    leeway(toward, span, gap),
-    sweep(winding, toward, wedge.to),
-    sweep(winding, wedge.from, toward),
-    leeway(wedge.from, span, gap),
-    mixed_leeway(winding, wedge, span, gap),
-    leeway(wedge.to, span, gap),
-  )
 }
 
 // The half turn: until a range starts or ends, every heading fits just as the first did.
@@ -433,7 +390,6 @@ proof fn stays_alike(
   } by {
     if is_same_way(heading, next) {
       same_way_turns_alike(heading, next, walls)
-      prove sweep(winding, walls, heading) >= 0
     } else if sweep(winding, walls, heading) < 0 {
       wedge_is_convex(winding, outline.headings_at(near), wedge, walls)
       wedge_is_convex(winding, outline.headings_at(far).negated(), wedge, walls)
@@ -475,19 +431,12 @@ proof fn grip_goes_on(outline: Outline, heading: Direction, near: Int, far: Int,
 
 proof fn walls_have_no_front(points: [Point], walls: Direction, gap: Int) {
   claim slides_through(points, walls.negated(), gap) == slides_through(points, walls, gap)
-
-  prove walls.negated().left() == walls.left().negated()
-  prove walls.negated().left().negated() == walls.left()
 }
 
 proof fn same_way_fits_alike(a: Direction, b: Direction, span: Direction, gap: Int) {
   require is_same_way(a, b)
   claim leeway(a, span, gap).sign() == leeway(b, span, gap).sign()
 
-  mixed = sweep(:counterclockwise, a, span) * b.dot(span)
-    + sweep(:counterclockwise, b, span) * a.dot(span)
-  prove a.squared() * leeway(b, span, gap) - b.squared() * leeway(a, span, gap)
-    == sweep(:counterclockwise, a, b) * mixed
   signs_match(b.squared(), leeway(a, span, gap), a.squared(), leeway(b, span, gap))
 }
 
@@ -499,7 +448,6 @@ proof fn same_way_is_alike(outline: Outline, top: Int, walls: Direction, gap: In
   same_way_turns_alike(first, walls, outline.headings_at(1).to)
   same_way_turns_alike(first, walls, outline.headings_at(top).negated().to)
   stays_in_wedge(outline.winding, outline.headings_at(1), first, walls)
-  stays_in_wedge(outline.winding, outline.headings_at(top).negated(), first, walls)
   grip_is_spread(outline, first, 1, top, gap)
   grip_is_spread(outline, walls, 1, top, gap)
   same_way_fits_alike(first, walls, outline.span(1, top), gap)

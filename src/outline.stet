@@ -94,13 +94,9 @@ fn turning_corners(corners: [Point]) -> List<Size> {
     invariant are_in_order(turns, corner)
     invariant heading == edge_of(corners, turns.last() else last)
       and (heading.x != 0 or heading.y != 0)
-    invariant every done in 0..(turns.first() else corner) {
-      edge_keeps_to(edge_of(corners, last), corners, done)
-    }
 
     invariant every side in 1..turns.size { is_side(corners, turns[side - 1], turns[side]) }
     invariant every done in (turns.last() else 0)..corner { edge_keeps_to(heading, corners, done) }
-    invariant is_same_way(direction_of(heading), arrival(corners, corner))
     invariant are_true_corners(corners, turns, corner)
     invariant every side in 0..turns.size {
       leads_to(corners, if side == 0 { last } else { turns[side - 1] }, turns[side])

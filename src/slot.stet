@@ -72,7 +72,6 @@ pub proof fn slot_agrees_with_calipers(outline: Outline, gap: Gap) {
   claim (passage is :at_any_rotation) == (gap * gap >= outline.diameter().squared)
   claim (passage is :at_no_rotation) == (gap * gap * width.denominator < width.numerator)
 
-  diameter_decides(outline.corners, outline.diameter(), gap)
   width_decides(outline.corners, outline.width().edge, ratio_of(width), gap)
 }
 
@@ -102,12 +101,10 @@ fn Outline.range_limits(self, gap: Gap) -> (List<Limit>, List<Limit>) {
   for step in 0..@vertices.size {
     invariant @is_partway(top, step, near, far)
     invariant far != 1 or direction_of(heading) == @side(0).negated()
-    invariant starts.size <= step and ends.size <= step and (ends.size > 0 or not is_wrapped)
 
     // Each change between fitting and jamming has been noted.
     invariant starts.size + @count_fit(@side(0), 1, top, gap)
       == ends.size + @count_fit(direction_of(heading), near, far, gap)
-    invariant can_all_jam(@corners, starts, gap) and can_all_jam(@corners, ends, gap)
     invariant @grips(direction_of(heading), near, far)
     invariant if starts.is_empty() and ends.is_empty() {
       @is_alike_until(direction_of(heading), gap)
@@ -177,6 +174,7 @@ fn jams_between(from: Vector, to: Vector, span: Vector, gap: Gap) -> Bool {
       and leeway(direction_of(to), direction_of(span), gap) >= 0
   }
 
+  // A span that's no longer than the gap fits at both headings.
   proof short_span_fits(direction_of(from), direction_of(span), gap)
   proof short_span_fits(direction_of(to), direction_of(span), gap)
   passes_broadside = from.dot(span) < 0 and to.dot(span) > 0
