@@ -69,12 +69,13 @@ test "an exact fit is a range of one angle, at any size and tilt" (seed: u64) {
   var rng = random.new(seed)
 
   // The vector (x, y) has a whole length, so the plank has a whole width.
-  m = 2 + rng.below(3000)
+  m = 2 + rng.below(10_000)
   n = 1 + rng.below(m - 1)
   (x, y) = (m * m - n * n, 2 * m * n)
-  k = 2 + rng.below(30)
+  width = m * m + n * n
+  k = 2 + rng.below(max_coordinate / width - 2)
   plank = outline_of([(0, 0), (x, y), (x - k * y, y + k * x), (-k * y, k * x)])
-  [range] = ranges_of(plank.through_slot(m * m + n * n)) else panic("expected one range")
+  [range] = ranges_of(plank.through_slot(width)) else panic("expected one range")
   expect range.from.angle == range.to.angle
   expect range.has(-F64(y).atan2(F64(x)))
 }
