@@ -95,6 +95,8 @@ fn turning_corners(corners: [Point]) -> List<Size> {
     invariant heading == edge_of(corners, turns.last() else last)
       and (heading.x != 0 or heading.y != 0)
 
+    // The heading is the one in which the path arrives here.
+    invariant is_same_way(direction_of(heading), arrival(corners, corner))
     invariant every side in 1..turns.size { is_side(corners, turns[side - 1], turns[side]) }
     invariant every done in (turns.last() else 0)..corner { edge_keeps_to(heading, corners, done) }
     invariant are_true_corners(corners, turns, corner)

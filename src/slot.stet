@@ -102,10 +102,18 @@ fn Outline.range_limits(self, gap: Gap) -> (List<Limit>, List<Limit>) {
     invariant @is_partway(top, step, near, far)
     invariant far != 1 or direction_of(heading) == @side(0).negated()
 
+    // A step adds at most one of each, and there's an end to move if the jaws began inside a range.
+    invariant starts.size <= step and ends.size <= step and (ends.size > 0 or not is_wrapped)
+
+    // Each limit names corners that are too far apart.
+    invariant can_all_jam(@corners, starts, gap) and can_all_jam(@corners, ends, gap)
+
     // Each change between fitting and jamming has been noted.
     invariant starts.size + @count_fit(@side(0), 1, top, gap)
       == ends.size + @count_fit(direction_of(heading), near, far, gap)
     invariant @grips(direction_of(heading), near, far)
+
+    // Until the first change, every heading has been like the first. After it, one has fitted.
     invariant if starts.is_empty() and ends.is_empty() {
       @is_alike_until(direction_of(heading), gap)
     } else {
