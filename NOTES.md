@@ -3,6 +3,7 @@
 ## Open questions about the spec
 - **How large may a coordinate be?** The spec says only "bounded". We allow ±1,000,000,000, the largest round bound at which a squared distance fits an Int.
 - **What is it to pass through a slot?** We take the slot to be two parallel walls, a whole number of units apart. The shape is rotated first and then slides straight through, and may touch both walls. Turning it on the way, as with a sofa in a doorway, isn't considered.
+- **Does a rotation pass if rounding can't tell it from a range's end?** We say yes, within 1e-14 radians. An exact fit is a single angle that a float can seldom hold, so otherwise it would pass only by luck. At the largest size, that's an overlap of less than 0.0001 units.
 - **Is a corner that doesn't turn a dent?** We say no. Repeated corners and corners in the middle of a side are accepted, in either direction of travel, since scans have them and they have only one meaning.
 
 ## Rules that must always hold
@@ -11,7 +12,7 @@
 3. However the part lies, no direction is thinner than the width, and no rectangle has less area or less perimeter than the one that's returned for it.
 4. Rounding never picks a winner, and a tie goes to the earliest edge.
 5. An outline with a dent is never measured, and the refusal names the dent. A convex outline is never refused.
-6. The part passes through the slot at the rotations that are reported, and at no others.
+6. The part passes through the slot at the rotations that are reported, and at no others. That includes those at which it touches both walls, and only the ranges' ends are rounded.
 7. No outline within the bounds makes a call overflow, crash or hang.
 
 ## Other rules

@@ -60,17 +60,35 @@ A slot's walls run along the y axis, `gap` apart. The outline is rotated first a
 Each call takes time in proportion to the number of corners, apart from sorting a slot's ranges. For 3.5 million corners, each took under a quarter of a second.
 
 ## What's proved
-These hold for every outline within the bounds:
-- An outline that's accepted has no dent: no corner is outside any edge.
+These hold for every list of corners within the bounds, and every gap. The claims are on the public calls, in words that src/terms.stet defines without the code's arithmetic.
+
+Accepting an outline:
+- It's accepted just when it's convex: its corners aren't all on one line, none is outside any edge, and it doesn't turn at the same point twice.
+- The refusal is `:flat` just when the corners are all on one line. Otherwise, if there's a dent or a spike, the lowest-numbered is named, by its own number and as what it is. Any other refusal is `:winds_more_than_once`.
+
+Measuring it:
 - The squared diameter is exactly that of the two corners that are named, and no two corners are farther apart.
 - Every corner is between the width's jaws and inside each rectangle. One side lies along the named edge, and the named corners touch the others.
 - The squared width, the area and the squared half perimeter are exact. No direction gives a smaller one, whether or not it's an edge's, and no earlier edge gives an equal one.
 - Reducing a fraction keeps its value, and comparing two is exact.
-- Making an outline and finding those exact measurements always ends, with no overflow or panic.
+
+A slot:
+- The answer is `:at_any_rotation` just when the outline fits in every direction, which is when the gap is at least the diameter.
+- It's `:at_no_rotation` just when the outline fits in no direction, which is when the gap is less than the width.
+- Otherwise there's at least one range, and each end names two corners, lower first, that are farther apart than the gap. The proof stops there, and says nothing of the ranges' angles.
+
+Every call:
+- None overflows or panics, including those that return floats, as long as memory lasts.
+- Making an outline, finding its exact measurements and trying a slot always end.
+
+"Every direction" means that of every vector with whole coordinates, however large, and those come as near as you like to any angle.
 
 ## What's only tested
-- That a convex outline is never refused, and which refusal and corner are given. Every path of up to six points on a 3 by 3 grid is tried, along with random outlines.
+- A slot's ranges: how many there are, their order, their angles, that the named corners are the ones that jam there, and `has`. They're compared with rotating the corners: at random, at and just past each end, at exact fits, and with each pair of corners broadside.
 - Which corners are named when several would do, and that fractions are in lowest terms.
-- All of `through_slot`, which is compared with rotating the corners. Its arithmetic and indexes are checked as it runs.
-- Every float, including a rectangle's `corners()`.
+- Every other float: lengths, `angle()` and a rectangle's `corners()`.
+- `Point.of`, and the wording of refusals and fractions.
 - The speed, by test/largest.stet.
+
+## What's checked as it runs
+Where your own code writes a `Point`, a `Vector`, a `Fraction` or a gap from a number that's out of range, it panics there. `Point.of` returns none instead.
