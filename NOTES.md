@@ -21,4 +21,5 @@
 - An edge of no length is never named. An edge that's only part of a side can be.
 - Where a whole side touches a jaw, the lower-numbered of its ends is named.
 - Of several farthest pairs, the one with the lowest first corner is named, and then the lowest second.
+- Of several pairs that would jam at a range's end, the one that's farthest apart is named.
 - A slot's ranges are sorted by their ends, which are at least 0 and less than pi.

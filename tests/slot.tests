@@ -36,6 +36,16 @@ test "a plank goes through upright, and can lean until a diagonal jams" {
   expect wider.has(0.0) and wider.has(pi - 0.1) and wider.has(-2.0 * pi) and not wider.has(1.0)
 }
 
+test "of the pairs that would jam at a range's end, the one that's farthest apart is named" {
+  // Corners 0 and 1 touch one wall, and 2 and 3 the other. Turned forward, 3 jams with 0 and
+  // with 1.
+  [range] = ranges_of(outline_of([(0, 1), (0, 2), (1, 2), (1, 0)]).through_slot(1)) else {
+    panic("expected one range")
+  }
+
+  expect range.from.corners == (0, 2) and range.to.corners == (1, 3)
+}
+
 test "a square that fits exactly goes through at just two rotations" {
   far = max_coordinate
   square = outline_of([(-far, -far), (far, -far), (far, far), (-far, far)])
@@ -169,6 +179,7 @@ test "the ranges are in order and apart, and end where the named corners jam" (s
         expect last_end < range.from.angle <= range.to.angle and 0.0 <= range.to.angle < pi
         expect touches_both_walls(corners, range.from, gap)
         expect touches_both_walls(corners, range.to, gap)
+        expect widening(corners, range.from) < -0.5 and widening(corners, range.to) > 0.5
         expect extent(corners, (last_end + range.from.angle) / 2.0) > F64(gap) - tolerance(corners)
         last_end = range.to.angle
       }
@@ -182,6 +193,16 @@ fn touches_both_walls(corners: [Point], jam: Jam, gap: Int) -> Bool {
   first < second
     and apart.abs().is_near(F64(gap), tolerance(corners))
     and extent(corners, jam.angle).is_near(F64(gap), tolerance(corners))
+}
+
+// How fast a jam's corners move apart across the slot as the angle grows, in units per radian. For
+// two that touch the walls and are farther apart than the gap, it's at least 1 one way or the
+// other.
+fn widening(corners: [Point], jam: Jam) -> F64 {
+  span = corners[jam.corners.0].to(corners[jam.corners.1])
+  across = F64(span.x) * jam.angle.cos() - F64(span.y) * jam.angle.sin()
+  along = F64(span.x) * jam.angle.sin() + F64(span.y) * jam.angle.cos()
+  if across > 0.0 { -along } else { along }
 }
 
 test "a range has both its ends after every half turn, and nothing just past them" (seed: u64) {
