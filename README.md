@@ -70,7 +70,7 @@ Measuring it:
 - The squared diameter is exactly that of the two corners that are named, and no two corners are farther apart.
 - Every corner is between the width's jaws and inside each rectangle. One side lies along the named edge, and the named corners touch the others.
 - The squared width, the area and the squared half perimeter are exact. No direction gives a smaller one, whether or not it's an edge's, and no earlier edge gives an equal one.
-- Reducing a fraction keeps its value, and comparing two is exact.
+- Every fraction is in lowest terms, and reducing it kept its value. Comparing two is exact, by `compare` or by `==`.
 
 A slot:
 - The answer is `:at_any_rotation` just when the outline fits in every direction, which is when the gap is at least the diameter.
@@ -85,7 +85,7 @@ Every call:
 
 ## What's only tested
 - A slot's ranges: how many there are, their order, their angles, that the named corners are the ones that jam there, and `has`. They're compared with rotating the corners: at random, at and just past each end, at exact fits, and with each pair of corners broadside.
-- Which corners are named when several would do, and that fractions are in lowest terms.
+- Which corners are named when several would do.
 - Every other float: lengths, `angle()` and a rectangle's `corners()`.
 - `Point.of`, and the wording of refusals and fractions.
 - The speed, by test/largest.stet.
