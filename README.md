@@ -57,7 +57,7 @@ An exact value that needn't be whole is a `Fraction` in lowest terms, with `nume
 
 A slot's walls run along the y axis, `gap` apart. The outline is rotated first and then slides through, and may touch both walls. The answer is `:at_any_rotation`, `:at_no_rotation` or `:within(ranges)`. Angles are in radians, from the x axis toward the y axis. Each range includes its ends and repeats every half turn, and the first may start below 0, so test a rotation with `range.has(angle)`. An exact fit gives a range of one angle. The ends are rounded, so `has` counts an angle within 1e-14 radians of an end as that end. That covers the rounding in angles of up to four full turns either way.
 
-Each call takes time in proportion to the number of corners, apart from sorting a slot's ranges. For 3.5 million corners, each took under a quarter of a second.
+Each call takes time in proportion to the number of corners, apart from sorting a slot's ranges. For 3.5 million corners, the slowest took about a quarter of a second.
 
 ## What's proved
 These hold for every list of corners within the bounds, and every gap. The claims are on the public calls, in words that src/terms.stet defines without the code's arithmetic.
@@ -88,7 +88,7 @@ Every call:
 - Which corners are named when several would do.
 - Every other float: lengths, `angle()` and a rectangle's `corners()`.
 - `Point.of`, and the wording of refusals and fractions.
-- The speed, by test/largest.stet.
+- The speed, by test/largest.stet, which fails if measuring 3.5 million corners takes over a minute.
 
 ## What's checked as it runs
 Where your own code writes a `Point`, a `Vector`, a `Fraction` or a gap from a number that's out of range, it panics there. `Point.of` returns none instead.

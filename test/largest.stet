@@ -3,9 +3,14 @@
 //
 // It looks the same after a quarter turn, so each answer can be checked in one pass: opposite every
 // corner is the one that's half the list away, and the tightest rectangles are squares.
+import tasks
+
 import calipers { Fraction, Outline, Point, Vector }
 
 const longest_step = 1701
+
+// Measuring takes a few seconds in all, and would take hours if any call were quadratic.
+const cpu_limit = 60s
 
 data WrongAnswer { call: Text }
 
@@ -78,6 +83,8 @@ fn measure(corners: [Point]) {
 
 fn main() {
   corners = largest_corners()
-  measure(corners)
-  measure(corners.reversed())
+  tasks.isolated(limits: tasks.Limits { cpu: :total(cpu_limit) }, () => {
+    measure(corners)
+    measure(corners.reversed())
+  })
 }
