@@ -27,13 +27,11 @@ pub fn Fraction.new(numerator: Numerator, denominator: Denominator = 1) -> Fract
   claim result.numerator * denominator == numerator * result.denominator
 
   common = denominator.gcd(Int(numerator % denominator))
-  prove denominator == denominator / common * common
   prove numerator
     == (numerator / denominator * (denominator / common) + numerator % denominator / common)
       * common
   prove numerator == numerator / common * common
   prove is_in_lowest_terms(numerator / common, denominator / common) by {
-    unfold is_in_lowest_terms(numerator / common, denominator / common)
     prove every factor: Int {
       if factor > 1 {
         numerator / common % factor != 0 or denominator / common % factor != 0
@@ -99,10 +97,10 @@ proof fn no_factor_is_left(top: Numerator, bottom: Denominator, common: Int, fac
     spec a = top / common / factor
     spec b = bottom / common / factor
     prove top / common == a * factor and bottom / common == b * factor
-    prove top == a * greater and bottom == b * greater
     prove common < greater <= bottom
-    division_is_unique(bottom, greater, b, 0)
-    prove top % bottom == (a - top / bottom * b) * greater
+
+    // It divides both terms, and so it divides their remainder, and their gcd.
+    prove top == a * greater and bottom == b * greater
     division_is_unique(top % bottom, greater, a - top / bottom * b, 0)
     prove common % greater == 0
   }
@@ -119,11 +117,11 @@ proof fn no_terms_are_lower(reduced: Fraction, top: Numerator, bottom: Denominat
     spec times = reduced.denominator / bottom
     spec rest = reduced.denominator % bottom
     spec top_rest = reduced.numerator - times * top
+
+    // The remainders have the same ratio.
     prove top_rest * bottom == top * rest
     if rest == 0 {
-      unfold is_in_lowest_terms(reduced.numerator, reduced.denominator)
       division_is_unique(reduced.numerator, times, top, 0)
-      division_is_unique(reduced.denominator, times, bottom, 0)
     } else {
       no_terms_are_lower(reduced, top_rest, rest)
     }
