@@ -1,26 +1,39 @@
 # Notes
 
 ## Open questions about the spec
-- **How large may a coordinate be?** The spec says only "bounded". We allow ±1,000,000,000, the largest round bound at which a squared distance fits an Int.
-- **What is it to pass through a slot?** We take the slot to be two parallel walls, a whole number of units apart. The shape is rotated first and then slides straight through, and may touch both walls. Turning it on the way, as with a sofa in a doorway, isn't considered.
-- **Does a rotation pass if rounding can't tell it from a range's end?** We say yes, within 1e-14 radians. An exact fit is a single angle that a float can seldom hold, so otherwise it would pass only by luck. At the largest size, that's an overlap of less than 0.0001 units. It covers angles of up to four full turns either way. Beyond that, `has` can turn away a range's end, so a caller that adds up rotations has to keep them small. The alternative is an allowance that grows with the angle, which would in the end hide a real jam.
-- **Is a corner that doesn't turn a dent?** We say no. Repeated corners and corners in the middle of a side are accepted, in either direction of travel, since scans have them and they have only one meaning.
-- **Which corner is at fault when an outline crosses itself?** It's always refused, but we take its direction of travel from its area, so a stray point far enough through the opposite side puts the blame on a sound corner. In (0, 0), (100, 0), (100, 10), (50, y), (0, 10), the dent is at corner 3 if y is -5, and at corner 0 if y is -30. The alternative is to go by the outline's total turning, which names corner 3 in both, and differs only for outlines that cross or touch themselves. A small loop that never turns the wrong way gets `:winds_more_than_once`, with no corner named.
+None.
 
 ## Rules that must always hold
-1. The squared diameter is exact, no two corners are farther apart, and the two that are named are that far apart.
-2. The whole part fits inside each rectangle and between the jaws of the width, and the corners that are named touch them.
+1. The squared diameter is exact, no two corners are farther apart, and the two that are named are that far apart. In a scan, that goes for every point.
+2. The whole part, and so every point of a scan, fits inside each rectangle and between the jaws of the width, and the corners that are named touch them.
 3. However the part lies, no direction is thinner than the width, and no rectangle has less area or less perimeter than the one that's returned for it.
-4. Rounding never picks a winner, and a tie goes to the earliest edge.
+4. Rounding never picks a winner, and a tie goes to the earliest edge, or in a scan to the lowest-numbered side.
 5. An outline with a dent is never measured, and the refusal names the dent. A convex outline is never refused.
 6. The part passes through the slot at the rotations that are reported, and at no others. That includes those at which it touches both walls, and only the ranges' ends are rounded.
-7. No outline within the bounds makes a call overflow, crash or hang.
+7. No outline or scan within the bounds makes a call overflow, crash or hang.
+8. Shuffling a scan's points changes neither the diameter, the width, the least area nor the least perimeter.
+9. A scan with a dent deeper than its tolerance is never measured, no other is refused unless it's flat, and rounding never decides which. A tolerance never changes a measurement.
+10. Given as a scan, a convex outline with no corner in the middle of a side gets the same answers as it does as an outline.
 
 ## Other rules
-- An outline's direction of travel is the sign of its area, and counterclockwise if that's 0. A dent is a turn against it. Of several dents and spikes, the lowest-numbered is named.
-- Only a corner at which the outline really turns is named as a contact or a dent. Of a run of equal corners that's the last, so a closing copy of corner 0 goes by 0.
+- A coordinate is within ±1,000,000,000, the largest round bound at which a squared distance fits an Int.
+- A slot is two parallel walls, a whole number of units apart. The shape is rotated first and then slides straight through, and may touch both walls. It isn't turned on the way.
+- A rotation within 1e-14 radians of a range's end passes, since a float can seldom hold an exact fit. That covers angles of up to four full turns either way. The allowance doesn't grow with the angle, so beyond that `has` can turn away a range's end.
+- A corner that doesn't turn isn't a dent. Repeated corners and corners in the middle of a side are accepted, in either direction of travel.
+- The direction of travel of an outline or a scan is the sign of its area, and counterclockwise if that's 0. An outline's dent is a turn against it. Of several dents and spikes, the lowest-numbered is named.
+- An outline that crosses itself is always refused, and the corner that's named may be a sound one, since the area gives the direction of travel. A loop that never turns the wrong way gets `:winds_more_than_once`, with no corner named.
+- Only a corner at which the outline really turns is named as touching a jaw, or as a dent. Of a run of equal corners that's the last, so a closing copy of corner 0 goes by 0.
 - An edge of no length is never named. An edge that's only part of a side can be.
 - Where a whole side touches a jaw, the lower-numbered of its ends is named.
 - Of several farthest pairs, the one with the lowest first corner is named, and then the lowest second.
 - Of several pairs that would jam at a range's end, the one that's farthest apart is named.
 - A slot's ranges are sorted by their ends, which are at least 0 and less than pi.
+
+### Scans
+- A scan's points may be in any order, with repeats and inside points. It's measured by its wrap: the smallest convex outline that holds them all, with corners only where it really turns. A scan without three points out of line is refused as flat.
+- Every answer, and every rule above for ties and pairs, goes by the scan's own numbers. A run of equal points counts as one and goes by its last number. A corner of the wrap that's visited several times goes by the lowest such number.
+- The wrap runs in the scan's direction of travel, and is listed from its lowest-numbered corner. A side goes by the corner where it starts. Asking where any other number's side ends gives none.
+- A contact is a point that lies at a corner of the wrap. Any other point's depth is its distance from the endless line through the contacts before and after it in the list, going round past the end, or from their place if they coincide.
+- The deepest dent is the deepest such point, and the lowest-numbered on a tie. There's none if no depth is above 0. Its contacts go by the numbers of those visits, which needn't be the numbers that the wrap's corners go by.
+- A tolerance is any whole number from 0 up. A scan is refused with its deepest dent if that's deeper, and an equal depth passes. The refusal's text gives the dent's point and depth.
+- A million points, in any order, take a few seconds at most.
