@@ -9,7 +9,7 @@ pub module
 // No call may overflow or crash, including one that's added later.
 must not panic
 
-part src/outline, src/jaw, src/diameter, src/rectangle, src/width, src/slot
+part src/outline, src/wrap, src/jaw, src/diameter, src/rectangle, src/width, src/slot
 part src/terms
 part proofs/convexity
 part proofs/refusal

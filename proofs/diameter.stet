@@ -2,14 +2,14 @@
 
 part of calipers
 
-spec fn Outline.into_side(self, side: Int) -> Direction {
+spec fn Wrap.into_side(self, side: Int) -> Direction {
   x = @vertex_after(side).x - @vertices[side].x
   y = @vertex_after(side).y - @vertices[side].y
   if @winding is :counterclockwise { Direction { x: -y, y: x } } else { Direction { x: y, y: -x } }
 }
 
 // The start of this side is within a squared distance of whatever is opposite it.
-spec fn Outline.is_covered(self, side: Int, limit: Int) -> Bool {
+spec fn Wrap.is_covered(self, side: Int, limit: Int) -> Bool {
   0 <= side < @vertices.size and every at in 0..@vertices.size {
     if @is_first_summit(at, @into_side(side)) {
       squared_distance(@vertices[side], @vertices[at]) <= limit
@@ -50,34 +50,33 @@ proof fn rising_ends_meet(
   )
 }
 
-proof fn first_summit_is_unique(outline: Outline, toward: Direction, at: Int, other: Int) {
-  require outline.is_first_summit(at, toward), outline.is_first_summit(other, toward)
-  claim outline.vertices[at] == outline.vertices[other]
+proof fn first_summit_is_unique(wrap: Wrap, toward: Direction, at: Int, other: Int) {
+  require wrap.is_first_summit(at, toward), wrap.is_first_summit(other, toward)
+  claim wrap.vertices[at] == wrap.vertices[other]
 
-  summit_is_outermost(outline, at, toward)
-  summit_is_outermost(outline, other, toward)
+  summit_is_outermost(wrap, at, toward)
+  summit_is_outermost(wrap, other, toward)
   rising_ends_meet(
-    outline.winding,
+    wrap.winding,
     toward,
-    outline.vertex_before(at),
-    outline.vertices[at],
-    outline.vertex_before(other),
-    outline.vertices[other],
+    wrap.vertex_before(at),
+    wrap.vertices[at],
+    wrap.vertex_before(other),
+    wrap.vertices[other],
   )
 }
 
-proof fn opposite_covers(outline: Outline, side: Int, opposite: Int, limit: Int) {
-  require 0 <= side < outline.vertices.size,
-    outline.is_first_summit(opposite, outline.into_side(side))
-  require squared_distance(outline.vertices[side], outline.vertices[opposite]) <= limit
-  claim outline.is_covered(side, limit)
+proof fn opposite_covers(wrap: Wrap, side: Int, opposite: Int, limit: Int) {
+  require 0 <= side < wrap.vertices.size, wrap.is_first_summit(opposite, wrap.into_side(side))
+  require squared_distance(wrap.vertices[side], wrap.vertices[opposite]) <= limit
+  claim wrap.is_covered(side, limit)
 
-  prove every at in 0..outline.vertices.size {
-    if outline.is_first_summit(at, outline.into_side(side)) {
-      outline.vertices[at] == outline.vertices[opposite]
+  prove every at in 0..wrap.vertices.size {
+    if wrap.is_first_summit(at, wrap.into_side(side)) {
+      wrap.vertices[at] == wrap.vertices[opposite]
     }
   } by {
-    first_summit_is_unique(outline, outline.into_side(side), at, opposite)
+    first_summit_is_unique(wrap, wrap.into_side(side), at, opposite)
   }
 }
 
@@ -89,7 +88,7 @@ proof fn beyond_is_farther(a: Point, b: Point, other: Point) {
 }
 
 // Neither neighbor of a vertex is farther from the point.
-spec fn Outline.is_far_end(self, at: Int, point: Point) -> Bool {
+spec fn Wrap.is_far_end(self, at: Int, point: Point) -> Bool {
   0 <= at < @vertices.size
     and squared_distance(point, @vertex_before(at)) <= squared_distance(point, @vertices[at])
     and squared_distance(point, @vertex_after(at)) <= squared_distance(point, @vertices[at])
@@ -116,97 +115,92 @@ proof fn climbs_to_far_end(
         * (level(b, toward) - level(a, toward))
 }
 
-proof fn depth_is_level(outline: Outline, side: Int, a: Point, b: Point) {
-  require 0 <= side < outline.vertices.size
-  claim depth(outline.winding, outline.vertices[side], outline.vertex_after(side), a)
-      - depth(outline.winding, outline.vertices[side], outline.vertex_after(side), b)
-    == level(a, outline.into_side(side)) - level(b, outline.into_side(side))
+proof fn depth_is_level(wrap: Wrap, side: Int, a: Point, b: Point) {
+  require 0 <= side < wrap.vertices.size
+  claim depth(wrap.winding, wrap.vertices[side], wrap.vertex_after(side), a)
+      - depth(wrap.winding, wrap.vertices[side], wrap.vertex_after(side), b)
+    == level(a, wrap.into_side(side)) - level(b, wrap.into_side(side))
 }
 
-proof fn far_end_is_opposite(outline: Outline, side: Int, at: Int) {
-  require 0 <= side < outline.vertices.size,
-    outline.is_far_end(at, outline.vertices[side]),
-    outline.is_far_end(side, outline.vertices[at])
-  require level(outline.vertex_after(at), outline.into_side(side))
-    <= level(outline.vertices[at], outline.into_side(side))
-  claim outline.is_first_summit(at, outline.into_side(side))
+proof fn far_end_is_opposite(wrap: Wrap, side: Int, at: Int) {
+  require 0 <= side < wrap.vertices.size,
+    wrap.is_far_end(at, wrap.vertices[side]),
+    wrap.is_far_end(side, wrap.vertices[at])
+  require level(wrap.vertex_after(at), wrap.into_side(side))
+    <= level(wrap.vertices[at], wrap.into_side(side))
+  claim wrap.is_first_summit(at, wrap.into_side(side))
 
-  start = outline.vertices[side]
-  far = outline.vertices[at]
-  depth_is_level(outline, side, far, outline.vertex_after(at))
-  beyond_is_farther(start, far, outline.vertex_before(at))
-  beyond_is_farther(start, far, outline.vertex_after(at))
-  beyond_is_farther(far, start, outline.vertex_after(side))
+  start = wrap.vertices[side]
+  far = wrap.vertices[at]
+  depth_is_level(wrap, side, far, wrap.vertex_after(at))
+  beyond_is_farther(start, far, wrap.vertex_before(at))
+  beyond_is_farther(start, far, wrap.vertex_after(at))
+  beyond_is_farther(far, start, wrap.vertex_after(side))
   climbs_to_far_end(
-    outline.winding,
+    wrap.winding,
     aim(start, far),
     start,
-    outline.vertex_after(side),
-    outline.vertex_before(at),
+    wrap.vertex_after(side),
+    wrap.vertex_before(at),
     far,
-    outline.vertex_after(at),
+    wrap.vertex_after(at),
   )
 }
 
 // Moves either end of the pair to a neighbor for as long as that lengthens it.
-proof fn vertices_are_covered(outline: Outline, limit: Int, a: Int, b: Int) {
-  require every side in 0..outline.vertices.size { outline.is_covered(side, limit) }
-  require 0 <= a < outline.vertices.size, 0 <= b < outline.vertices.size
+proof fn vertices_are_covered(wrap: Wrap, limit: Int, a: Int, b: Int) {
+  require every side in 0..wrap.vertices.size { wrap.is_covered(side, limit) }
+  require 0 <= a < wrap.vertices.size, 0 <= b < wrap.vertices.size
   decreases 8 * max_coordinate * max_coordinate
-    - squared_distance(outline.vertices[a], outline.vertices[b])
-  claim squared_distance(outline.vertices[a], outline.vertices[b]) <= limit
+    - squared_distance(wrap.vertices[a], wrap.vertices[b])
+  claim squared_distance(wrap.vertices[a], wrap.vertices[b]) <= limit
 
-  count = outline.vertices.size
-  start = outline.vertices[a]
-  end = outline.vertices[b]
-  if squared_distance(start, outline.vertex_before(b)) > squared_distance(start, end) {
-    vertices_are_covered(outline, limit, a, predecessor(b, count))
-  } else if squared_distance(start, outline.vertex_after(b)) > squared_distance(start, end) {
-    vertices_are_covered(outline, limit, a, successor(b, count))
-  } else if squared_distance(end, outline.vertex_before(a)) > squared_distance(end, start) {
-    vertices_are_covered(outline, limit, b, predecessor(a, count))
-  } else if squared_distance(end, outline.vertex_after(a)) > squared_distance(end, start) {
-    vertices_are_covered(outline, limit, b, successor(a, count))
-  } else if level(outline.vertex_after(b), outline.into_side(a))
-      <= level(end, outline.into_side(a)) {
+  count = wrap.vertices.size
+  start = wrap.vertices[a]
+  end = wrap.vertices[b]
+  if squared_distance(start, wrap.vertex_before(b)) > squared_distance(start, end) {
+    vertices_are_covered(wrap, limit, a, predecessor(b, count))
+  } else if squared_distance(start, wrap.vertex_after(b)) > squared_distance(start, end) {
+    vertices_are_covered(wrap, limit, a, successor(b, count))
+  } else if squared_distance(end, wrap.vertex_before(a)) > squared_distance(end, start) {
+    vertices_are_covered(wrap, limit, b, predecessor(a, count))
+  } else if squared_distance(end, wrap.vertex_after(a)) > squared_distance(end, start) {
+    vertices_are_covered(wrap, limit, b, successor(a, count))
+  } else if level(wrap.vertex_after(b), wrap.into_side(a)) <= level(end, wrap.into_side(a)) {
     // As the jaws turn, the side that starts at a is the first to lie along one.
-    far_end_is_opposite(outline, a, b)
+    far_end_is_opposite(wrap, a, b)
   } else {
-    far_end_is_opposite(outline, b, a)
+    far_end_is_opposite(wrap, b, a)
   }
 }
 
-spec fn Outline.vertex_beyond(self, from: Point, to: Point) -> Int {
+spec fn Wrap.vertex_beyond(self, from: Point, to: Point) -> Int {
   peak(@vertices, aim(from, to), @vertices.size)
 }
 
-proof fn some_vertex_is_as_far(outline: Outline, from: Point, corner: Int) {
-  require 0 <= corner < outline.corners.size
-  claim squared_distance(from, outline.corners[corner]) <= squared_distance(
-    from,
-    outline.vertices[outline.vertex_beyond(from, outline.corners[corner])],
-  )
+proof fn some_vertex_is_as_far(wrap: Wrap, from: Point, corner: Int) {
+  require 0 <= corner < wrap.points.size
+  claim squared_distance(from, wrap.points[corner])
+    <= squared_distance(from, wrap.vertices[wrap.vertex_beyond(from, wrap.points[corner])])
 
-  to = outline.corners[corner]
-  summit_is_outermost(outline, outline.vertex_beyond(from, to), aim(from, to))
-  beyond_is_farther(from, to, outline.vertices[outline.vertex_beyond(from, to)])
+  to = wrap.points[corner]
+  summit_is_outermost(wrap, wrap.vertex_beyond(from, to), aim(from, to))
+  beyond_is_farther(from, to, wrap.vertices[wrap.vertex_beyond(from, to)])
 }
 
-proof fn corners_are_covered(outline: Outline, limit: Int) {
-  require every side in 0..outline.vertices.size { outline.is_covered(side, limit) }
-  claim every a in 0..outline.corners.size {
-    every b in 0..outline.corners.size {
-      squared_distance(outline.corners[a], outline.corners[b]) <= limit
-    }
+proof fn corners_are_covered(wrap: Wrap, limit: Int) {
+  require every side in 0..wrap.vertices.size { wrap.is_covered(side, limit) }
+  claim every a in 0..wrap.points.size {
+    every b in 0..wrap.points.size { squared_distance(wrap.points[a], wrap.points[b]) <= limit }
   } by {
-    some_vertex_is_as_far(outline, outline.corners[a], b)
-    past_b = outline.vertex_beyond(outline.corners[a], outline.corners[b])
-    some_vertex_is_as_far(outline, outline.vertices[past_b], a)
+    some_vertex_is_as_far(wrap, wrap.points[a], b)
+    past_b = wrap.vertex_beyond(wrap.points[a], wrap.points[b])
+    some_vertex_is_as_far(wrap, wrap.vertices[past_b], a)
     vertices_are_covered(
-      outline,
+      wrap,
       limit,
       past_b,
-      outline.vertex_beyond(outline.vertices[past_b], outline.corners[a]),
+      wrap.vertex_beyond(wrap.vertices[past_b], wrap.points[a]),
     )
   }
 }

@@ -2,24 +2,24 @@
 
 part of calipers
 
-spec fn Outline.vertex_before(self, at: Int) -> Point { @vertices[predecessor(at, @vertices.size)] }
+spec fn Wrap.vertex_before(self, at: Int) -> Point { @vertices[predecessor(at, @vertices.size)] }
 
-spec fn Outline.vertex_after(self, at: Int) -> Point { @vertices[successor(at, @vertices.size)] }
+spec fn Wrap.vertex_after(self, at: Int) -> Point { @vertices[successor(at, @vertices.size)] }
 
 // Neither neighbor of this vertex is farther in the direction.
-spec fn Outline.is_summit(self, at: Int, toward: Direction) -> Bool {
+spec fn Wrap.is_summit(self, at: Int, toward: Direction) -> Bool {
   0 <= at < @vertices.size
     and level(@vertex_before(at), toward) <= level(@vertices[at], toward)
     and level(@vertex_after(at), toward) <= level(@vertices[at], toward)
 }
 
 // It's a summit, and isn't the end of a level side.
-spec fn Outline.is_first_summit(self, at: Int, toward: Direction) -> Bool {
+spec fn Wrap.is_first_summit(self, at: Int, toward: Direction) -> Bool {
   @is_summit(at, toward) and level(@vertex_before(at), toward) < level(@vertices[at], toward)
 }
 
 // How much farther a jaw could advance from this vertex.
-spec fn Outline.headroom(self, at: Int, toward: Direction) -> Int {
+spec fn Wrap.headroom(self, at: Int, toward: Direction) -> Int {
   claim result >= 0
 
   if 0 <= at < @vertices.size { reach(@vertices, toward) - level(@vertices[at], toward) } else { 0 }
@@ -44,18 +44,18 @@ proof fn below_summit(
       + depth(winding, a, b, point) * (level(b, toward) - level(c, toward))
 }
 
-proof fn summit_is_outermost(outline: Outline, at: Int, toward: Direction) {
-  require outline.is_summit(at, toward)
-  claim is_outermost(outline.corners, toward, outline.vertices[at])
+proof fn summit_is_outermost(wrap: Wrap, at: Int, toward: Direction) {
+  require wrap.is_summit(at, toward)
+  claim is_outermost(wrap.points, toward, wrap.vertices[at])
 
-  farthest = outline.corners[peak(outline.corners, toward, outline.corners.size)]
-  previous = predecessor(at, outline.vertices.size)
+  farthest = wrap.points[peak(wrap.points, toward, wrap.points.size)]
+  previous = predecessor(at, wrap.vertices.size)
   below_summit(
-    outline.winding,
+    wrap.winding,
     toward,
-    outline.vertices[previous],
-    outline.vertices[at],
-    outline.vertex_after(at),
+    wrap.vertices[previous],
+    wrap.vertices[at],
+    wrap.vertex_after(at),
     farthest,
   )
 }
@@ -81,18 +81,18 @@ proof fn level_points_are_in_line(
 }
 
 // Both ends of a level side at the top are summits, and its start is the first.
-proof fn level_side_has_start(outline: Outline, at: Int, toward: Direction) {
-  require outline.is_summit(at, toward), toward.x != 0 or toward.y != 0
-  claim outline.is_first_summit(at, toward)
-    or outline.is_first_summit(predecessor(at, outline.vertices.size), toward)
+proof fn level_side_has_start(wrap: Wrap, at: Int, toward: Direction) {
+  require wrap.is_summit(at, toward), toward.x != 0 or toward.y != 0
+  claim wrap.is_first_summit(at, toward)
+    or wrap.is_first_summit(predecessor(at, wrap.vertices.size), toward)
 
-  previous = predecessor(at, outline.vertices.size)
-  summit_is_outermost(outline, at, toward)
+  previous = predecessor(at, wrap.vertices.size)
+  summit_is_outermost(wrap, at, toward)
   level_points_are_in_line(
-    outline.winding,
+    wrap.winding,
     toward,
-    outline.vertex_before(previous),
-    outline.vertices[previous],
-    outline.vertices[at],
+    wrap.vertex_before(previous),
+    wrap.vertices[previous],
+    wrap.vertices[at],
   )
 }

@@ -2,13 +2,14 @@
 
 part of calipers
 
-spec fn Outline.out_of_edge(self, edge: Int) -> Direction {
-  left = across_edge(@corners, edge)
-  if @winding is :counterclockwise { left.negated() } else { left }
+spec fn Jaws.rest_on(self, wrap: Wrap) -> Bool {
+  max(@behind, max(@ahead, @opposite)) < wrap.vertices.size
 }
 
-proof fn edge_is_outermost(outline: Outline, edge: Int, outward: Direction) {
-  require 0 <= edge < outline.corners.size, outward == outline.out_of_edge(edge)
+proof fn edge_is_outermost(outline: Outline, edge: Int) {
+  require 0 <= edge < outline.corners.size
+
+  spec outward = inward_of(outline.wrap.winding, departure(outline.corners, edge)).negated()
   claim is_outermost(outline.corners, outward, outline.corners[edge])
 }
 

@@ -82,11 +82,11 @@ proof fn width_decides(corners: [Point], edge: Int, width: Ratio, gap: Int) {
 // The jaws: they stay pressed against the outline as they turn.
 
 // The headings in which a jaw can rest on this vertex.
-spec fn Outline.headings_at(self, at: Int) -> Wedge {
+spec fn Wrap.headings_at(self, at: Int) -> Wedge {
   Wedge { from: @side(predecessor(at, @vertices.size)), to: @side(at) }
 }
 
-spec fn Outline.grips(self, heading: Direction, near: Int, far: Int) -> Bool {
+spec fn Wrap.grips(self, heading: Direction, near: Int, far: Int) -> Bool {
   (heading.x != 0 or heading.y != 0)
     and 0 <= near < @vertices.size
     and 0 <= far < @vertices.size
@@ -98,41 +98,37 @@ spec fn inward_of(winding: Winding, heading: Direction) -> Direction {
   if winding is :counterclockwise { heading.left() } else { heading.left().negated() }
 }
 
-proof fn side_rises(outline: Outline, side: Int, heading: Direction) {
-  require 0 <= side < outline.vertices.size
+proof fn side_rises(wrap: Wrap, side: Int, heading: Direction) {
+  require 0 <= side < wrap.vertices.size
 
-  spec inward = inward_of(outline.winding, heading)
-  claim level(outline.vertex_after(side), inward) - level(outline.vertices[side], inward)
-    == sweep(outline.winding, heading, outline.side(side))
+  spec inward = inward_of(wrap.winding, heading)
+  claim level(wrap.vertex_after(side), inward) - level(wrap.vertices[side], inward)
+    == sweep(wrap.winding, heading, wrap.side(side))
 }
 
-proof fn jaw_is_outermost(outline: Outline, heading: Direction, at: Int) {
-  require 0 <= at < outline.vertices.size, outline.headings_at(at).spans(outline.winding, heading)
-  claim is_outermost(
-    outline.corners,
-    inward_of(outline.winding, heading.negated()),
-    outline.vertices[at],
-  )
+proof fn jaw_is_outermost(wrap: Wrap, heading: Direction, at: Int) {
+  require 0 <= at < wrap.vertices.size, wrap.headings_at(at).spans(wrap.winding, heading)
+  claim is_outermost(wrap.points, inward_of(wrap.winding, heading.negated()), wrap.vertices[at])
 
-  previous = predecessor(at, outline.vertices.size)
-  side_rises(outline, previous, heading.negated())
-  side_rises(outline, at, heading.negated())
-  summit_is_outermost(outline, at, inward_of(outline.winding, heading.negated()))
+  previous = predecessor(at, wrap.vertices.size)
+  side_rises(wrap, previous, heading.negated())
+  side_rises(wrap, at, heading.negated())
+  summit_is_outermost(wrap, at, inward_of(wrap.winding, heading.negated()))
 }
 
-proof fn grip_is_spread(outline: Outline, heading: Direction, near: Int, far: Int, gap: Int) {
-  require outline.grips(heading, near, far)
-  claim sweep(outline.winding, heading, outline.span(near, far)) >= 0
-  claim slides_through(outline.corners, heading, gap)
-    == (leeway(heading, outline.span(near, far), gap) >= 0)
+proof fn grip_is_spread(wrap: Wrap, heading: Direction, near: Int, far: Int, gap: Int) {
+  require wrap.grips(heading, near, far)
+  claim sweep(wrap.winding, heading, wrap.span(near, far)) >= 0
+  claim slides_through(wrap.points, heading, gap)
+    == (leeway(heading, wrap.span(near, far), gap) >= 0)
 
-  inward = inward_of(outline.winding, heading)
-  jaw_is_outermost(outline, heading, near)
-  jaw_is_outermost(outline, heading.negated(), far)
-  prove inward_of(outline.winding, heading.negated()) == inward.negated()
-  is_within_reach(outline.corners, outline.turns[near], inward)
-  prove spread(outline.corners, heading.left()) == spread(outline.corners, inward)
-  prove spread(outline.corners, inward) == sweep(outline.winding, heading, outline.span(near, far))
+  inward = inward_of(wrap.winding, heading)
+  jaw_is_outermost(wrap, heading, near)
+  jaw_is_outermost(wrap, heading.negated(), far)
+  prove inward_of(wrap.winding, heading.negated()) == inward.negated()
+  is_within_reach(wrap.points, wrap.turns[near], inward)
+  prove spread(wrap.points, heading.left()) == spread(wrap.points, inward)
+  prove spread(wrap.points, inward) == sweep(wrap.winding, heading, wrap.span(near, far))
 }
 
 proof fn is_on_bound(winding: Winding, wedge: Wedge, toward: Direction) {
@@ -160,33 +156,33 @@ proof fn stays_in_wedge(winding: Winding, wedge: Wedge, from: Direction, to: Dir
 }
 
 // The same two vertices are gripped on the way to whichever jaw next lies along a side.
-spec fn Outline.next_heading(self, near: Int, far: Int) -> Direction {
+spec fn Wrap.next_heading(self, near: Int, far: Int) -> Direction {
   far_side = @side(far).negated()
   if sweep(@winding, @side(near), far_side) > 0 { @side(near) } else { far_side }
 }
 
-proof fn grip_lasts(outline: Outline, heading: Direction, near: Int, far: Int) {
-  require outline.grips(heading, near, far)
+proof fn grip_lasts(wrap: Wrap, heading: Direction, near: Int, far: Int) {
+  require wrap.grips(heading, near, far)
 
-  spec next = outline.next_heading(near, far)
-  claim outline.grips(next, near, far)
-  claim sweep(outline.winding, heading, next) > 0 or is_same_way(heading, next)
+  spec next = wrap.next_heading(near, far)
+  claim wrap.grips(next, near, far)
+  claim sweep(wrap.winding, heading, next) > 0 or is_same_way(heading, next)
 
-  is_on_bound(outline.winding, outline.headings_at(near), heading)
-  stays_in_wedge(outline.winding, outline.headings_at(near), heading, next)
+  is_on_bound(wrap.winding, wrap.headings_at(near), heading)
+  stays_in_wedge(wrap.winding, wrap.headings_at(near), heading, next)
 
   // The far jaw stays on its vertex too.
-  stays_in_wedge(outline.winding, outline.headings_at(far).negated(), heading, next)
+  stays_in_wedge(wrap.winding, wrap.headings_at(far).negated(), heading, next)
 }
 
-proof fn jaw_moves_on(outline: Outline, at: Int) {
-  require 0 <= at < outline.vertices.size
+proof fn jaw_moves_on(wrap: Wrap, at: Int) {
+  require 0 <= at < wrap.vertices.size
 
-  spec wedge = outline.headings_at(successor(at, outline.vertices.size))
-  claim wedge.spans(outline.winding, outline.side(at))
-  claim wedge.negated().spans(outline.winding, outline.side(at).negated())
+  spec wedge = wrap.headings_at(successor(at, wrap.vertices.size))
+  claim wedge.spans(wrap.winding, wrap.side(at))
+  claim wedge.negated().spans(wrap.winding, wrap.side(at).negated())
 
-  sides_turn_inward(outline, successor(at, outline.vertices.size))
+  sides_turn_inward(wrap, successor(at, wrap.vertices.size))
 }
 
 proof fn wedge_is_convex(winding: Winding, outer: Wedge, inner: Wedge, toward: Direction) {
@@ -338,13 +334,13 @@ proof fn wedge_is_alike(
 
 // The half turn: until a range starts or ends, every heading fits just as the first did.
 
-spec fn Outline.is_like_first(self, walls: Direction, gap: Int) -> Bool {
+spec fn Wrap.is_like_first(self, walls: Direction, gap: Int) -> Bool {
   opaque
 
-  slides_through(@corners, walls, gap) == slides_through(@corners, @side(0), gap)
+  slides_through(@points, walls, gap) == slides_through(@points, @side(0), gap)
 }
 
-spec fn Outline.is_alike_until(self, heading: Direction, gap: Int) -> Bool {
+spec fn Wrap.is_alike_until(self, heading: Direction, gap: Int) -> Bool {
   opaque
 
   @is_like_first(heading, gap) and every walls: Direction {
@@ -354,78 +350,77 @@ spec fn Outline.is_alike_until(self, heading: Direction, gap: Int) -> Bool {
   }
 }
 
-proof fn grip_begins(outline: Outline, top: Int, gap: Int) {
-  require outline.is_top(top)
-  claim outline.grips(outline.side(0), 1, top) and outline.is_alike_until(outline.side(0), gap)
+proof fn grip_begins(wrap: Wrap, top: Int, gap: Int) {
+  require wrap.is_top(top)
+  claim wrap.grips(wrap.side(0), 1, top) and wrap.is_alike_until(wrap.side(0), gap)
 
-  jaw_moves_on(outline, 0)
-  sides_turn_inward(outline, top)
+  jaw_moves_on(wrap, 0)
+  sides_turn_inward(wrap, top)
 }
 
 proof fn stays_alike(
-  outline: Outline,
+  wrap: Wrap,
   heading: Direction,
   next: Direction,
   near: Int,
   far: Int,
   gap: Int,
 ) {
-  require outline.grips(heading, near, far), outline.grips(next, near, far)
-  require sweep(outline.winding, heading, next) > 0 or is_same_way(heading, next)
-  require outline.is_alike_until(heading, gap),
-    is_uneventful(heading, next, outline.span(near, far), gap)
-  claim outline.is_alike_until(next, gap)
+  require wrap.grips(heading, near, far), wrap.grips(next, near, far)
+  require sweep(wrap.winding, heading, next) > 0 or is_same_way(heading, next)
+  require wrap.is_alike_until(heading, gap), is_uneventful(heading, next, wrap.span(near, far), gap)
+  claim wrap.is_alike_until(next, gap)
 
-  winding = outline.winding
+  winding = wrap.winding
   wedge = Wedge { from: heading, to: next }
-  grip_is_spread(outline, heading, near, far, gap)
-  grip_is_spread(outline, next, near, far, gap)
-  short_span_fits(heading, outline.span(near, far), gap)
-  short_span_fits(next, outline.span(near, far), gap)
-  prove outline.is_like_first(next, gap)
+  grip_is_spread(wrap, heading, near, far, gap)
+  grip_is_spread(wrap, next, near, far, gap)
+  short_span_fits(heading, wrap.span(near, far), gap)
+  short_span_fits(next, wrap.span(near, far), gap)
+  prove wrap.is_like_first(next, gap)
   prove every walls: Direction {
-    if sweep(winding, outline.side(0), walls) > 0 and sweep(winding, walls, next) >= 0 {
-      outline.is_like_first(walls, gap)
+    if sweep(winding, wrap.side(0), walls) > 0 and sweep(winding, walls, next) >= 0 {
+      wrap.is_like_first(walls, gap)
     }
   } by {
     if is_same_way(heading, next) {
       same_way_turns_alike(heading, next, walls)
     } else if sweep(winding, walls, heading) < 0 {
-      wedge_is_convex(winding, outline.headings_at(near), wedge, walls)
-      wedge_is_convex(winding, outline.headings_at(far).negated(), wedge, walls)
-      grip_is_spread(outline, walls, near, far, gap)
-      wedge_is_alike(winding, wedge, walls, outline.span(near, far), gap)
+      wedge_is_convex(winding, wrap.headings_at(near), wedge, walls)
+      wedge_is_convex(winding, wrap.headings_at(far).negated(), wedge, walls)
+      grip_is_spread(wrap, walls, near, far, gap)
+      wedge_is_alike(winding, wedge, walls, wrap.span(near, far), gap)
     }
   }
 }
 
-proof fn grip_goes_on(outline: Outline, heading: Direction, near: Int, far: Int, gap: Int) {
-  require outline.grips(heading, near, far)
+proof fn grip_goes_on(wrap: Wrap, heading: Direction, near: Int, far: Int, gap: Int) {
+  require wrap.grips(heading, near, far)
 
-  spec count = outline.vertices.size
-  spec next = outline.next_heading(near, far)
-  spec span = outline.span(near, far)
-  claim if sweep(outline.winding, outline.side(near), outline.side(far).negated()) > 0 {
-    outline.grips(next, successor(near, count), far)
+  spec count = wrap.vertices.size
+  spec next = wrap.next_heading(near, far)
+  spec span = wrap.span(near, far)
+  claim if sweep(wrap.winding, wrap.side(near), wrap.side(far).negated()) > 0 {
+    wrap.grips(next, successor(near, count), far)
   } else {
-    outline.grips(next, near, successor(far, count))
+    wrap.grips(next, near, successor(far, count))
   }
 
   claim if leeway(heading, span, gap) >= 0 or leeway(next, span, gap) >= 0 {
-    not never_slides_through(outline.corners, gap)
+    not never_slides_through(wrap.points, gap)
   }
 
-  claim if outline.is_alike_until(heading, gap) and is_uneventful(heading, next, span, gap) {
-    outline.is_alike_until(next, gap)
+  claim if wrap.is_alike_until(heading, gap) and is_uneventful(heading, next, span, gap) {
+    wrap.is_alike_until(next, gap)
   }
 
-  grip_lasts(outline, heading, near, far)
-  jaw_moves_on(outline, near)
-  jaw_moves_on(outline, far)
-  grip_is_spread(outline, heading, near, far, gap)
-  grip_is_spread(outline, next, near, far, gap)
-  if outline.is_alike_until(heading, gap) and is_uneventful(heading, next, span, gap) {
-    stays_alike(outline, heading, next, near, far, gap)
+  grip_lasts(wrap, heading, near, far)
+  jaw_moves_on(wrap, near)
+  jaw_moves_on(wrap, far)
+  grip_is_spread(wrap, heading, near, far, gap)
+  grip_is_spread(wrap, next, near, far, gap)
+  if wrap.is_alike_until(heading, gap) and is_uneventful(heading, next, span, gap) {
+    stays_alike(wrap, heading, next, near, far, gap)
   }
 }
 
@@ -440,55 +435,53 @@ proof fn same_way_fits_alike(a: Direction, b: Direction, span: Direction, gap: I
   signs_match(b.squared(), leeway(a, span, gap), a.squared(), leeway(b, span, gap))
 }
 
-proof fn same_way_is_alike(outline: Outline, top: Int, walls: Direction, gap: Int) {
-  require outline.grips(outline.side(0), 1, top), is_same_way(outline.side(0), walls)
-  claim outline.is_like_first(walls, gap)
+proof fn same_way_is_alike(wrap: Wrap, top: Int, walls: Direction, gap: Int) {
+  require wrap.grips(wrap.side(0), 1, top), is_same_way(wrap.side(0), walls)
+  claim wrap.is_like_first(walls, gap)
 
-  first = outline.side(0)
-  same_way_turns_alike(first, walls, outline.headings_at(1).to)
-  same_way_turns_alike(first, walls, outline.headings_at(top).negated().to)
-  stays_in_wedge(outline.winding, outline.headings_at(1), first, walls)
-  grip_is_spread(outline, first, 1, top, gap)
-  grip_is_spread(outline, walls, 1, top, gap)
-  same_way_fits_alike(first, walls, outline.span(1, top), gap)
+  first = wrap.side(0)
+  same_way_turns_alike(first, walls, wrap.headings_at(1).to)
+  same_way_turns_alike(first, walls, wrap.headings_at(top).negated().to)
+  stays_in_wedge(wrap.winding, wrap.headings_at(1), first, walls)
+  grip_is_spread(wrap, first, 1, top, gap)
+  grip_is_spread(wrap, walls, 1, top, gap)
+  same_way_fits_alike(first, walls, wrap.span(1, top), gap)
 }
 
-proof fn any_heading_is_alike(outline: Outline, top: Int, walls: Direction, gap: Int) {
-  require outline.grips(outline.side(0), 1, top),
-    outline.is_alike_until(outline.side(0).negated(), gap)
+proof fn any_heading_is_alike(wrap: Wrap, top: Int, walls: Direction, gap: Int) {
+  require wrap.grips(wrap.side(0), 1, top), wrap.is_alike_until(wrap.side(0).negated(), gap)
   require walls.x != 0 or walls.y != 0
-  claim outline.is_like_first(walls, gap)
+  claim wrap.is_like_first(walls, gap)
 
-  first = outline.side(0)
-  walls_have_no_front(outline.corners, walls, gap)
+  first = wrap.side(0)
+  walls_have_no_front(wrap.points, walls, gap)
   square_is_not_parallel(first, walls)
-  if sweep(outline.winding, first, walls) > 0 {
-    prove sweep(outline.winding, walls, first.negated()) > 0
-  } else if sweep(outline.winding, first, walls) < 0 {
-    prove sweep(outline.winding, first, walls.negated()) > 0
-    prove sweep(outline.winding, walls.negated(), first.negated()) > 0
-    prove outline.is_like_first(walls.negated(), gap)
+  if sweep(wrap.winding, first, walls) > 0 {
+    prove sweep(wrap.winding, walls, first.negated()) > 0
+  } else if sweep(wrap.winding, first, walls) < 0 {
+    prove sweep(wrap.winding, first, walls.negated()) > 0
+    prove sweep(wrap.winding, walls.negated(), first.negated()) > 0
+    prove wrap.is_like_first(walls.negated(), gap)
   } else if first.dot(walls) > 0 {
-    same_way_is_alike(outline, top, walls, gap)
+    same_way_is_alike(wrap, top, walls, gap)
   } else {
-    same_way_is_alike(outline, top, walls.negated(), gap)
+    same_way_is_alike(wrap, top, walls.negated(), gap)
   }
 }
 
-proof fn half_turn_is_enough(outline: Outline, top: Int, gap: Int) {
-  require outline.grips(outline.side(0), 1, top),
-    outline.is_alike_until(outline.side(0).negated(), gap)
-  claim always_slides_through(outline.corners, gap) or never_slides_through(outline.corners, gap)
+proof fn half_turn_is_enough(wrap: Wrap, top: Int, gap: Int) {
+  require wrap.grips(wrap.side(0), 1, top), wrap.is_alike_until(wrap.side(0).negated(), gap)
+  claim always_slides_through(wrap.points, gap) or never_slides_through(wrap.points, gap)
 
-  if slides_through(outline.corners, outline.side(0), gap) {
-    prove every walls: Direction { slides_through(outline.corners, walls, gap) } by {
-      if walls.x != 0 or walls.y != 0 { any_heading_is_alike(outline, top, walls, gap) }
+  if slides_through(wrap.points, wrap.side(0), gap) {
+    prove every walls: Direction { slides_through(wrap.points, walls, gap) } by {
+      if walls.x != 0 or walls.y != 0 { any_heading_is_alike(wrap, top, walls, gap) }
     }
   } else {
     prove every walls: Direction {
-      if walls.x != 0 or walls.y != 0 { not slides_through(outline.corners, walls, gap) }
+      if walls.x != 0 or walls.y != 0 { not slides_through(wrap.points, walls, gap) }
     } by {
-      any_heading_is_alike(outline, top, walls, gap)
+      any_heading_is_alike(wrap, top, walls, gap)
     }
   }
 }

@@ -1,6 +1,6 @@
-// Why no tilt beats the best edge.
+// Why no tilt beats the best side.
 //
-// Any direction lies in a wedge that's bounded by two at which a jaw lies along an edge, and within
+// Any direction lies in a wedge that's bounded by two at which a jaw lies along a side, and within
 // which no jaw changes corner. Both sides of the rectangle are linear there, so its measure can't
 // be less than it is at both bounds.
 
@@ -11,11 +11,9 @@ spec fn Wedge.is_bounded(self, goal: Goal, corners: [Point], value: Ratio) -> Bo
   value.is_at_most(measure(goal, corners, @from)) and value.is_at_most(measure(goal, corners, @to))
 }
 
-spec fn is_edge_minimum(goal: Goal, corners: [Point], value: Ratio) -> Bool {
-  every edge in 0..corners.size {
-    if has_length(corners, edge) {
-      value.is_at_most(measure(goal, corners, across_edge(corners, edge)))
-    }
+spec fn Wrap.is_side_minimum(self, goal: Goal, value: Ratio) -> Bool {
+  every side in 0..@vertices.size {
+    value.is_at_most(measure(goal, @points, across_edge(@vertices, side)))
   }
 }
 
@@ -24,23 +22,23 @@ proof fn measure_is_symmetric(goal: Goal, corners: [Point], upward: Direction) {
   claim goal is :height or measure(goal, corners, upward.left()) == measure(goal, corners, upward)
 }
 
-spec fn Outline.jaw_wedge(self, toward: Direction) -> Wedge { @wedge_at(@first_summit(toward)) }
+spec fn Wrap.jaw_wedge(self, toward: Direction) -> Wedge { @wedge_at(@first_summit(toward)) }
 
-proof fn one_jaw(outline: Outline, goal: Goal, value: Ratio, toward: Direction) {
-  require is_edge_minimum(goal, outline.corners, value), toward.x != 0 or toward.y != 0
+proof fn one_jaw(wrap: Wrap, goal: Goal, value: Ratio, toward: Direction) {
+  require wrap.is_side_minimum(goal, value), toward.x != 0 or toward.y != 0
 
-  spec wedge = outline.jaw_wedge(toward)
-  claim wedge.surrounds(outline.winding, toward) and is_steady(outline.corners, wedge)
-  claim wedge.is_bounded(goal, outline.corners, value)
+  spec wedge = wrap.jaw_wedge(toward)
+  claim wedge.surrounds(wrap.winding, toward) and is_steady(wrap.points, wedge)
+  claim wedge.is_bounded(goal, wrap.points, value)
 
-  level_side_has_start(outline, peak(outline.vertices, toward, outline.vertices.size), toward)
-  at = outline.first_summit(toward)
-  previous = predecessor(at, outline.vertices.size)
-  summit_has_wedge(outline, at, toward)
-  side_is_like_edge(outline, at, toward)
-  side_is_like_edge(outline, previous, toward)
-  measure_is_symmetric(goal, outline.corners, across_edge(outline.corners, outline.turns[at]))
-  measure_is_symmetric(goal, outline.corners, across_edge(outline.corners, outline.turns[previous]))
+  level_side_has_start(wrap, peak(wrap.vertices, toward, wrap.vertices.size), toward)
+  at = wrap.first_summit(toward)
+  previous = predecessor(at, wrap.vertices.size)
+  summit_has_wedge(wrap, at, toward)
+  side_is_outermost(wrap, at, toward)
+  side_is_outermost(wrap, previous, toward)
+  measure_is_symmetric(goal, wrap.points, across_edge(wrap.vertices, at))
+  measure_is_symmetric(goal, wrap.points, across_edge(wrap.vertices, previous))
 }
 
 // Two opposite jaws.
@@ -49,30 +47,30 @@ spec fn is_gripped(corners: [Point], wedge: Wedge) -> Bool {
   is_steady(corners, wedge) and is_steady(corners, wedge.negated())
 }
 
-spec fn Outline.grip_wedge(self, toward: Direction) -> Wedge {
+spec fn Wrap.grip_wedge(self, toward: Direction) -> Wedge {
   @jaw_wedge(toward).overlap(@winding, @jaw_wedge(toward.negated()).negated())
 }
 
-proof fn two_jaws(outline: Outline, goal: Goal, value: Ratio, toward: Direction) {
-  require is_edge_minimum(goal, outline.corners, value), toward.x != 0 or toward.y != 0
+proof fn two_jaws(wrap: Wrap, goal: Goal, value: Ratio, toward: Direction) {
+  require wrap.is_side_minimum(goal, value), toward.x != 0 or toward.y != 0
 
-  spec wedge = outline.grip_wedge(toward)
-  claim wedge.surrounds(outline.winding, toward) and is_gripped(outline.corners, wedge)
-  claim wedge.is_bounded(goal, outline.corners, value)
+  spec wedge = wrap.grip_wedge(toward)
+  claim wedge.surrounds(wrap.winding, toward) and is_gripped(wrap.points, wedge)
+  claim wedge.is_bounded(goal, wrap.points, value)
 
-  near = outline.jaw_wedge(toward)
-  far = outline.jaw_wedge(toward.negated())
-  one_jaw(outline, goal, value, toward)
-  one_jaw(outline, goal, value, toward.negated())
-  wedge_rotates(outline.winding, far, toward.negated())
+  near = wrap.jaw_wedge(toward)
+  far = wrap.jaw_wedge(toward.negated())
+  one_jaw(wrap, goal, value, toward)
+  one_jaw(wrap, goal, value, toward.negated())
+  wedge_rotates(wrap.winding, far, toward.negated())
   prove toward.negated().negated() == toward
-  overlap_is_inside(outline.winding, near, far.negated(), toward)
+  overlap_is_inside(wrap.winding, near, far.negated(), toward)
 
   // Both jaws are steady in the overlap.
-  stays_steady(outline.corners, outline.winding, near, wedge)
-  stays_steady(outline.corners, outline.winding, far, wedge.negated())
-  measure_is_symmetric(goal, outline.corners, far.from)
-  measure_is_symmetric(goal, outline.corners, far.to)
+  stays_steady(wrap.points, wrap.winding, near, wedge)
+  stays_steady(wrap.points, wrap.winding, far, wedge.negated())
+  measure_is_symmetric(goal, wrap.points, far.from)
+  measure_is_symmetric(goal, wrap.points, far.to)
 }
 
 proof fn spread_blends(
@@ -258,21 +256,21 @@ proof fn factors_blend(
   prove sweep(winding, wedge.from.left(), upward.left()) == sweep(winding, wedge.from, upward)
 }
 
-proof fn tilt_is_no_better(outline: Outline, goal: Goal, value: Ratio, upward: Direction) {
-  require is_edge_minimum(goal, outline.corners, value), value.top >= 0, value.bottom > 0
+proof fn tilt_is_no_better(wrap: Wrap, goal: Goal, value: Ratio, upward: Direction) {
+  require wrap.is_side_minimum(goal, value), value.top >= 0, value.bottom > 0
   require upward.x != 0 or upward.y != 0
-  claim value.is_at_most(measure(goal, outline.corners, upward))
+  claim value.is_at_most(measure(goal, wrap.points, upward))
 
-  corners = outline.corners
-  winding = outline.winding
-  upright = outline.grip_wedge(upward)
-  two_jaws(outline, goal, value, upward)
+  corners = wrap.points
+  winding = wrap.winding
+  upright = wrap.grip_wedge(upward)
+  two_jaws(wrap, goal, value, upward)
 
   // The other two jaws matter unless it's only the height that's measured.
-  sideways = outline.grip_wedge(upward.left().negated())
+  sideways = wrap.grip_wedge(upward.left().negated())
   wedge = if goal is :height { upright } else { upright.overlap(winding, sideways.left()) }
   if goal is not :height {
-    two_jaws(outline, goal, value, upward.left().negated())
+    two_jaws(wrap, goal, value, upward.left().negated())
     wedge_rotates(winding, sideways, upward.left().negated())
     overlap_is_inside(winding, upright, sideways.left(), upward)
     measure_is_symmetric(goal, corners, sideways.from)
@@ -295,13 +293,20 @@ proof fn tilt_is_no_better(outline: Outline, goal: Goal, value: Ratio, upward: D
   )
 }
 
+proof fn best_side_is_least(wrap: Wrap, goal: Goal, value: Ratio) {
+  require wrap.is_side_minimum(goal, value), value.top >= 0, value.bottom > 0
+  claim is_least(goal, wrap.points, value)
+
+  prove every upward: Direction {
+    if upward.x != 0 or upward.y != 0 { value.is_at_most(measure(goal, wrap.points, upward)) }
+  } by {
+    tilt_is_no_better(wrap, goal, value, upward)
+  }
+}
+
 proof fn best_edge_is_least(outline: Outline, goal: Goal, best: Int, value: Ratio) {
   require is_best_edge(goal, outline.corners, best, value, outline.corners.size), value.top >= 0
   claim is_least(goal, outline.corners, value)
 
-  prove every upward: Direction {
-    if upward.x != 0 or upward.y != 0 { value.is_at_most(measure(goal, outline.corners, upward)) }
-  } by {
-    tilt_is_no_better(outline, goal, value, upward)
-  }
+  best_side_is_least(outline.wrap, goal, value)
 }

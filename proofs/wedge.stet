@@ -142,49 +142,53 @@ proof fn stays_steady(corners: [Point], winding: Winding, wedge: Wedge, inner: W
   shared_corner_is_steady(corners, inner, wedge.pivot(corners))
 }
 
-spec fn Outline.first_summit(self, toward: Direction) -> Int {
+spec fn Wrap.first_summit(self, toward: Direction) -> Int {
   top = peak(@vertices, toward, @vertices.size)
   if @is_first_summit(top, toward) { top } else { predecessor(top, @vertices.size) }
 }
 
-spec fn Outline.wedge_at(self, at: Int) -> Wedge {
-  Wedge { from: @out_of_edge(@turns[predecessor(at, @turns.size)]), to: @out_of_edge(@turns[at]) }
+spec fn Wrap.out_of_side(self, side: Int) -> Direction { @into_side(side).negated() }
+
+spec fn Wrap.wedge_at(self, at: Int) -> Wedge {
+  Wedge { from: @out_of_side(predecessor(at, @vertices.size)), to: @out_of_side(at) }
 }
 
-proof fn side_is_like_edge(outline: Outline, side: Int, toward: Direction) {
-  require 0 <= side < outline.vertices.size
+proof fn side_is_outermost(wrap: Wrap, side: Int, toward: Direction) {
+  require 0 <= side < wrap.vertices.size
 
-  spec outward = outline.out_of_edge(outline.turns[side])
-  spec rise = level(outline.vertex_after(side), toward) - level(outline.vertices[side], toward)
-  claim has_length(outline.corners, outline.turns[side])
-  claim is_outermost(outline.corners, outward, outline.vertices[side])
-  claim is_outermost(outline.corners, outward, outline.vertex_after(side))
-  claim (sweep(outline.winding, outward, toward) > 0) == (rise > 0)
+  spec outward = wrap.out_of_side(side)
+  spec rise = level(wrap.vertex_after(side), toward) - level(wrap.vertices[side], toward)
+  claim has_length(wrap.vertices, side)
+  claim is_outermost(wrap.points, outward, wrap.vertices[side])
+  claim is_outermost(wrap.points, outward, wrap.vertex_after(side))
+  claim (sweep(wrap.winding, outward, toward) > 0) == (rise > 0)
 
-  start = outline.turns[side]
-  end = outline.turns[successor(side, outline.turns.size)]
-  heading = edge_of(outline.corners, start)
-  edge_is_outermost(outline, start, outward)
-  straight_run(outline.corners, heading, start, end)
-  crosses_alike(heading, outline.vertices[side], outline.vertex_after(side), -toward.y, toward.x)
-}
-
-proof fn summit_has_wedge(outline: Outline, at: Int, toward: Direction) {
-  require outline.is_first_summit(at, toward)
-  claim outline.wedge_at(at).surrounds(outline.winding, toward)
-    and is_steady(outline.corners, outline.wedge_at(at))
-
-  wedge = outline.wedge_at(at)
-  previous = predecessor(at, outline.vertices.size)
-  side_is_like_edge(outline, previous, toward)
-  side_is_like_edge(outline, previous, wedge.to)
-  side_is_like_edge(outline, at, toward)
-  level_points_are_in_line(
-    outline.winding,
-    wedge.to,
-    outline.vertices[previous],
-    outline.vertices[at],
-    outline.vertex_after(at),
+  prove turns_inward(wrap.vertices, wrap.winding, side)
+  is_within_reach(wrap.points, wrap.turns[side], outward)
+  depth_is_level(
+    wrap,
+    side,
+    wrap.points[peak(wrap.points, outward, wrap.points.size)],
+    wrap.vertices[side],
   )
-  shared_corner_is_steady(outline.corners, wedge, outline.turns[at])
+}
+
+proof fn summit_has_wedge(wrap: Wrap, at: Int, toward: Direction) {
+  require wrap.is_first_summit(at, toward)
+  claim wrap.wedge_at(at).surrounds(wrap.winding, toward)
+    and is_steady(wrap.points, wrap.wedge_at(at))
+
+  wedge = wrap.wedge_at(at)
+  previous = predecessor(at, wrap.vertices.size)
+  side_is_outermost(wrap, previous, toward)
+  side_is_outermost(wrap, previous, wedge.to)
+  side_is_outermost(wrap, at, toward)
+  level_points_are_in_line(
+    wrap.winding,
+    wedge.to,
+    wrap.vertices[previous],
+    wrap.vertices[at],
+    wrap.vertex_after(at),
+  )
+  shared_corner_is_steady(wrap.points, wedge, wrap.turns[at])
 }

@@ -22,11 +22,20 @@ pub fn Outline.diameter(self) -> Diameter {
     every b in @corners { squared_distance(a, b) <= result.squared }
   }
 
+  @wrap.diameter()
+}
+
+fn Wrap.diameter(self) -> Diameter {
+  claim result.is_between_corners(@points)
+  claim every a in @points {
+    every b in @points { squared_distance(a, b) <= result.squared }
+  }
+
   // Two jaws on a farthest pair can turn until one lies along the side that starts at its corner.
   // So it's enough to pair the start of each side with the vertex that's opposite that side.
   var best = @pair(0, 1), opposite: Size = 0
   for vertex in 0..@vertices.size {
-    invariant opposite < @vertices.size and best.is_between_corners(@corners)
+    invariant opposite < @vertices.size and best.is_between_corners(@points)
     invariant every side in 0..vertex { @is_covered(side, best.squared) }
 
     prove turns_inward(@vertices, @winding, vertex)
@@ -40,7 +49,7 @@ pub fn Outline.diameter(self) -> Diameter {
   best
 }
 
-fn Outline.pair(self, vertex: Size, other: Size) -> Diameter {
+fn Wrap.pair(self, vertex: Size, other: Size) -> Diameter {
   span = @vertices[vertex].to(@vertices[other])
   Diameter {
     first: min(@turns[vertex], @turns[other]),

@@ -6,7 +6,7 @@ part of calipers
 //
 // Any starting vertex gives the same answer, but a caller that turns the direction a little at a
 // time and passes the last answer takes linear time for a whole turn.
-fn Outline.roll_jaw(self, from: Size, direction: Vector) -> Size {
+fn Wrap.roll_jaw(self, from: Size, direction: Vector) -> Size {
   proved require from < @vertices.size, direction.x != 0 or direction.y != 0
   claim @is_first_summit(result, direction_of(direction))
 
@@ -30,17 +30,15 @@ fn Outline.roll_jaw(self, from: Size, direction: Vector) -> Size {
   if direction.dot(@side_to(at)) == 0 { before(at, @vertices.size) } else { at }
 }
 
-fn Outline.side_from(self, vertex: Size) -> Vector { edge_of(@vertices, vertex) }
+fn Wrap.side_from(self, vertex: Size) -> Vector { edge_of(@vertices, vertex) }
 
-fn Outline.side_to(self, vertex: Size) -> Vector {
-  edge_of(@vertices, before(vertex, @vertices.size))
-}
+fn Wrap.side_to(self, vertex: Size) -> Vector { edge_of(@vertices, before(vertex, @vertices.size)) }
 
 // Returns the number of the corner that a jaw touches, or the lower one if it lies along a side.
-fn Outline.contact(self, vertex: Size, direction: Vector) -> Size {
+fn Wrap.contact(self, vertex: Size, direction: Vector) -> Size {
   proved require vertex < @vertices.size
-  claim result < @corners.size
-    and level(@corners[result], direction_of(direction))
+  claim result < @points.size
+    and level(@points[result], direction_of(direction))
       == level(@vertices[vertex], direction_of(direction))
 
   is_flush = direction.dot(@side_from(vertex)) == 0

@@ -6,20 +6,12 @@ part of calipers
 pub type Outline {
   pub readonly corners: List<Point>,
 
-  // The numbers of the corners at which the outline really turns, in order.
-  turns: List<Size>,
-
-  // The points of those corners. A side runs from each to the next, and covers one or more edges.
-  vertices: List<Point>,
-  winding: Winding,
+  // It has the corners at which the outline really turns, so each side covers one or more edges.
+  wrap: Wrap,
 }
   // It has no dent: no corner is outside any edge.
-  claim encloses(@corners, @winding, @corners)
-  claim @vertices.size >= 3 and are_vertices(@corners, @turns, @vertices)
-  claim every at in 0..@vertices.size { turns_inward(@vertices, @winding, at) }
-  claim splits_into_sides(@corners, @turns)
-  claim encloses(@vertices, @winding, @corners)
-  claim fans_out(@vertices, @winding, @vertices.size)
+  claim encloses(@corners, @wrap.winding, @corners)
+  claim @wrap.points == @corners and splits_into_sides(@corners, @wrap.turns)
 
 pub type Refusal =
   // There aren't three corners that are out of line with each other.
@@ -79,7 +71,8 @@ pub fn Outline.new(take corners: List<Point>) -> Outline fails Refusal {
   if not winds_once(vertices, winding) { fail :winds_more_than_once }
   proof checks_suffice(corners, turns, vertices, winding)
   proof fan_goes_around_once(corners, turns, vertices, winding)
-  Outline { corners, turns, vertices, winding }
+  wrap = Wrap { points: proof_only(corners), turns, vertices, winding }
+  Outline { corners, wrap }
 }
 
 // Returns the corners at which the heading changes. Of a run of equal corners, that's the last.

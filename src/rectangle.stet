@@ -108,8 +108,9 @@ fn Outline.tightest(self, goal: Goal) -> Rectangle {
   claim is_least(goal, @corners, result.ratio(goal))
 
   var best: Rectangle? = none
-  var behind: Size = 0, ahead: Size = 0, opposite: Size = 0
+  var jaws = Jaws {}
   for edge in 0..@corners.size {
+    invariant jaws.rest_on(@wrap)
     invariant if best is some(leader) {
       leader.edge < edge
         and leader.fits(@corners)
@@ -118,13 +119,11 @@ fn Outline.tightest(self, goal: Goal) -> Rectangle {
       every earlier in 0..edge { not has_length(@corners, earlier) }
     }
 
-    along = edge_of(@corners, edge)
-    if along.is_zero() { continue }
+    end = @corners[after(edge, @corners.size)]
+    if end == @corners[edge] { continue }
 
-    behind = @roll_jaw(behind, along.negated())
-    ahead = @roll_jaw(ahead, along)
-    opposite = @roll_jaw(opposite, @winding.inward(along))
-    candidate = @rectangle_on(edge, behind, ahead, opposite)
+    proof edge_is_outermost(self, edge)
+    candidate = @wrap.rectangle_on(edge, @corners[edge], end, edit jaws)
     proof score_is_measure(goal, @corners, candidate)
     proof if best is some(rival) {
       better_stays_best(goal, @corners, rival.edge, rival.ratio(goal), edge)
@@ -139,35 +138,35 @@ fn Outline.tightest(self, goal: Goal) -> Rectangle {
   winner
 }
 
-// Returns the rectangle that stands on an edge and reaches to three vertices.
-fn Outline.rectangle_on(self, edge: Size, behind: Size, ahead: Size, opposite: Size) -> Rectangle {
-  proved require has_length(@corners, edge)
-  proved require @is_summit(behind, direction_of(edge_of(@corners, edge).negated()))
-  proved require @is_summit(ahead, direction_of(edge_of(@corners, edge)))
-  proved require @is_summit(opposite, direction_of(@winding.inward(edge_of(@corners, edge))))
-  claim result.edge == edge and result.fits(@corners)
+// The vertices that a rectangle's other three sides rest on.
+type Jaws { behind: Size = 0, ahead: Size = 0, opposite: Size = 0 }
 
-  origin = @corners[edge]
-  along = edge_of(@corners, edge)
+// Rolls the jaws on, and returns the rectangle that stands on an edge. The edge runs from `origin`
+// to `end`, along all or part of a side.
+fn Wrap.rectangle_on(self, edge: Size, origin: Point, end: Point, edit jaws: Jaws) -> Rectangle {
+  proved require jaws.rest_on(self), edge < @points.size, origin == @points[edge], origin != end
+  proved require is_outermost(@points, inward_of(@winding, aim(origin, end)).negated(), origin)
+  claim jaws.rest_on(self)
+  claim result.edge == edge and result.along == origin.to(end) and result.holds(@points)
+
+  along = origin.to(end)
   back = along.negated()
   inward = @winding.inward(along)
+  behind = @roll_jaw(jaws.behind, back)
+  ahead = @roll_jaw(jaws.ahead, along)
+  opposite = @roll_jaw(jaws.opposite, inward)
+  jaws = Jaws { behind, ahead, opposite }
   proof summit_is_outermost(self, behind, direction_of(back))
   proof summit_is_outermost(self, ahead, direction_of(along))
   proof summit_is_outermost(self, opposite, direction_of(inward))
-  proof edge_is_outermost(self, edge, direction_of(inward).negated())
-  proof is_within_reach(@corners, edge, direction_of(back))
-  proof is_within_reach(@corners, edge, direction_of(along))
-  proof is_within_reach(@corners, edge, direction_of(inward))
-  proof triangle_is_bounded(
-    @winding,
-    origin,
-    @corners[successor(edge, @corners.size)],
-    @vertices[opposite],
-  )
+  proof is_within_reach(@points, edge, direction_of(back))
+  proof is_within_reach(@points, edge, direction_of(along))
+  proof is_within_reach(@points, edge, direction_of(inward))
+  proof triangle_is_bounded(@winding, origin, end, @vertices[opposite])
 
   // The height is that triangle's.
   prove inward.dot(origin.to(@vertices[opposite]))
-    == depth(@winding, origin, @corners[successor(edge, @corners.size)], @vertices[opposite])
+    == depth(@winding, origin, end, @vertices[opposite])
   proof product_is_small(along, @vertices[behind].to(@vertices[ahead]))
   Rectangle {
     edge,
@@ -214,19 +213,24 @@ fn Rectangle.scaled_base(self) -> Int { @reach_behind + @reach_ahead }
 
 fn Rectangle.squared_edge(self) -> Int { @along.dot(@along) }
 
-// It stands on its edge, no corner is outside it, and each of its other sides touches the corner
-// that's named for it.
+// It holds the corners, and stands on the edge that it names.
 spec fn Rectangle.fits(self, corners: [Point]) -> Bool {
+  @holds(corners)
+    and has_length(corners, @edge)
+    and direction_of(@along) == aim(@origin, corners[successor(@edge, corners.size)])
+}
+
+// No point is outside it, and each of its sides touches the point that's named for it.
+spec fn Rectangle.holds(self, points: [Point]) -> Bool {
   along = direction_of(@along)
   inward = direction_of(@inward)
-  has_length(corners, @edge)
-    and @origin == corners[@edge]
-    and along == aim(@origin, corners[successor(@edge, corners.size)])
+  @edge < points.size
+    and @origin == points[@edge]
     and (inward == along.left() or inward == along.left().negated())
-    and is_outermost(corners, inward.negated(), @origin)
-    and is_stopped_by(corners, along.negated(), @behind, @origin, @reach_behind)
-    and is_stopped_by(corners, along, @ahead, @origin, @reach_ahead)
-    and is_stopped_by(corners, inward, @opposite, @origin, @reach_inward)
+    and is_outermost(points, inward.negated(), @origin)
+    and is_stopped_by(points, along.negated(), @behind, @origin, @reach_behind)
+    and is_stopped_by(points, along, @ahead, @origin, @reach_ahead)
+    and is_stopped_by(points, inward, @opposite, @origin, @reach_inward)
 }
 
 // What the rectangle's own numbers say that its measure is.

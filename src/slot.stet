@@ -41,15 +41,15 @@ pub fn RotationRange.has(self, angle: F64) -> Bool {
 pub fn Outline.through_slot(self, gap: Gap) -> Passage {
   claim never panics
   claim terminates
-  claim (result is :at_any_rotation) == always_slides_through(@corners, gap)
-  claim (result is :at_no_rotation) == never_slides_through(@corners, gap)
-  claim if result is :within(ranges) {
-    ranges.size > 0 and every range in ranges {
-      can_jam(@corners, range.from.corners, gap) and can_jam(@corners, range.to.corners, gap)
-    }
-  }
+  claim result.is_true_of(@corners, gap)
 
-  proof diameter_decides(@corners, @diameter(), gap)
+  @wrap.through_slot(gap)
+}
+
+fn Wrap.through_slot(self, gap: Gap) -> Passage {
+  claim result.is_true_of(@points, gap)
+
+  proof diameter_decides(@points, @diameter(), gap)
   if i128(gap) * gap >= @diameter().squared { return :at_any_rotation }
 
   (starts, ends) = @range_limits(gap)
@@ -75,6 +75,20 @@ pub proof fn slot_agrees_with_calipers(outline: Outline, gap: Gap) {
   width_decides(outline.corners, outline.width().edge, ratio_of(width), gap)
 }
 
+// It says rightly whether every rotation passes, or none. Otherwise its ranges end at corners that
+// can jam.
+spec fn Passage.is_true_of(self, points: [Point], gap: Int) -> Bool {
+  (self is :at_any_rotation) == always_slides_through(points, gap)
+    and (self is :at_no_rotation) == never_slides_through(points, gap)
+    and if self is :within(ranges) {
+      ranges.size > 0 and every range in ranges {
+        can_jam(points, range.from.corners, gap) and can_jam(points, range.to.corners, gap)
+      }
+    } else {
+      true
+    }
+}
+
 // These are two corners, in order, that are farther apart than the gap.
 spec fn can_jam(corners: [Point], pair: (Size, Size), gap: Int) -> Bool {
   pair.0 < pair.1 < corners.size and squared_distance(corners[pair.0], corners[pair.1]) > gap * gap
@@ -85,11 +99,11 @@ spec fn can_jam(corners: [Point], pair: (Size, Size), gap: Int) -> Bool {
 data Limit { heading: Vector, slack: F64, corners: (Size, Size) }
 
 // Returns where each range starts and ends, in the direction that the jaws turn.
-fn Outline.range_limits(self, gap: Gap) -> (List<Limit>, List<Limit>) {
-  proved require can_matter(gap), not always_slides_through(@corners, gap)
+fn Wrap.range_limits(self, gap: Gap) -> (List<Limit>, List<Limit>) {
+  proved require can_matter(gap), not always_slides_through(@points, gap)
   claim result.0.size == result.1.size
-  claim result.0.is_empty() == never_slides_through(@corners, gap)
-  claim can_all_jam(@corners, result.0, gap) and can_all_jam(@corners, result.1, gap)
+  claim result.0.is_empty() == never_slides_through(@points, gap)
+  claim can_all_jam(@points, result.0, gap) and can_all_jam(@points, result.1, gap)
 
   var starts = List<Limit>(), ends = List<Limit>()
   var heading = @side_from(0)
@@ -106,7 +120,7 @@ fn Outline.range_limits(self, gap: Gap) -> (List<Limit>, List<Limit>) {
     invariant starts.size <= step and ends.size <= step and (ends.size > 0 or not is_wrapped)
 
     // Each limit names corners that are too far apart.
-    invariant can_all_jam(@corners, starts, gap) and can_all_jam(@corners, ends, gap)
+    invariant can_all_jam(@points, starts, gap) and can_all_jam(@points, ends, gap)
 
     // Each change between fitting and jamming has been noted.
     invariant starts.size + @count_fit(@side(0), 1, top, gap)
@@ -117,7 +131,7 @@ fn Outline.range_limits(self, gap: Gap) -> (List<Limit>, List<Limit>) {
     invariant if starts.is_empty() and ends.is_empty() {
       @is_alike_until(direction_of(heading), gap)
     } else {
-      not never_slides_through(@corners, gap)
+      not never_slides_through(@points, gap)
     }
 
     proof grip_goes_on(self, direction_of(heading), near, far, gap)
