@@ -1,15 +1,16 @@
-// Measures a convex outline, whichever way it lies, by rolling parallel lines around it like the
-// jaws of a caliper.
+// Measures a convex outline or a raw scan, whichever way it lies, by rolling parallel lines around
+// it like the jaws of a caliper.
 //
 // Corners go by their positions in the list that `Outline.new` was given. Edge i runs from corner i
-// to the next one, and the last edge returns to corner 0.
+// to the next one, and the last edge returns to corner 0. A scan's points go by their positions
+// too, and a side of its wrap goes by the corner where it starts.
 
 pub module
 
 // No call may overflow or crash, including one that's added later.
 must not panic
 
-part src/outline, src/wrap, src/jaw, src/diameter, src/rectangle, src/width, src/slot
+part src/outline, src/scan, src/wrap, src/jaw, src/diameter, src/rectangle, src/width, src/slot
 part src/terms
 part proofs/convexity
 part proofs/refusal
