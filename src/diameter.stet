@@ -25,6 +25,9 @@ pub fn Outline.diameter(self) -> Diameter {
   @wrap.diameter()
 }
 
+// Returns the farthest pair of points. Of several, it's the pair with the lowest numbers.
+pub fn Scan.diameter(self) -> Diameter { @wrap.diameter() }
+
 fn Wrap.diameter(self) -> Diameter {
   claim result.is_between_corners(@points)
   claim every a in @points {

@@ -5,7 +5,8 @@ part of calipers
 // Twice the area of the largest triangle.
 const max_twice_area = 4 * max_coordinate * max_coordinate
 
-// A rectangle that encloses an outline, and stands on one of its edges.
+// A rectangle that encloses an outline, and stands on one of its edges. In a scan, the edge is a
+// side of the wrap.
 pub type Rectangle {
   pub readonly edge: Size,
 
@@ -55,6 +56,12 @@ pub fn Outline.least_perimeter_rectangle(self) -> Rectangle {
 
   @tightest(:perimeter)
 }
+
+// Returns the enclosing rectangle of least area. A tie goes to the lowest-numbered side.
+pub fn Scan.least_area_rectangle(self) -> Rectangle { @tightest(:area) }
+
+// Returns the enclosing rectangle of least perimeter. A tie goes to the lowest-numbered side.
+pub fn Scan.least_perimeter_rectangle(self) -> Rectangle { @tightest(:perimeter) }
 
 pub fn Rectangle.area(self) -> Fraction {
   claim never panics
@@ -136,6 +143,29 @@ fn Outline.tightest(self, goal: Goal) -> Rectangle {
   winner = best else panic("an outline has an edge with some length")
   proof best_edge_is_least(self, goal, winner.edge, winner.ratio(goal))
   winner
+}
+
+// Does the same with each side of the wrap. Their numbers can come in any order, so a later side
+// can win a tie.
+fn Scan.tightest(self, goal: Goal) -> Rectangle {
+  var jaws = Jaws {}
+  var best = @wrap.rectangle_on_side(0, edit jaws)
+  for side in 1..@wrap.vertices.size {
+    candidate = @wrap.rectangle_on_side(side, edit jaws)
+    wins = if candidate.edge < best.edge {
+      not best.beats(candidate, goal)
+    } else {
+      candidate.beats(best, goal)
+    }
+
+    if wins { best = candidate }
+  }
+
+  best
+}
+
+fn Wrap.rectangle_on_side(self, side: Size, edit jaws: Jaws) -> Rectangle {
+  @rectangle_on(@turns[side], @vertices[side], @vertices[after(side, @vertices.size)], edit jaws)
 }
 
 // The vertices that a rectangle's other three sides rest on.

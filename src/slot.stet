@@ -46,6 +46,9 @@ pub fn Outline.through_slot(self, gap: Gap) -> Passage {
   @wrap.through_slot(gap)
 }
 
+// Returns the rotations that let the whole scan through, as `Outline.through_slot` does.
+pub fn Scan.through_slot(self, gap: Gap) -> Passage { @wrap.through_slot(gap) }
+
 fn Wrap.through_slot(self, gap: Gap) -> Passage {
   claim result.is_true_of(@points, gap)
 

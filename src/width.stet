@@ -4,7 +4,7 @@ part of calipers
 
 pub data Width {
   // One jaw lies along this edge, and the other touches this corner. If it touches a whole side,
-  // the lower-numbered end is named.
+  // the lower-numbered end is named. In a scan, the edge is a side of the wrap.
   edge: Size,
   opposite: Size,
 
@@ -26,7 +26,14 @@ pub fn Outline.width(self) -> Width {
   claim is_best_edge(:height, @corners, result.edge, ratio_of(result.squared), @corners.size)
   claim is_least(:height, @corners, ratio_of(result.squared))
 
-  lowest = @tightest(:height)
+  width_of(@tightest(:height))
+}
+
+// Returns the least distance between parallel lines that have every point between them. A tie goes
+// to the lowest-numbered side.
+pub fn Scan.width(self) -> Width { width_of(@tightest(:height)) }
+
+fn width_of(lowest: Rectangle) -> Width {
   Width {
     edge: lowest.edge,
     opposite: lowest.opposite,

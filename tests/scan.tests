@@ -1,0 +1,186 @@
+import random
+
+import calipers { Diameter, Fraction, Outline, Passage, Point, Rectangle, Scan }
+
+import ./model {
+  Bounds, Ratio, area, bounds_on_edge, bounds_toward, ratio_of, squared_half_perimeter,
+  squared_height,
+}
+import ./scans { plain_wrap, sample_scans, scan_of }
+import ./shapes { is_true_corner, leftness, samples, squared_distance }
+
+// A width's square, its side, that side's end, and the opposite point.
+fn width_facts(scan: Scan) -> (Fraction, Int, Int?, Int) {
+  width = scan.width()
+  (width.squared, width.edge, scan.side_end(width.edge), width.opposite)
+}
+
+fn rectangles(scan: Scan) -> List<Rectangle> {
+  [scan.least_area_rectangle(), scan.least_perimeter_rectangle()]
+}
+
+fn in_degrees(passage: Passage) -> List<Text> {
+  :within(ranges) = passage else panic("expected some ranges")
+  ranges.map(range => {
+    "{range.from.angle.to_degrees().to_fixed(1)} to {range.to.angle.to_degrees().to_fixed(1)}"
+  })
+}
+
+test "a noisy block is measured as the block" {
+  scan = scan_of(scans.noisy_block)
+  expect scan.diameter() == Diameter { first: 0, second: 4, squared: 7300 }
+  expect width_facts(scan) == (Fraction(900), 0, 2, 4)
+  expect rectangles(scan).all(box => box.edge == 0 and box.area() == Fraction(2400))
+  expect in_degrees(scan.through_slot(30)) == ["90.0 to 90.0"]
+  expect scan.through_slot(30) is :within([range]) and range.from.angle == range.to.angle
+}
+
+test "loose points are measured by their own numbers" {
+  scan = scan_of(scans.loose_points)
+  expect scan.diameter() == Diameter { first: 1, second: 5, squared: 2500 }
+  expect width_facts(scan) == (Fraction(576), 5, 1, 3)
+  expect rectangles(scan).all(box => box.edge == 1 and box.area() == Fraction(1200))
+  expect in_degrees(scan.through_slot(25)) == ["123.6 to 128.7"]
+}
+
+test "a tie goes to the lowest number, and not to the first on the way around" {
+  scan = scan_of(scans.ties_out_of_order)
+  expect scan.diameter() == Diameter { first: 0, second: 1, squared: 7300 }
+  expect width_facts(scan) == (Fraction(900), 2, 0, 1)
+}
+
+test "a clockwise scan's sides run clockwise" {
+  expect width_facts(scan_of(scans.clockwise_from_dent)) == (Fraction(400), 4, 5, 3)
+}
+
+test "the diameter is the largest of all pairs, and names the lowest corners" (seed: u64) {
+  for points in sample_scans(seed) {
+    corners = plain_wrap(points).sorted()
+    longest = points.flat_map(a => points.map(b => squared_distance(a, b))).max()
+    pairs = corners.flat_map(first => corners.map(second => {
+      Diameter { first, second, squared: squared_distance(points[first], points[second]) }
+    }))
+
+    expect Scan(points).diameter() == pairs.first_where(pair => pair.squared == longest)
+  }
+}
+
+// Returns the lowest-numbered of the sides that give the least measure, its end, and that measure.
+fn best_side(points: [Point], measure: fn(Bounds) -> Ratio) -> (Int, Int, Ratio) {
+  wrap = plain_wrap(points)
+  var scores = List<(Int, Int, Ratio)>()
+  for at, side in wrap {
+    end = wrap[(at + 1) % wrap.size]
+    (x, y) = (points[end].x - points[side].x, points[end].y - points[side].y)
+    scores.push((side, end, measure(bounds_toward(points, x, y))))
+  }
+
+  scores.sort_with((a, b) => (a.2.compare(b.2), a.0) < (0, b.0))
+  scores[0]
+}
+
+// Returns the lowest-numbered corner of the wrap that no point outscores.
+fn farthest(points: [Point], score: fn(Point) -> Int) -> Int? {
+  plain_wrap(points).filter(at => points.all(other => score(other) <= score(points[at]))).min()
+}
+
+test "the width is the least over the wrap's sides" (seed: u64) {
+  for points in sample_scans(seed) {
+    width = Scan(points).width()
+    (side, end, least) = best_side(points, squared_height)
+    expect width.edge == side and ratio_of(width.squared).compare(least) == 0
+    expect width.opposite == farthest(points, p => leftness(points[side], points[end], p).abs())
+    expect width.opposite
+      == farthest(points, p => width.direction.x * p.x + width.direction.y * p.y)
+  }
+}
+
+fn expect_stands_on(points: [Point], box: Rectangle, side: Int, end: Int) {
+  along = points[side].to(points[end])
+  expect box.edge == side and box.along == along
+  expect box.ahead == farthest(points, p => along.x * p.x + along.y * p.y)
+  expect box.behind == farthest(points, p => -along.x * p.x - along.y * p.y)
+  expect box.opposite == farthest(points, p => leftness(points[side], points[end], p).abs())
+}
+
+test "each rectangle is the best of those on the wrap's sides" (seed: u64) {
+  for points in sample_scans(seed) {
+    smallest = Scan(points).least_area_rectangle()
+    (area_side, area_end, least_area) = best_side(points, area)
+    expect ratio_of(smallest.area()).compare(least_area) == 0
+    expect_stands_on(points, smallest, area_side, area_end)
+
+    shortest = Scan(points).least_perimeter_rectangle()
+    (side, end, least_half) = best_side(points, squared_half_perimeter)
+    expect ratio_of(shortest.squared_half_perimeter()).compare(least_half) == 0
+    expect_stands_on(points, shortest, side, end)
+  }
+}
+
+// Gaps from just under the width to just over the diameter.
+fn gaps_for(scan: Scan) -> List<Int> {
+  width = scan.width().length().to_int() else panic("a width is finite")
+  diameter = scan.diameter().squared.isqrt()
+  List.filled_by(5, step => width + (diameter - width) * step / 4) + [width + 1, diameter + 1]
+}
+
+test "a slot passes a scan just as it does its wrap, and the jams go by the scan's numbers" (
+  seed: u64,
+) {
+  for points in sample_scans(seed) {
+    scan = Scan(points)
+    wrap = plain_wrap(points)
+    outline = Outline(wrap.map(at => points[at]))
+    for gap in gaps_for(scan) {
+      var expected = outline.through_slot(gap)
+      if edit expected is :within(ranges) {
+        for edit range in ranges {
+          range.from.corners = renumbered(range.from.corners, wrap)
+          range.to.corners = renumbered(range.to.corners, wrap)
+        }
+      }
+
+      expect scan.through_slot(gap) == expected
+    }
+  }
+}
+
+fn renumbered(pair: (Size, Size), wrap: [Int]) -> (Size, Size) {
+  (min(wrap[pair.0], wrap[pair.1]), max(wrap[pair.0], wrap[pair.1]))
+}
+
+fn exact_measures(scan: Scan) -> (Int, Fraction, Fraction, Fraction) {
+  (
+    scan.diameter().squared,
+    scan.width().squared,
+    scan.least_area_rectangle().area(),
+    scan.least_perimeter_rectangle().squared_half_perimeter(),
+  )
+}
+
+test "shuffling the points changes no measurement" (seed: u64) {
+  var rng = random.new(seed)
+  for points in sample_scans(seed) {
+    var shuffled = copy points
+    rng.shuffle(edit shuffled)
+    expect exact_measures(Scan(shuffled)) == exact_measures(Scan(points))
+  }
+}
+
+test "a convex outline with no corner inside a side gets the same answers as a scan" (seed: u64) {
+  for sample in samples(seed) {
+    true_corners = List.filled_by(sample.size, at => at).filter(at => is_true_corner(sample, at))
+    corners = sample.filter(corner => true_corners.any(at => sample[at] == corner))
+    outline = Outline(corners)
+    scan = Scan(corners)
+    expect scan.diameter() == outline.diameter() and scan.width() == outline.width()
+    expect_same(scan.least_area_rectangle(), outline.least_area_rectangle())
+    expect_same(scan.least_perimeter_rectangle(), outline.least_perimeter_rectangle())
+    for gap in gaps_for(scan) { expect scan.through_slot(gap) == outline.through_slot(gap) }
+  }
+}
+
+fn expect_same(a: Rectangle, b: Rectangle) {
+  expect (a.edge, a.behind, a.ahead, a.opposite) == (b.edge, b.behind, b.ahead, b.opposite)
+  expect (a.along, a.inward, a.area(), a.corners()) == (b.along, b.inward, b.area(), b.corners())
+}
