@@ -10,7 +10,15 @@ pub module
 // No call may overflow or crash, including one that's added later.
 must not panic
 
-part src/outline, src/scan, src/wrap, src/jaw, src/diameter, src/rectangle, src/width, src/slot
+part src/outline
+part src/scan
+part src/dent
+part src/wrap
+part src/jaw
+part src/diameter
+part src/rectangle
+part src/width
+part src/slot
 part src/terms
 part proofs/convexity
 part proofs/refusal

@@ -54,6 +54,13 @@ pub const clockwise_from_dent: List<(Int, Int)> = [
   (30, 0),
 ]
 
+pub const deeper_by_a_hair: List<(Int, Int)> = [
+  (0, 0),
+  (40001, 3),
+  (800040001, 40001),
+  (0, 1000000),
+]
+
 pub const cracked_corner: List<(Int, Int)> = [(0, 0), (3, 4), (0, 0), (20, 0), (20, 20), (0, 20)]
 
 // The extreme outlines, and random scans that aren't flat: some in order, and some shuffled.
