@@ -11,24 +11,36 @@ pub type Scan {
   positions: Map<Point, Size>,
 }
 
+// The depth of the deepest dent that still counts as noise.
+pub type Tolerance = Int where it >= 0
+
 pub type ScanRefusal =
   // There aren't three points that are out of line with each other.
   | flat
+  // This is the deepest dent, and it's deeper than the tolerance.
+  | dent(Dent)
 
 ScanRefusal is Shown {
   fn text(self) -> Text {
     match self {
       :flat => "the scan needs three points that aren't on one line"
+      :dent(dent) => "the scan has a dent of depth {dent.depth()} at point {dent.point}"
     }
   }
 }
 
-// Takes the points in any order. They may repeat, or lie inside the wrap.
-pub fn Scan.new(take points: List<Point>) -> Scan fails ScanRefusal {
+// Takes the points in any order. They may repeat, or lie inside the wrap. A tolerance refuses a
+// scan that has a deeper dent, which only means something for points that were traced in order.
+pub fn Scan.new(take points: List<Point>, tolerance: Tolerance? = none) -> Scan fails ScanRefusal {
   wrap = Wrap.around(points) else fail :flat
   var positions = Map<Point, Size>()
   for at, vertex in wrap.vertices { positions[vertex] = at }
-  Scan { points, wrap, positions }
+  scan = Scan { points, wrap, positions }
+  if tolerance is some(limit) and scan.deepest_dent() is some(dent) {
+    if dent.squared_depth.compare(Fraction(i128(limit) * limit)) > 0 { fail :dent(dent) }
+  }
+
+  scan
 }
 
 // Returns the numbers of the wrap's corners, in the scan's direction of travel and from the lowest.

@@ -3,8 +3,7 @@ import random
 import calipers { Diameter, Fraction, Outline, Passage, Point, Rectangle, Scan }
 
 import ./model {
-  Bounds, Ratio, area, bounds_on_edge, bounds_toward, ratio_of, squared_half_perimeter,
-  squared_height,
+  Bounds, Ratio, area, bounds_toward, ratio_of, squared_half_perimeter, squared_height,
 }
 import ./scans { plain_wrap, sample_scans, scan_of }
 import ./shapes { is_true_corner, leftness, samples, squared_distance }

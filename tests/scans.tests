@@ -1,7 +1,7 @@
 // Scans for the tests to measure, and a slow model of their wraps that's taken from the rules.
 import random
 
-import calipers { Point, Scan, max_coordinate }
+import calipers { Point, Scan }
 
 import ./shapes { extreme_corners, leftness, points, random_corners, squared_distance }
 

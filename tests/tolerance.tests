@@ -1,0 +1,68 @@
+import calipers { Fraction, Point, Scan, Tolerance }
+
+import ./scans { sample_scans, scan_of }
+import ./shapes { outline_of, points }
+
+fn expect_same_answers(scan: [Point], tolerance: Tolerance) {
+  (a, b) = (Scan(scan, tolerance), Scan(scan))
+  expect a.wrap_corners() == b.wrap_corners() and a.deepest_dent() == b.deepest_dent()
+  expect a.diameter() == b.diameter() and a.width() == b.width()
+  expect a.least_area_rectangle().corners() == b.least_area_rectangle().corners()
+  expect a.least_perimeter_rectangle().corners() == b.least_perimeter_rectangle().corners()
+  gap = b.diameter().squared.isqrt() - 1
+  expect a.through_slot(gap) == b.through_slot(gap)
+}
+
+fn expect_refusal(scan: [Point], tolerance: Tolerance) {
+  expect Scan(scan, tolerance) fails :dent(dent) and dent == Scan(scan).deepest_dent()
+}
+
+test "an equal depth passes, and a deeper one is refused with the deepest dent" {
+  expect_same_answers(points(scans.noisy_block), 2)
+  expect_refusal(points(scans.noisy_block), 1)
+  expect_same_answers(points(scans.two_notches), 25)
+  expect_refusal(points(scans.two_notches), each(24, 3))
+}
+
+test "a dent that's deeper by less than floats can show is still refused" {
+  scan = points(scans.deeper_by_a_hair)
+  expect_refusal(scan, 1)
+  expect_same_answers(scan, each(2, 9_000_000_000_000_000_000, Int.max_value()))
+}
+
+test "a scan with no dent passes a tolerance of 0" {
+  expect_same_answers(points([(0, 0), (20, 0), (40, 0), (0, 30)]), 0)
+}
+
+test "a flat scan is refused as flat at any tolerance" {
+  tolerance = each(0, 1, Int.max_value())
+  expect Scan([], tolerance) fails :flat
+  expect Scan(points([(5, 5), (5, 5), (5, 5)]), tolerance) fails :flat
+  expect Scan(points([(0, 0), (6, 3), (2, 1), (4, 2)]), tolerance) fails :flat
+}
+
+test "a refusal gives the dent's point and depth" {
+  expect Scan(points(scans.noisy_block), tolerance: 1) fails refusal
+    and "{refusal}" == "the scan has a dent of depth 2 at point 5"
+  expect Scan(points([(0, 0), (1, 1), (4, 3), (0, 3)]), tolerance: 0) fails refusal
+    and "{refusal}" == "the scan has a dent of depth 0.2 at point 1"
+}
+
+test "given as an outline, a noisy block is still refused" {
+  expect outline_of(scans.noisy_block) fails :dent(1)
+}
+
+test "the least tolerance that passes is the depth, rounded up" (seed: u64) {
+  for scan in sample_scans(seed) {
+    squared = Scan(scan).deepest_dent()?.squared_depth else Fraction(0)
+    whole = Int(squared.numerator / squared.denominator)
+    least = if Fraction(whole.isqrt().pow(2)) == squared {
+      whole.isqrt()
+    } else {
+      whole.isqrt() + 1
+    }
+
+    expect_same_answers(scan, least)
+    if least > 0 { expect_refusal(scan, least - 1) }
+  }
+}
