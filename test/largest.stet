@@ -3,21 +3,32 @@
 //
 // It looks the same after a quarter turn, so each answer can be checked in one pass: opposite every
 // corner is the one that's half the list away, and the tightest rectangles are squares.
+//
+// Then it measures scans of a million points, in order and shuffled.
+import math { tau }
+import random
 import tasks
 
-import calipers { Fraction, Outline, Point, Vector }
+import calipers { Fraction, Outline, Point, Scan, Vector }
 
 const longest_step = 1701
+
+// This one gives just over a million corners.
+const longest_scan_step = 907
+const scan_size = 1_000_000
 
 // Measuring takes a few seconds in all, and would take hours if any call were quadratic.
 const cpu_limit = 60s
 
+// Each scan takes under a second.
+const scan_cpu_limit = 15s
+
 data WrongAnswer { call: Text }
 
-fn largest_corners() -> List<Point> {
+fn rounded_square(longest: Int) -> List<Point> {
   var steps = List<Vector>()
-  for x in 1..=longest_step {
-    for y in 0..=longest_step - x {
+  for x in 1..=longest {
+    for y in 0..=longest - x {
       if x.gcd(y) == 1 { steps.push(Vector { x, y }) }
     }
   }
@@ -36,7 +47,7 @@ fn largest_corners() -> List<Point> {
   corners
 }
 
-fn timed<T>(call: Str, work: fn() -> T) -> T {
+fn timed<T, E>(call: Str, work: fn() -> T fails E) -> T fails E {
   start = Clock.monotonic()
   answer = work()
   Console.print("{call}: {(Clock.monotonic() - start).ms()} ms")
@@ -81,10 +92,67 @@ fn measure(corners: [Point]) {
   }
 }
 
+// Its points are rounded, so none is more than 2 deep.
+fn disc(radius: F64) -> List<Point> {
+  List.filled_by(scan_size, at => {
+    angle = tau * F64(at) / F64(scan_size)
+    x = (radius * angle.cos()).round().to_int() else panic("it's finite")
+    y = (radius * angle.sin()).round().to_int() else panic("it's finite")
+    Point { x, y }
+  })
+}
+
+// Every point but three is in one notch, and is deeper than the one before.
+fn deepening_notch() -> List<Point> {
+  far = calipers.max_coordinate
+  notch = List.filled_by(scan_size, at => Point { x: 0, y: at * 999 - far + 2 })
+  [Point { x: -far, y: -far }] + notch + [Point { x: far, y: 1 - far }, Point { x: 0, y: far }]
+}
+
+// Makes every call, and returns the answers that don't depend on the points' order.
+fn measure_scan(points: [Point], tolerance: Int) -> (Int, Int, Fraction, Fraction, Fraction) {
+  scan = Scan(points, tolerance)
+  corners = scan.wrap_corners()
+  for at in 1..corners.size {
+    if scan.side_end(corners[at - 1]) != corners[at] { fail WrongAnswer { call: "side_end" } }
+  }
+
+  // On the large disc, this gap has thousands of ranges.
+  diameter = scan.diameter().squared
+  if scan.through_slot(diameter.isqrt() - 1) is not :within(_) {
+    fail WrongAnswer { call: "through_slot" }
+  }
+
+  (
+    corners.size,
+    diameter,
+    scan.width().squared,
+    scan.least_area_rectangle().area(),
+    scan.least_perimeter_rectangle().squared_half_perimeter(),
+  )
+}
+
+fn measure_in_any_order(name: Str, take points: List<Point>, depth: Int) {
+  var rng = random.new(1)
+  limits = tasks.Limits { cpu: :total(scan_cpu_limit) }
+  traced = tasks.isolated(limits: limits, () => timed(name, () => measure_scan(points, depth)))
+  rng.shuffle(edit points)
+  shuffled = tasks.isolated(
+    limits: limits,
+    () => timed("{name}, shuffled", () => measure_scan(points, Int.max_value())),
+  )
+  if shuffled != traced { fail WrongAnswer { call: name } }
+}
+
 fn main() {
-  corners = largest_corners()
+  corners = rounded_square(longest_step)
   tasks.isolated(limits: tasks.Limits { cpu: :total(cpu_limit) }, () => {
     measure(corners)
     measure(corners.reversed())
   })
+
+  measure_in_any_order("a scan of nothing but corners", rounded_square(longest_scan_step), 0)
+  measure_in_any_order("a large disc", disc(1e9), 2)
+  measure_in_any_order("a small disc, with many repeats", disc(10_000.0), 2)
+  measure_in_any_order("a deepening notch", deepening_notch(), calipers.max_coordinate)
 }
