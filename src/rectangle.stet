@@ -172,8 +172,14 @@ fn Wrap.rectangle_on_side(self, side: Size, edit jaws: Jaws) -> Rectangle {
 type Jaws { behind: Size = 0, ahead: Size = 0, opposite: Size = 0 }
 
 // Rolls the jaws on, and returns the rectangle that stands on an edge. The edge runs from `origin`
-// to `end`, along all or part of a side.
-fn Wrap.rectangle_on(self, edge: Size, origin: Point, end: Point, edit jaws: Jaws) -> Rectangle {
+// to `end`, along all or part of a side. Without `inline`, a sweep takes a fifth longer.
+inline fn Wrap.rectangle_on(
+  self,
+  edge: Size,
+  origin: Point,
+  end: Point,
+  edit jaws: Jaws,
+) -> Rectangle {
   proved require jaws.rest_on(self), edge < @points.size, origin == @points[edge], origin != end
   proved require is_outermost(@points, inward_of(@winding, aim(origin, end)).negated(), origin)
   claim jaws.rest_on(self)
