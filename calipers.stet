@@ -30,6 +30,9 @@ part proofs/wedge
 part proofs/tilt
 part proofs/half_turn
 part proofs/slot
+part proofs/stops
+part proofs/chain
+part proofs/ring
 
 import ./src/fraction
 import ./src/plane { Winding, after, before, edge_of }

@@ -304,9 +304,95 @@ proof fn best_side_is_least(wrap: Wrap, goal: Goal, value: Ratio) {
   }
 }
 
+proof fn reach_scales(points: [Point], a: Direction, b: Direction) {
+  require is_same_way(a, b), points.size > 0
+  claim a.squared() * reach(points, b) == a.dot(b) * reach(points, a)
+
+  from_a = peak(points, a, points.size)
+  from_b = peak(points, b, points.size)
+  same_way_turns_alike(a, b, aim(points[from_a], points[from_b]))
+  prove level(points[from_a], b) == reach(points, b)
+  level_scales(points[from_a], a, b)
+}
+
+proof fn level_scales(point: Point, a: Direction, b: Direction) {
+  require is_same_way(a, b)
+  claim a.squared() * level(point, b) == a.dot(b) * level(point, a)
+}
+
+proof fn spread_scales(points: [Point], a: Direction, b: Direction) {
+  require is_same_way(a, b), points.size > 0
+  claim a.squared() * spread(points, b) == a.dot(b) * spread(points, a)
+
+  reach_scales(points, a, b)
+  reach_scales(points, a.negated(), b.negated())
+}
+
+proof fn ratio_scales(value: Ratio, a: Ratio, b: Ratio, scale: Int, other_scale: Int) {
+  require scale > 0, other_scale > 0
+  require scale * b.top == other_scale * a.top, scale * b.bottom == other_scale * a.bottom
+  claim value.is_at_most(a) == value.is_at_most(b)
+
+  signs_match(
+    scale,
+    b.top * value.bottom - value.top * b.bottom,
+    other_scale,
+    a.top * value.bottom - value.top * a.bottom,
+  )
+}
+
+proof fn products_scale(scale: Int, share: Int, a: Factors, b: Factors) {
+  require scale * b.first == share * a.first, scale * b.second == share * a.second
+  claim scale * scale * (b.first * b.second) == share * share * (a.first * a.second)
+}
+
+// A measure depends on which way a direction points, and not on its length.
+proof fn same_way_measures_alike(
+  goal: Goal,
+  points: [Point],
+  value: Ratio,
+  a: Direction,
+  b: Direction,
+) {
+  require is_same_way(a, b), points.size > 0
+  claim value.is_at_most(measure(goal, points, a)) == value.is_at_most(measure(goal, points, b))
+
+  scale = a.squared()
+  share = a.dot(b)
+  spread_scales(points, a, b)
+  spread_scales(points, a.left(), b.left())
+  prove a.left().squared() == scale and a.left().dot(b.left()) == share
+  products_scale(scale, share, factors(goal, points, a), factors(goal, points, b))
+  prove scale * b.squared() == share * share
+  prove scale > 0
+  ratio_scales(
+    value,
+    measure(goal, points, a),
+    measure(goal, points, b),
+    scale * scale,
+    share * share,
+  )
+}
+
 proof fn best_edge_is_least(outline: Outline, goal: Goal, best: Int, value: Ratio) {
   require is_best_edge(goal, outline.corners, best, value, outline.corners.size), value.top >= 0
   claim is_least(goal, outline.corners, value)
 
-  best_side_is_least(outline.wrap, goal, value)
+  // Each side runs the same way as its first edge.
+  wrap = outline.wrap
+  prove every side in 0..wrap.vertices.size {
+    value.is_at_most(measure(goal, wrap.points, across_edge(wrap.vertices, side)))
+  } by {
+    side_keeps_heading(outline.corners, wrap.turns, wrap.vertices, side)
+    prove has_length(outline.corners, wrap.turns[side])
+    same_way_measures_alike(
+      goal,
+      outline.corners,
+      value,
+      across_edge(outline.corners, wrap.turns[side]),
+      across_edge(wrap.vertices, side),
+    )
+  }
+
+  best_side_is_least(wrap, goal, value)
 }

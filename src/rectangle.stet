@@ -151,6 +151,8 @@ fn Scan.tightest(self, goal: Goal) -> Rectangle {
   var jaws = Jaws {}
   var best = @wrap.rectangle_on_side(0, edit jaws)
   for side in 1..@wrap.vertices.size {
+    invariant jaws.rest_on(@wrap)
+
     candidate = @wrap.rectangle_on_side(side, edit jaws)
     wins = if candidate.edge < best.edge {
       not best.beats(candidate, goal)
@@ -165,6 +167,11 @@ fn Scan.tightest(self, goal: Goal) -> Rectangle {
 }
 
 fn Wrap.rectangle_on_side(self, side: Size, edit jaws: Jaws) -> Rectangle {
+  proved require side < @vertices.size, jaws.rest_on(self)
+  claim jaws.rest_on(self)
+
+  proof side_is_outermost(self, side, @side(side))
+  prove inward_of(@winding, aim(@vertices[side], @vertex_after(side))) == @into_side(side)
   @rectangle_on(@turns[side], @vertices[side], @vertices[after(side, @vertices.size)], edit jaws)
 }
 
@@ -204,6 +211,12 @@ inline fn Wrap.rectangle_on(
   prove inward.dot(origin.to(@vertices[opposite]))
     == depth(@winding, origin, end, @vertices[opposite])
   proof product_is_small(along, @vertices[behind].to(@vertices[ahead]))
+  prove level(origin, direction_of(back)) <= level(@vertices[behind], direction_of(back))
+  prove level(origin, direction_of(along)) <= level(@vertices[ahead], direction_of(along))
+  prove back.dot(origin.to(@vertices[behind])) >= 0
+  prove along.dot(origin.to(@vertices[ahead])) >= 0
+  prove back.dot(origin.to(@vertices[behind])) + along.dot(origin.to(@vertices[ahead]))
+    <= 2 * max_twice_area
   Rectangle {
     edge,
     behind: @contact(behind, back),

@@ -178,7 +178,7 @@ spec fn is_stopped_by(
     and level(corners[corner], toward) - level(origin, toward) == distance
 }
 
-// The rest are for saying what's wrong with a path that may not be convex.
+// These are for saying what's wrong with a path that may not be convex.
 
 spec fn is_on_one_line(points: [Point]) -> Bool {
   every a in points {
@@ -261,4 +261,35 @@ spec fn is_convex(path: [Point]) -> Bool {
   not is_on_one_line(path)
     and (encloses(path, :counterclockwise, path) or encloses(path, :clockwise, path))
     and goes_around_once(path)
+}
+
+// The rest are for a scan. A run of equal points goes by its last, which starts an edge of some
+// length.
+
+// It's the lowest number that any run at its place goes by.
+spec fn is_first_visit(points: [Point], at: Int) -> Bool {
+  opaque
+
+  has_length(points, at) and every earlier in 0..at {
+    not has_length(points, earlier) or points[earlier] != points[at]
+  }
+}
+
+// These points make a path that holds them all, really turns at each, and has none of them twice.
+spec fn is_ring(points: [Point], corners: [Size], winding: Winding) -> Bool {
+  count = corners.size
+  count >= 3 and (every at in 0..count { corners[at] < points.size }) and every at in 0..count {
+    corner = points[corners[at]]
+    next = points[corners[successor(at, count)]]
+    depth(winding, points[corners[predecessor(at, count)]], corner, next) > 0
+      and (every other in 0..points.size { depth(winding, corner, next, points[other]) >= 0 })
+      and every earlier in 0..at { points[corners[earlier]] != corner }
+  }
+}
+
+// The ring runs in the direction of travel, from its lowest number.
+spec fn is_wrap(points: [Point], corners: [Size]) -> Bool {
+  is_ring(points, corners, direction_of_travel(points)) and every at in 0..corners.size {
+    is_first_visit(points, corners[at]) and corners[0] <= corners[at]
+  }
 }
