@@ -1,4 +1,4 @@
-// Why the sweep ends with the best rectangle of all those that stand on an edge.
+// Why the sweep ends with the best rectangle of all those that stand on an edge or a side.
 
 part of calipers
 
@@ -13,12 +13,15 @@ proof fn edge_is_outermost(outline: Outline, edge: Int) {
   claim is_outermost(outline.corners, outward, outline.corners[edge])
 }
 
-proof fn score_is_measure(goal: Goal, corners: [Point], rectangle: Rectangle) {
-  require rectangle.fits(corners)
-  claim rectangle.ratio(goal) == measure(goal, corners, across_edge(corners, rectangle.edge))
+proof fn holder_has_measure(goal: Goal, corners: [Point], rectangle: Rectangle) {
+  require rectangle.holds(corners)
+
+  spec upward = direction_of(rectangle.along).left()
+  claim rectangle.ratio(goal) == measure(goal, corners, upward)
+  claim rectangle.ratio(goal) == measure(goal, corners, direction_of(rectangle.inward))
   claim rectangle.ratio(goal).bottom > 0
 
-  upward = across_edge(corners, rectangle.edge)
+  measure_is_symmetric(goal, corners, upward)
   prove upward.left() == direction_of(rectangle.along).negated()
   prove upward.left().negated() == direction_of(rectangle.along)
   prove level(rectangle.origin, direction_of(rectangle.inward).negated())
@@ -43,6 +46,43 @@ proof fn better_stays_best(goal: Goal, corners: [Point], best: Int, value: Ratio
   }
 
   measure_is_defined(goal, corners, next)
+}
+
+proof fn better_side_stays_best(wrap: Wrap, goal: Goal, best: Int, value: Ratio, next: Int) {
+  require 0 <= next < wrap.turns.size, value.bottom > 0
+  require is_best_side(goal, wrap.points, wrap.turns, best, value, next)
+
+  spec rival = measure(goal, wrap.points, along_side(wrap.points, wrap.turns, next).left())
+
+  require rival.bottom > 0
+
+  claim if is_no_better(rival, value, wrap.turns[next] < best) {
+    is_best_side(goal, wrap.points, wrap.turns, best, value, next + 1)
+  } else {
+    is_best_side(goal, wrap.points, wrap.turns, wrap.turns[next], rival, next + 1)
+  }
+
+  if is_no_better(rival, value, wrap.turns[next] < best) { return }
+  prove every at in 0..next {
+    is_no_better(
+      measure(goal, wrap.points, along_side(wrap.points, wrap.turns, at).left()),
+      rival,
+      wrap.turns[at] < wrap.turns[next],
+    )
+  } by {
+    side_is_outermost(wrap, at, wrap.side(at))
+    measure_is_defined(goal, wrap.vertices, at)
+    ratios_keep_order(
+      rival,
+      value,
+      measure(goal, wrap.points, along_side(wrap.points, wrap.turns, at).left()),
+    )
+  }
+}
+
+proof fn ratios_keep_order(a: Ratio, b: Ratio, c: Ratio) {
+  require a.bottom > 0, b.bottom > 0, c.bottom > 0, a.is_at_most(b), b.is_at_most(c)
+  claim a.is_at_most(c) and a.equals(c) == (a.equals(b) and b.equals(c))
 }
 
 proof fn triangle_is_bounded(winding: Winding, a: Point, b: Point, c: Point) {

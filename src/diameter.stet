@@ -26,7 +26,16 @@ pub fn Outline.diameter(self) -> Diameter {
 }
 
 // Returns the farthest pair of points. Of several, it's the pair with the lowest numbers.
-pub fn Scan.diameter(self) -> Diameter { @wrap.diameter() }
+pub fn Scan.diameter(self) -> Diameter {
+  claim never panics
+  claim terminates
+  claim result.is_between_corners(@points)
+  claim every a in @points {
+    every b in @points { squared_distance(a, b) <= result.squared }
+  }
+
+  @wrap.diameter()
+}
 
 fn Wrap.diameter(self) -> Diameter {
   claim result.is_between_corners(@points)

@@ -58,10 +58,42 @@ pub fn Outline.least_perimeter_rectangle(self) -> Rectangle {
 }
 
 // Returns the enclosing rectangle of least area. A tie goes to the lowest-numbered side.
-pub fn Scan.least_area_rectangle(self) -> Rectangle { @tightest(:area) }
+pub fn Scan.least_area_rectangle(self) -> Rectangle {
+  claim never panics
+  claim terminates
+  claim result.fits_wrap(@points, @wrap.turns)
+  claim result.ratio(:area) == measure(:area, @points, direction_of(result.inward))
+  claim is_best_side(
+    :area,
+    @points,
+    @wrap.turns,
+    result.edge,
+    result.ratio(:area),
+    @wrap.turns.size,
+  )
+  claim is_least(:area, @points, result.ratio(:area))
+
+  @tightest(:area)
+}
 
 // Returns the enclosing rectangle of least perimeter. A tie goes to the lowest-numbered side.
-pub fn Scan.least_perimeter_rectangle(self) -> Rectangle { @tightest(:perimeter) }
+pub fn Scan.least_perimeter_rectangle(self) -> Rectangle {
+  claim never panics
+  claim terminates
+  claim result.fits_wrap(@points, @wrap.turns)
+  claim result.ratio(:perimeter) == measure(:perimeter, @points, direction_of(result.inward))
+  claim is_best_side(
+    :perimeter,
+    @points,
+    @wrap.turns,
+    result.edge,
+    result.ratio(:perimeter),
+    @wrap.turns.size,
+  )
+  claim is_least(:perimeter, @points, result.ratio(:perimeter))
+
+  @tightest(:perimeter)
+}
 
 pub fn Rectangle.area(self) -> Fraction {
   claim never panics
@@ -131,7 +163,7 @@ fn Outline.tightest(self, goal: Goal) -> Rectangle {
 
     proof edge_is_outermost(self, edge)
     candidate = @wrap.rectangle_on(edge, @corners[edge], end, edit jaws)
-    proof score_is_measure(goal, @corners, candidate)
+    proof holder_has_measure(goal, @corners, candidate)
     proof if best is some(rival) {
       better_stays_best(goal, @corners, rival.edge, rival.ratio(goal), edge)
     }
@@ -148,12 +180,22 @@ fn Outline.tightest(self, goal: Goal) -> Rectangle {
 // Does the same with each side of the wrap. Their numbers can come in any order, so a later side
 // can win a tie.
 fn Scan.tightest(self, goal: Goal) -> Rectangle {
+  claim result.fits_wrap(@points, @wrap.turns)
+  claim result.ratio(goal) == measure(goal, @points, direction_of(result.inward))
+  claim is_best_side(goal, @points, @wrap.turns, result.edge, result.ratio(goal), @wrap.turns.size)
+  claim is_least(goal, @points, result.ratio(goal))
+
   var jaws = Jaws {}
   var best = @wrap.rectangle_on_side(0, edit jaws)
+  proof holder_has_measure(goal, @points, best)
   for side in 1..@wrap.vertices.size {
-    invariant jaws.rest_on(@wrap)
+    invariant jaws.rest_on(@wrap) and best.fits_wrap(@points, @wrap.turns)
+    invariant is_best_side(goal, @points, @wrap.turns, best.edge, best.ratio(goal), side)
 
     candidate = @wrap.rectangle_on_side(side, edit jaws)
+    proof holder_has_measure(goal, @points, best)
+    proof holder_has_measure(goal, @points, candidate)
+    proof better_side_stays_best(@wrap, goal, best.edge, best.ratio(goal), side)
     wins = if candidate.edge < best.edge {
       not best.beats(candidate, goal)
     } else {
@@ -163,12 +205,15 @@ fn Scan.tightest(self, goal: Goal) -> Rectangle {
     if wins { best = candidate }
   }
 
+  proof holder_has_measure(goal, @points, best)
+  proof best_side_is_least(@wrap, goal, best.ratio(goal))
   best
 }
 
 fn Wrap.rectangle_on_side(self, side: Size, edit jaws: Jaws) -> Rectangle {
   proved require side < @vertices.size, jaws.rest_on(self)
-  claim jaws.rest_on(self)
+  claim jaws.rest_on(self) and result.holds(@points) and result.edge == @turns[side]
+  claim direction_of(result.along) == along_side(@points, @turns, side)
 
   proof side_is_outermost(self, side, @side(side))
   prove inward_of(@winding, aim(@vertices[side], @vertex_after(side))) == @into_side(side)
@@ -267,6 +312,11 @@ spec fn Rectangle.fits(self, corners: [Point]) -> Bool {
   @holds(corners)
     and has_length(corners, @edge)
     and direction_of(@along) == aim(@origin, corners[successor(@edge, corners.size)])
+}
+
+// It holds a scan's points, and stands on the side that it names.
+spec fn Rectangle.fits_wrap(self, points: [Point], corners: [Size]) -> Bool {
+  @holds(points) and is_side_from(points, corners, @edge, direction_of(@along))
 }
 
 // No point is outside it, and each of its sides touches the point that's named for it.

@@ -10,6 +10,8 @@ pub type Scan {
   // For the place of each of the wrap's corners, its position in the wrap.
   positions: Map<Point, Size>,
 }
+  claim @wrap.points == @points and is_wrap(@points, @wrap.turns)
+  claim are_positions(@positions, @wrap.vertices, @wrap.vertices.size)
 
 // The depth of the deepest dent that still counts as noise.
 pub type Tolerance = Int where it >= 0
@@ -32,9 +34,19 @@ ScanRefusal is Shown {
 // Takes the points in any order. They may repeat, or lie inside the wrap. A tolerance refuses a
 // scan that has a deeper dent, which only means something for points that were traced in order.
 pub fn Scan.new(take points: List<Point>, tolerance: Tolerance? = none) -> Scan fails ScanRefusal {
+  claim never panics
+  claim terminates
+  claim if succeeds { result.points == old points }
+  claim (fails :flat) == is_on_one_line(old points)
+
   wrap = Wrap.around(points) else fail :flat
   var positions = Map<Point, Size>()
-  for at, vertex in wrap.vertices { positions[vertex] = at }
+  for at, vertex in wrap.vertices {
+    invariant are_positions(positions, wrap.vertices, at)
+
+    positions[vertex] = at
+  }
+
   scan = Scan { points, wrap, positions }
   if tolerance is some(limit) and scan.deepest_dent() is some(dent) {
     if dent.squared_depth.compare(Fraction(i128(limit) * limit)) > 0 { fail :dent(dent) }
@@ -44,11 +56,30 @@ pub fn Scan.new(take points: List<Point>, tolerance: Tolerance? = none) -> Scan 
 }
 
 // Returns the numbers of the wrap's corners, in the scan's direction of travel and from the lowest.
-pub fn Scan.wrap_corners(self) -> [Size] { @wrap.turns }
+pub fn Scan.wrap_corners(self) -> [Size] {
+  claim result == @wrap.turns and is_wrap(@points, result)
+
+  @wrap.turns
+}
 
 // Returns the corner where a side of the wrap ends, or none if no side goes by that number.
 pub fn Scan.side_end(self, side: Int) -> Size? {
+  spec corners = @wrap.turns
+  claim (result is none) == every position in 0..corners.size { corners[position] != side }
+  claim every position in 0..corners.size {
+    if corners[position] == side { result == corners[successor(position, corners.size)] }
+  }
+
   at = try @positions.get(try @points.get(side))
   if @wrap.turns[at] != side { return none }
   @wrap.turns[after(at, @wrap.turns.size)]
+}
+
+// The map has the first `count` vertices at their positions, and nothing else.
+spec fn are_positions(positions: Map<Point, Size>, vertices: [Point], count: Int) -> Bool {
+  count <= vertices.size
+    and (every at in 0..count { positions.get(vertices[at]) == at })
+    and every place: Point {
+      if positions.get(place) is some(at) { at < count and vertices[at] == place }
+    }
 }

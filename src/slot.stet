@@ -47,7 +47,13 @@ pub fn Outline.through_slot(self, gap: Gap) -> Passage {
 }
 
 // Returns the rotations that let the whole scan through, as `Outline.through_slot` does.
-pub fn Scan.through_slot(self, gap: Gap) -> Passage { @wrap.through_slot(gap) }
+pub fn Scan.through_slot(self, gap: Gap) -> Passage {
+  claim never panics
+  claim terminates
+  claim result.is_true_of(@points, gap)
+
+  @wrap.through_slot(gap)
+}
 
 fn Wrap.through_slot(self, gap: Gap) -> Passage {
   claim result.is_true_of(@points, gap)

@@ -293,3 +293,34 @@ spec fn is_wrap(points: [Point], corners: [Size]) -> Bool {
     is_first_visit(points, corners[at]) and corners[0] <= corners[at]
   }
 }
+
+// The vector along the side that starts at this position in a list of corners.
+spec fn along_side(points: [Point], corners: [Size], at: Int) -> Direction {
+  aim(points[corners[at]], points[corners[successor(at, corners.size)]])
+}
+
+// A side starts at this corner, and runs this way.
+spec fn is_side_from(points: [Point], corners: [Size], corner: Int, along: Direction) -> Bool {
+  any at in 0..corners.size {
+    corners[at] == corner and along_side(points, corners, at) == along
+  }
+}
+
+// Of the first `count` sides, none has a measure below this value, and none that goes by a lower
+// number than `best` has an equal one.
+spec fn is_best_side(
+  goal: Goal,
+  points: [Point],
+  corners: [Size],
+  best: Int,
+  value: Ratio,
+  count: Int,
+) -> Bool {
+  every at in 0..count {
+    is_no_better(
+      measure(goal, points, along_side(points, corners, at).left()),
+      value,
+      corners[at] < best,
+    )
+  }
+}

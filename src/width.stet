@@ -31,7 +31,23 @@ pub fn Outline.width(self) -> Width {
 
 // Returns the least distance between parallel lines that have every point between them. A tie goes
 // to the lowest-numbered side.
-pub fn Scan.width(self) -> Width { width_of(@tightest(:height)) }
+pub fn Scan.width(self) -> Width {
+  claim never panics
+  claim terminates
+  claim result.fits_wrap(@points, @wrap.turns)
+  claim ratio_of(result.squared).equals(measure(:height, @points, direction_of(result.direction)))
+  claim is_best_side(
+    :height,
+    @points,
+    @wrap.turns,
+    result.edge,
+    ratio_of(result.squared),
+    @wrap.turns.size,
+  )
+  claim is_least(:height, @points, ratio_of(result.squared))
+
+  width_of(@tightest(:height))
+}
 
 fn width_of(lowest: Rectangle) -> Width {
   Width {
@@ -42,13 +58,27 @@ fn width_of(lowest: Rectangle) -> Width {
   }
 }
 
-// The direction is square to the edge, and no corner is beyond the edge's jaw or the opposite
-// one's.
+// It holds the corners, and its direction is square to the edge that it names.
 spec fn Width.fits(self, corners: [Point]) -> Bool {
   inward = direction_of(@direction)
-  has_length(corners, @edge)
-    and @opposite < corners.size
+  @holds(corners)
+    and has_length(corners, @edge)
     and (inward == across_edge(corners, @edge) or inward == across_edge(corners, @edge).negated())
-    and is_outermost(corners, inward.negated(), corners[@edge])
-    and is_outermost(corners, inward, corners[@opposite])
+}
+
+// It holds a scan's points, and its direction is square to the side that it names.
+spec fn Width.fits_wrap(self, points: [Point], corners: [Size]) -> Bool {
+  square = direction_of(@direction).left()
+  @holds(points)
+    and (is_side_from(points, corners, @edge, square)
+      or is_side_from(points, corners, @edge, square.negated()))
+}
+
+// No point is beyond the edge's jaw or the opposite one's.
+spec fn Width.holds(self, points: [Point]) -> Bool {
+  inward = direction_of(@direction)
+  @edge < points.size
+    and @opposite < points.size
+    and is_outermost(points, inward.negated(), points[@edge])
+    and is_outermost(points, inward, points[@opposite])
 }
