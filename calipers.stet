@@ -33,6 +33,7 @@ part proofs/slot
 part proofs/stops
 part proofs/chain
 part proofs/ring
+part proofs/dent
 
 import ./src/fraction
 import ./src/plane { Winding, after, before, edge_of }

@@ -19,15 +19,27 @@ pub fn Dent.depth(self) -> F64 { @squared_depth.to_float().sqrt() }
 // Returns the deepest dent, or none if no depth is above 0. A tie goes to the lowest number. Depths
 // only mean something for points that were traced in order, once around the part.
 pub fn Scan.deepest_dent(self) -> Dent? {
+  claim never panics
+  claim terminates
+  claim is_deepest(result, @points, @points.size)
+
   contacts = @contacts()
   var deepest: Dent? = none, passed: Size = 0
   for point in 0..@points.size {
+    invariant is_deepest(deepest, @points, point)
+
+    // This many contacts are below the point.
+    invariant splits_at(contacts, passed, point)
+
+    proof contacts_flank(@points, contacts, passed, point)
+    proof deeper_stays_deepest(deepest, @points, point)
     next = contacts[if passed < contacts.size { passed } else { 0 }]
     if point == next {
       passed += 1
     } else if ends_run(@points, point) {
       previous = contacts[before(passed, contacts.size)]
       squared_depth = squared_offset(@points[point], @points[previous], @points[next])
+      proof depth_decides(deepest, @points, point, squared_depth)
       if squared_depth.compare(deepest?.squared_depth else Fraction(0)) > 0 {
         deepest = Dent { point, contacts: (previous, next), squared_depth }
       }
@@ -39,21 +51,43 @@ pub fn Scan.deepest_dent(self) -> Dent? {
 
 // Returns the number of each visit to a corner of the wrap, in order.
 fn Scan.contacts(self) -> List<Size> {
+  claim are_contacts(@points, result, @points.size) and result.size > 0
+
   var contacts = List<Size>()
   for at, point in @points {
+    invariant are_contacts(@points, contacts, at)
+
+    proof contact_is_at_vertex(self, at)
     if ends_run(@points, at) and @positions.has(point) { contacts.push(at) }
   }
 
+  proof contact_is_at_vertex(self, @wrap.turns[0])
   contacts
 }
 
 // Returns the squared distance from a point to the line through two others, or to their place if
 // they coincide.
 fn squared_offset(point: Point, from: Point, to: Point) -> Fraction {
+  claim ratio_of(result).equals(offset_from(from, to, point))
+
   mouth = from.to(to)
   sight = from.to(point)
   if mouth.is_zero() { return Fraction(sight.dot(sight)) }
 
   across = i128(mouth.cross(sight))
+  proof square_is_not_negative(across)
   Fraction(across * across, mouth.dot(mouth))
+}
+
+// Of the first `count` points, none is deeper than the dent, and no earlier one is as deep. If
+// there's no dent, none has any depth.
+spec fn is_deepest(deepest: Dent?, points: [Point], count: Int) -> Bool {
+  dent = deepest else return every at in 0..count { dent_at(points, at).top == 0 }
+  value = dent_at(points, dent.point)
+  dent.point < count
+    and value.top > 0
+    and ratio_of(dent.squared_depth).equals(value)
+    and dent.contacts.0 == contact_before(points, dent.point)
+    and dent.contacts.1 == contact_after(points, dent.point)
+    and every at in 0..count { is_no_better(value, dent_at(points, at), at < dent.point) }
 }

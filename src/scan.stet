@@ -39,6 +39,12 @@ pub fn Scan.new(take points: List<Point>, tolerance: Tolerance? = none) -> Scan 
   claim if succeeds { result.points == old points }
   claim (fails :flat) == is_on_one_line(old points)
 
+  // No other scan is refused unless some point is deeper than the tolerance, and then it always is.
+  claim succeeds
+    == (not is_on_one_line(old points)
+      and if tolerance is some(limit) { is_within_tolerance(old points, limit) } else { true })
+  claim if fails :dent(dent) { is_deepest(dent, old points, (old points).size) }
+
   wrap = Wrap.around(points) else fail :flat
   var positions = Map<Point, Size>()
   for at, vertex in wrap.vertices {
@@ -48,8 +54,11 @@ pub fn Scan.new(take points: List<Point>, tolerance: Tolerance? = none) -> Scan 
   }
 
   scan = Scan { points, wrap, positions }
-  if tolerance is some(limit) and scan.deepest_dent() is some(dent) {
-    if dent.squared_depth.compare(Fraction(i128(limit) * limit)) > 0 { fail :dent(dent) }
+  limit = tolerance else return scan
+  deepest = scan.deepest_dent()
+  proof deepest_decides(deepest, scan.points, limit)
+  if deepest is some(dent) and dent.squared_depth.compare(Fraction(i128(limit) * limit)) > 0 {
+    fail :dent(dent)
   }
 
   scan

@@ -324,3 +324,77 @@ spec fn is_best_side(
     )
   }
 }
+
+// A jaw that's pressed in from this direction touches the place, and no other.
+spec fn sticks_out(points: [Point], place: Point, toward: Direction) -> Bool {
+  every at in 0..points.size {
+    points[at] == place or level(points[at], toward) < level(place, toward)
+  }
+}
+
+// A run goes by this number, and lies at a corner of the wrap.
+spec fn is_contact(points: [Point], at: Int) -> Bool {
+  opaque
+
+  claim if result { has_length(points, at) }
+
+  has_length(points, at) and any toward: Direction { sticks_out(points, points[at], toward) }
+}
+
+// The last contact that's below a number, or -1 if none is.
+spec fn latest_contact(points: [Point], limit: Int) -> Int {
+  claim result == -1 or (0 <= result < limit and is_contact(points, result))
+  claim every later in result + 1..limit { not is_contact(points, later) }
+
+  if limit <= 0 { return -1 }
+  if is_contact(points, limit - 1) { limit - 1 } else { latest_contact(points, limit - 1) }
+}
+
+// The first contact from a number on, or -1 if there's none.
+spec fn earliest_contact(points: [Point], from: Int) -> Int {
+  decreases max(points.size - from, 0)
+  claim result == -1 or (from <= result and is_contact(points, result))
+  claim every earlier in from..(if result == -1 { points.size } else { result }) {
+    not is_contact(points, earlier)
+  }
+
+  if from >= points.size { return -1 }
+  if is_contact(points, from) { from } else { earliest_contact(points, from + 1) }
+}
+
+// The contacts before and after a point, going round past the end.
+spec fn contact_before(points: [Point], at: Int) -> Int {
+  latest_contact(points, if latest_contact(points, at) >= 0 { at } else { points.size })
+}
+
+spec fn contact_after(points: [Point], at: Int) -> Int {
+  earliest_contact(points, if earliest_contact(points, at) >= 0 { at } else { 0 })
+}
+
+// The squared distance from a point to the line through two others, or to their place.
+spec fn offset_from(a: Point, b: Point, point: Point) -> Ratio {
+  if a == b { return Ratio { top: squared_distance(a, point), bottom: 1 } }
+  twice_area = depth(:counterclockwise, a, b, point)
+  Ratio { top: twice_area * twice_area, bottom: squared_distance(a, b) }
+}
+
+// The squared depth of the run that goes by this number. It's 0 for a contact, or if none does.
+spec fn dent_at(points: [Point], at: Int) -> Ratio {
+  opaque
+
+  claim result.top >= 0 and result.bottom > 0
+
+  from = contact_before(points, at)
+  to = contact_after(points, at)
+  if not has_length(points, at) or is_contact(points, at) or from < 0 or to < 0 {
+    return Ratio { top: 0, bottom: 1 }
+  }
+
+  offset_from(points[from], points[to], points[at])
+}
+
+spec fn is_within_tolerance(points: [Point], tolerance: Int) -> Bool {
+  every at in 0..points.size {
+    dent_at(points, at).is_at_most(Ratio { top: tolerance * tolerance, bottom: 1 })
+  }
+}
