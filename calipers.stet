@@ -34,6 +34,7 @@ part proofs/stops
 part proofs/chain
 part proofs/ring
 part proofs/dent
+part proofs/shuffle
 
 import ./src/fraction
 import ./src/plane { Winding, after, before, edge_of }

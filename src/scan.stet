@@ -84,6 +84,41 @@ pub fn Scan.side_end(self, side: Int) -> Size? {
   @wrap.turns[after(at, @wrap.turns.size)]
 }
 
+// Neither the order of a scan's points nor its tolerance changes what it measures.
+pub proof fn shuffling_changes_no_measure(a: Scan, b: Scan) {
+  require is_permutation(a.points, b.points)
+  claim a.diameter().squared == b.diameter().squared
+  claim a.width().squared == b.width().squared
+  claim a.least_area_rectangle().area() == b.least_area_rectangle().area()
+  claim a.least_perimeter_rectangle().squared_half_perimeter()
+    == b.least_perimeter_rectangle().squared_half_perimeter()
+
+  prove a.diameter().squared <= b.diameter().squared by { diameter_is_no_longer(a, b) }
+  prove b.diameter().squared <= a.diameter().squared by { diameter_is_no_longer(b, a) }
+
+  width_is_no_greater(a, b)
+  width_is_no_greater(b, a)
+  fraction.equality_compares_values(a.width().squared, b.width().squared)
+  rectangles_agree(
+    :area,
+    a.points,
+    b.points,
+    a.least_area_rectangle(),
+    b.least_area_rectangle(),
+    a.least_area_rectangle().area(),
+    b.least_area_rectangle().area(),
+  )
+  rectangles_agree(
+    :perimeter,
+    a.points,
+    b.points,
+    a.least_perimeter_rectangle(),
+    b.least_perimeter_rectangle(),
+    a.least_perimeter_rectangle().squared_half_perimeter(),
+    b.least_perimeter_rectangle().squared_half_perimeter(),
+  )
+}
+
 // The map has the first `count` vertices at their positions, and nothing else.
 spec fn are_positions(positions: Map<Point, Size>, vertices: [Point], count: Int) -> Bool {
   count <= vertices.size

@@ -1,0 +1,72 @@
+// Why the same points in another order have the same measurements.
+
+part of calipers
+
+proof fn reach_ignores_order(a: [Point], b: [Point], toward: Direction) {
+  require is_permutation(a, b)
+  claim reach(a, toward) == reach(b, toward)
+
+  if a.size > 0 {
+    prove b.has(a[peak(a, toward, a.size)]) and a.has(b[peak(b, toward, b.size)])
+  }
+}
+
+proof fn measure_ignores_order(goal: Goal, a: [Point], b: [Point], upward: Direction) {
+  require is_permutation(a, b)
+  claim measure(goal, a, upward) == measure(goal, b, upward)
+
+  reach_ignores_order(a, b, upward)
+  reach_ignores_order(a, b, upward.negated())
+  reach_ignores_order(a, b, upward.left())
+  reach_ignores_order(a, b, upward.left().negated())
+}
+
+proof fn diameter_is_no_longer(a: Scan, b: Scan) {
+  require is_permutation(a.points, b.points)
+  claim a.diameter().squared <= b.diameter().squared
+
+  prove b.points.has(a.points[a.diameter().first]) and b.points.has(a.points[a.diameter().second])
+}
+
+proof fn width_is_no_greater(a: Scan, b: Scan) {
+  require is_permutation(a.points, b.points)
+  claim ratio_of(a.width().squared).is_at_most(ratio_of(b.width().squared))
+
+  across = direction_of(b.width().direction)
+  prove across.x != 0 or across.y != 0
+  prove across.squared() > 0
+  measure_ignores_order(:height, a.points, b.points, across)
+  equal_ratios_compare_alike(
+    ratio_of(b.width().squared),
+    measure(:height, b.points, across),
+    ratio_of(a.width().squared),
+  )
+}
+
+spec fn Rectangle.is_tightest(self, goal: Goal, points: [Point], exact: Fraction) -> Bool {
+  @holds(points) and is_least(goal, points, @ratio(goal)) and ratio_of(exact).equals(@ratio(goal))
+}
+
+proof fn rectangles_agree(
+  goal: Goal,
+  a: [Point],
+  b: [Point],
+  around_a: Rectangle,
+  around_b: Rectangle,
+  exact_a: Fraction,
+  exact_b: Fraction,
+) {
+  require is_permutation(a, b),
+    around_a.is_tightest(goal, a, exact_a),
+    around_b.is_tightest(goal, b, exact_b)
+  claim exact_a == exact_b
+
+  holder_has_measure(goal, a, around_a)
+  holder_has_measure(goal, b, around_b)
+  measure_ignores_order(goal, a, b, direction_of(around_a.inward))
+  measure_ignores_order(goal, a, b, direction_of(around_b.inward))
+  prove around_a.ratio(goal).equals(around_b.ratio(goal))
+  equal_ratios_compare_alike(ratio_of(exact_a), around_a.ratio(goal), around_b.ratio(goal))
+  equal_ratios_compare_alike(ratio_of(exact_b), around_b.ratio(goal), ratio_of(exact_a))
+  fraction.equality_compares_values(exact_a, exact_b)
+}
