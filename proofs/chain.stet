@@ -52,23 +52,7 @@ proof fn bend_holds(
 
   depths_relate(winding, toward, b, c, a, point)
   turn = depth(winding, a, b, c)
-  rise_in = level(b, toward) - level(a, toward)
-  rise_out = level(c, toward) - level(b, toward)
   prove depth(winding, b, c, a) == turn and depth(winding, b, a, point) == -first
-  products_decide(turn, rise_in, rise_out, rise, first, second)
-}
-
-proof fn products_decide(
-  turn: Int,
-  rise_in: Int,
-  rise_out: Int,
-  rise: Int,
-  first: Int,
-  second: Int,
-) {
-  require turn > 0, rise_in > 0, rise_out > 0, turn * rise == first * rise_out - second * rise_in
-  claim if rise <= 0 and first >= 0 { second >= 0 and (second > 0 or rise == 0) }
-  claim if rise > 0 and second >= 0 { first > 0 }
 }
 
 spec fn is_chain(points: [Point], chain: [Size], winding: Winding, toward: Direction) -> Bool {

@@ -9,9 +9,6 @@ proof fn two_lines_meet_once(winding: Winding, a: Point, b: Point, c: Point, poi
     depth(winding, a, b, point) == 0,
     depth(winding, b, c, point) == 0
   claim point == b
-
-  depths_relate(winding, Direction { x: 1, y: 0 }, b, c, a, point)
-  depths_relate(winding, Direction { x: 0, y: 1 }, b, c, a, point)
 }
 
 proof fn vertex_is_contact(wrap: Wrap, vertex: Int, at: Int) {
@@ -24,21 +21,16 @@ proof fn vertex_is_contact(wrap: Wrap, vertex: Int, at: Int) {
   b = wrap.vertices[vertex]
   c = wrap.vertex_after(vertex)
   toward = inward_of(wrap.winding, aim(a, c)).negated()
-  prove turns_inward(wrap.vertices, wrap.winding, vertex)
-  prove successor(predecessor(vertex, wrap.vertices.size), wrap.vertices.size) == vertex
   prove every other in 0..wrap.points.size {
     wrap.points[other] == b or level(wrap.points[other], toward) < level(b, toward)
   } by {
     point = wrap.points[other]
-    prove depth(wrap.winding, a, b, point) >= 0 and depth(wrap.winding, b, c, point) >= 0
     prove level(b, toward) - level(point, toward)
       == depth(wrap.winding, a, b, point) + depth(wrap.winding, b, c, point)
     if level(point, toward) == level(b, toward) {
       two_lines_meet_once(wrap.winding, a, b, c, point)
     }
   }
-
-  prove sticks_out(wrap.points, wrap.points[at], toward)
 }
 
 proof fn contact_is_at_vertex(scan: Scan, at: Int) {
@@ -57,9 +49,6 @@ proof fn contact_is_at_vertex(scan: Scan, at: Int) {
   } by {
     top = peak(wrap.vertices, toward, wrap.vertices.size)
     summit_is_outermost(wrap, top, toward)
-    is_within_reach(scan.points, at, toward)
-    prove scan.points[wrap.turns[top]] == place
-    prove scan.positions.get(wrap.vertices[top]) == top
   }
 }
 
@@ -78,23 +67,6 @@ spec fn splits_at(contacts: [Size], passed: Int, point: Int) -> Bool {
     and (passed == contacts.size or point <= contacts[passed])
 }
 
-proof fn nearest_are_listed(points: [Point], contacts: [Size], passed: Int, point: Int) {
-  require are_contacts(points, contacts, points.size),
-    splits_at(contacts, passed, point),
-    0 <= point <= points.size
-  claim latest_contact(points, point) == if passed > 0 { contacts[passed - 1] } else { -1 }
-  claim earliest_contact(points, point)
-    == if passed < contacts.size { contacts[passed] } else { -1 }
-
-  if contacts.find_where(contact => contact == latest_contact(points, point)) is some(at) {
-    prove at < passed
-  }
-
-  if contacts.find_where(contact => contact == earliest_contact(points, point)) is some(at) {
-    prove at >= passed
-  }
-}
-
 proof fn contacts_flank(points: [Point], contacts: [Size], passed: Int, point: Int) {
   require are_contacts(points, contacts, points.size), contacts.size > 0
   require splits_at(contacts, passed, point), 0 <= point < points.size
@@ -103,10 +75,6 @@ proof fn contacts_flank(points: [Point], contacts: [Size], passed: Int, point: I
   claim contact_before(points, point) == contacts[predecessor(passed, contacts.size)]
   claim contact_after(points, point) == next
   claim is_contact(points, point) == (point == next)
-
-  nearest_are_listed(points, contacts, passed, point)
-  nearest_are_listed(points, contacts, 0, 0)
-  nearest_are_listed(points, contacts, contacts.size, points.size)
 }
 
 // Depths.
@@ -127,25 +95,12 @@ proof fn deeper_stays_deepest(deepest: Dent?, points: [Point], next: Int) {
     rival.top > 0
       and every at in 0..next + 1 { is_no_better(rival, dent_at(points, at), at < next) }
   }
-
-  value = depth_so_far(deepest, points)
-  if rival.is_at_most(value) { return }
-  prove every at in 0..next { is_no_better(rival, dent_at(points, at), true) } by {
-    ratios_keep_order(dent_at(points, at), value, rival)
-  }
 }
 
 proof fn equal_ratios_compare_alike(a: Ratio, same: Ratio, other: Ratio) {
   require a.bottom > 0, same.bottom > 0, other.bottom > 0, a.equals(same)
   claim a.is_at_most(other) == same.is_at_most(other)
     and other.is_at_most(a) == other.is_at_most(same)
-
-  signs_match(
-    same.bottom,
-    a.top * other.bottom - other.top * a.bottom,
-    a.bottom,
-    same.top * other.bottom - other.top * same.bottom,
-  )
 }
 
 // Reducing two depths doesn't change how they compare.
@@ -157,19 +112,6 @@ proof fn depth_decides(deepest: Dent?, points: [Point], next: Int, squared: Frac
     } else {
       squared.numerator == 0
     }
-
-  equal_ratios_compare_alike(
-    ratio_of(squared),
-    dent_at(points, next),
-    depth_so_far(deepest, points),
-  )
-  if deepest is some(dent) {
-    equal_ratios_compare_alike(
-      ratio_of(dent.squared_depth),
-      dent_at(points, dent.point),
-      ratio_of(squared),
-    )
-  }
 }
 
 proof fn deepest_decides(deepest: Dent?, points: [Point], tolerance: Int) {
@@ -179,14 +121,8 @@ proof fn deepest_decides(deepest: Dent?, points: [Point], tolerance: Int) {
   claim is_within_tolerance(points, tolerance)
     == if deepest is some(dent) { ratio_of(dent.squared_depth).is_at_most(limit) } else { true }
 
-  prove limit.top >= 0
   if deepest is some(dent) {
     value = dent_at(points, dent.point)
     equal_ratios_compare_alike(ratio_of(dent.squared_depth), value, limit)
-    if value.is_at_most(limit) {
-      prove every at in 0..points.size { dent_at(points, at).is_at_most(limit) } by {
-        ratios_keep_order(dent_at(points, at), value, limit)
-      }
-    }
   }
 }

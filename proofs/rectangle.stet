@@ -24,8 +24,6 @@ proof fn holder_has_measure(goal: Goal, corners: [Point], rectangle: Rectangle) 
   measure_is_symmetric(goal, corners, upward)
   prove upward.left() == direction_of(rectangle.along).negated()
   prove upward.left().negated() == direction_of(rectangle.along)
-  prove level(rectangle.origin, direction_of(rectangle.inward).negated())
-    == -level(rectangle.origin, direction_of(rectangle.inward))
   prove spread(corners, upward) == rectangle.reach_inward
   prove spread(corners, upward.left()) == rectangle.reach_behind + rectangle.reach_ahead
 }
@@ -70,19 +68,8 @@ proof fn better_side_stays_best(wrap: Wrap, goal: Goal, best: Int, value: Ratio,
       wrap.turns[at] < wrap.turns[next],
     )
   } by {
-    side_is_outermost(wrap, at, wrap.side(at))
     measure_is_defined(goal, wrap.vertices, at)
-    ratios_keep_order(
-      rival,
-      value,
-      measure(goal, wrap.points, along_side(wrap.points, wrap.turns, at).left()),
-    )
   }
-}
-
-proof fn ratios_keep_order(a: Ratio, b: Ratio, c: Ratio) {
-  require a.bottom > 0, b.bottom > 0, c.bottom > 0, a.is_at_most(b), b.is_at_most(c)
-  claim a.is_at_most(c) and a.equals(c) == (a.equals(b) and b.equals(c))
 }
 
 proof fn triangle_is_bounded(winding: Winding, a: Point, b: Point, c: Point) {
@@ -98,8 +85,4 @@ proof fn triangle_is_bounded(winding: Winding, a: Point, b: Point, c: Point) {
 
 proof fn term_is_bounded(x: Coordinate, rise: Int) {
   claim max(x * rise, -x * rise) <= max_coordinate * max(rise, -rise)
-}
-
-proof fn product_is_small(a: Vector, b: Vector) {
-  claim a.x * b.x + a.y * b.y <= 2 * max_twice_area
 }

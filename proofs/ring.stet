@@ -30,14 +30,12 @@ proof fn fold_pins_point(
   require depth(winding, a, tip, point) >= 0, depth(winding, tip, b, point) >= 0
   claim sweep(:counterclockwise, aim(tip, a), aim(tip, point)) == 0
 
-  depths_relate(winding, toward, tip, b, a, point)
   signs_match(
     level(tip, toward) - level(a, toward),
     depth(winding, tip, b, point),
     level(tip, toward) - level(b, toward),
     depth(winding, tip, a, point),
   )
-  prove depth(winding, tip, a, point) == 0
 }
 
 proof fn tip_turns_inward(
@@ -54,7 +52,6 @@ proof fn tip_turns_inward(
   spec b = points[back[1]]
   claim depth(winding, a, tip, b) > 0 or is_on_one_line(points)
 
-  prove depth(winding, a, tip, b) >= 0
   if depth(winding, a, tip, b) == 0 {
     prove every at in 0..points.size {
       sweep(:counterclockwise, aim(tip, a), aim(tip, points[at])) == 0
@@ -102,8 +99,6 @@ proof fn halves_join(
   claim ring.size < 3 or is_ring(points, ring, winding)
   claim every at in 0..ring.size { is_first_visit(points, ring[at]) }
 
-  prove toward.negated().negated() == toward
-
   tip_turns_inward(points, there, back, winding, toward)
   tip_turns_inward(points, back, there, winding, toward.negated())
   if ring.size < 3 { return }
@@ -114,9 +109,6 @@ proof fn halves_join(
 
   count = ring.size
   turn = there.size - 1
-  prove every at in 0..count {
-    ring[at] == if at < turn { there[at + 1] } else { back[at - turn + 1] }
-  }
 
   prove every at in 0..count {
     ring[predecessor(at, count)] == if at < turn { there[at] } else { back[at - turn] }
@@ -135,8 +127,6 @@ proof fn halves_join(
     every other in 0..points.size {
       depth(winding, points[ring[at]], points[ring[successor(at, count)]], points[other]) >= 0
     }
-  } by {
-    prove ring[predecessor(successor(at, count), count)] == ring[at]
   }
 
   prove every at in 0..count {
@@ -144,7 +134,6 @@ proof fn halves_join(
   } by {
     if earlier < turn <= at {
       halves_are_apart(points, there, back, winding, toward, earlier + 1, at - turn + 1)
-      prove ring[earlier] == there[earlier + 1] and ring[at] == back[at - turn + 1]
     } else if at < turn {
       prove level(points[there[earlier + 1]], toward) < level(points[there[at + 1]], toward)
     } else {
@@ -181,8 +170,6 @@ proof fn ring_is_convex(points: [Point], ring: [Size], vertices: [Point], windin
   require is_ring(points, ring, winding), are_vertices(points, ring, vertices)
   claim every at in 0..vertices.size { turns_inward(vertices, winding, at) }
   claim encloses(vertices, winding, points) and fans_out(vertices, winding, vertices.size)
-
-  prove encloses(vertices, winding, points)
 
   convex_fans_out(vertices, winding)
 }

@@ -5,10 +5,6 @@ part of calipers
 proof fn reach_ignores_order(a: [Point], b: [Point], toward: Direction) {
   require is_permutation(a, b)
   claim reach(a, toward) == reach(b, toward)
-
-  if a.size > 0 {
-    prove b.has(a[peak(a, toward, a.size)]) and a.has(b[peak(b, toward, b.size)])
-  }
 }
 
 proof fn measure_ignores_order(goal: Goal, a: [Point], b: [Point], upward: Direction) {
@@ -16,16 +12,6 @@ proof fn measure_ignores_order(goal: Goal, a: [Point], b: [Point], upward: Direc
   claim measure(goal, a, upward) == measure(goal, b, upward)
 
   reach_ignores_order(a, b, upward)
-  reach_ignores_order(a, b, upward.negated())
-  reach_ignores_order(a, b, upward.left())
-  reach_ignores_order(a, b, upward.left().negated())
-}
-
-proof fn diameter_is_no_longer(a: Scan, b: Scan) {
-  require is_permutation(a.points, b.points)
-  claim a.diameter().squared <= b.diameter().squared
-
-  prove b.points.has(a.points[a.diameter().first]) and b.points.has(a.points[a.diameter().second])
 }
 
 proof fn width_is_no_greater(a: Scan, b: Scan) {
@@ -33,14 +19,8 @@ proof fn width_is_no_greater(a: Scan, b: Scan) {
   claim ratio_of(a.width().squared).is_at_most(ratio_of(b.width().squared))
 
   across = direction_of(b.width().direction)
-  prove across.x != 0 or across.y != 0
   prove across.squared() > 0
   measure_ignores_order(:height, a.points, b.points, across)
-  equal_ratios_compare_alike(
-    ratio_of(b.width().squared),
-    measure(:height, b.points, across),
-    ratio_of(a.width().squared),
-  )
 }
 
 spec fn Rectangle.is_tightest(self, goal: Goal, points: [Point], exact: Fraction) -> Bool {

@@ -60,12 +60,6 @@ proof fn first_of_place_is_first_visit(points: [Point], stops: [Size], at: Int) 
   require are_run_ends(points, stops, points.size), are_ranked(points, stops), 0 <= at < stops.size
   require at == 0 or points[stops[at - 1]] != points[stops[at]]
   claim is_first_visit(points, stops[at])
-
-  prove every earlier in 0..stops[at] {
-    not has_length(points, earlier) or points[earlier] != points[stops[at]]
-  } by {
-    if stops.find(earlier) is some(other) { prove stops[other] == earlier }
-  }
 }
 
 proof fn dedup_so_far(points: [Point], stops: [Size], count: Int) {
@@ -81,13 +75,8 @@ proof fn dedup_so_far(points: [Point], stops: [Size], count: Int) {
 
   if count > 0 {
     dedup_so_far(points, stops, count - 1)
-    prove stops[..count][..count - 1] == stops[..count - 1]
-    earlier = stops[..count - 1].deduped_by(stop => points[stop])
     if count == 1 or points[stops[count - 2]] != points[stops[count - 1]] {
       first_of_place_is_first_visit(points, stops, count - 1)
-      prove kept == earlier + [stops[count - 1]]
-    } else {
-      prove kept == earlier
     }
   }
 }
@@ -97,15 +86,12 @@ proof fn first_visits_remain(points: [Point], stops: [Size]) {
   claim are_stops(points, stops.deduped_by(stop => points[stop]), by_rank())
 
   dedup_so_far(points, stops, stops.size)
-  prove stops[..stops.size] == stops
 }
 
 proof fn stops_reverse(points: [Point], stops: [Size], back: [Size]) {
   require are_stops(points, stops, by_rank()), stops.size >= 2, back == stops.reversed()
   claim are_stops(points, back, by_rank().negated())
   claim trend(points, stops) == by_rank() and trend(points, back) == by_rank().negated()
-
-  prove every at in 0..stops.size { back[stops.size - 1 - at] == stops[at] }
 }
 
 // Every run has an end, unless it's the only one.
@@ -113,8 +99,6 @@ proof fn run_has_stop(points: [Point], stops: [Size], toward: Direction, at: Int
   require are_stops(points, stops, toward), stops.size > 0, 0 <= at < points.size
   decreases if at <= stops[0] { stops[0] - at } else { stops[0] - at + points.size }
   claim has_place(points, stops, points[at])
-
-  prove has_length(points, stops[0])
 
   if not has_length(points, at) {
     run_has_stop(points, stops, toward, successor(at, points.size))

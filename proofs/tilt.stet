@@ -35,8 +35,6 @@ proof fn one_jaw(wrap: Wrap, goal: Goal, value: Ratio, toward: Direction) {
   at = wrap.first_summit(toward)
   previous = predecessor(at, wrap.vertices.size)
   summit_has_wedge(wrap, at, toward)
-  side_is_outermost(wrap, at, toward)
-  side_is_outermost(wrap, previous, toward)
   measure_is_symmetric(goal, wrap.points, across_edge(wrap.vertices, at))
   measure_is_symmetric(goal, wrap.points, across_edge(wrap.vertices, previous))
 }
@@ -252,7 +250,6 @@ proof fn factors_blend(
   claim wedge.blends(winding, upward, start.first, end.first, inside.first)
   claim wedge.blends(winding, upward, start.second, end.second, inside.second)
 
-  prove sweep(winding, upward.left(), wedge.to.left()) == sweep(winding, upward, wedge.to)
   prove sweep(winding, wedge.from.left(), upward.left()) == sweep(winding, wedge.from, upward)
 }
 
@@ -311,13 +308,6 @@ proof fn reach_scales(points: [Point], a: Direction, b: Direction) {
   from_a = peak(points, a, points.size)
   from_b = peak(points, b, points.size)
   same_way_turns_alike(a, b, aim(points[from_a], points[from_b]))
-  prove level(points[from_a], b) == reach(points, b)
-  level_scales(points[from_a], a, b)
-}
-
-proof fn level_scales(point: Point, a: Direction, b: Direction) {
-  require is_same_way(a, b)
-  claim a.squared() * level(point, b) == a.dot(b) * level(point, a)
 }
 
 proof fn spread_scales(points: [Point], a: Direction, b: Direction) {
@@ -332,18 +322,6 @@ proof fn ratio_scales(value: Ratio, a: Ratio, b: Ratio, scale: Int, other_scale:
   require scale > 0, other_scale > 0
   require scale * b.top == other_scale * a.top, scale * b.bottom == other_scale * a.bottom
   claim value.is_at_most(a) == value.is_at_most(b)
-
-  signs_match(
-    scale,
-    b.top * value.bottom - value.top * b.bottom,
-    other_scale,
-    a.top * value.bottom - value.top * a.bottom,
-  )
-}
-
-proof fn products_scale(scale: Int, share: Int, a: Factors, b: Factors) {
-  require scale * b.first == share * a.first, scale * b.second == share * a.second
-  claim scale * scale * (b.first * b.second) == share * share * (a.first * a.second)
 }
 
 // A measure depends on which way a direction points, and not on its length.
@@ -362,7 +340,6 @@ proof fn same_way_measures_alike(
   spread_scales(points, a, b)
   spread_scales(points, a.left(), b.left())
   prove a.left().squared() == scale and a.left().dot(b.left()) == share
-  products_scale(scale, share, factors(goal, points, a), factors(goal, points, b))
   prove scale * b.squared() == share * share
   prove scale > 0
   ratio_scales(
@@ -384,7 +361,6 @@ proof fn best_edge_is_least(outline: Outline, goal: Goal, best: Int, value: Rati
     value.is_at_most(measure(goal, wrap.points, across_edge(wrap.vertices, side)))
   } by {
     side_keeps_heading(outline.corners, wrap.turns, wrap.vertices, side)
-    prove has_length(outline.corners, wrap.turns[side])
     same_way_measures_alike(
       goal,
       outline.corners,

@@ -55,6 +55,7 @@ fn Scan.contacts(self) -> List<Size> {
 
   var contacts = List<Size>()
   for at, point in @points {
+    // Every contact so far is listed, and nothing else.
     invariant are_contacts(@points, contacts, at)
 
     proof contact_is_at_vertex(self, at)

@@ -149,7 +149,6 @@ fn Outline.tightest(self, goal: Goal) -> Rectangle {
   var best: Rectangle? = none
   var jaws = Jaws {}
   for edge in 0..@corners.size {
-    invariant jaws.rest_on(@wrap)
     invariant if best is some(leader) {
       leader.edge < edge
         and leader.fits(@corners)
@@ -216,7 +215,6 @@ fn Wrap.rectangle_on_side(self, side: Size, edit jaws: Jaws) -> Rectangle {
   claim direction_of(result.along) == along_side(@points, @turns, side)
 
   proof side_is_outermost(self, side, @side(side))
-  prove inward_of(@winding, aim(@vertices[side], @vertex_after(side))) == @into_side(side)
   @rectangle_on(@turns[side], @vertices[side], @vertices[after(side, @vertices.size)], edit jaws)
 }
 
@@ -247,7 +245,6 @@ inline fn Wrap.rectangle_on(
   proof summit_is_outermost(self, behind, direction_of(back))
   proof summit_is_outermost(self, ahead, direction_of(along))
   proof summit_is_outermost(self, opposite, direction_of(inward))
-  proof is_within_reach(@points, edge, direction_of(back))
   proof is_within_reach(@points, edge, direction_of(along))
   proof is_within_reach(@points, edge, direction_of(inward))
   proof triangle_is_bounded(@winding, origin, end, @vertices[opposite])
@@ -255,13 +252,7 @@ inline fn Wrap.rectangle_on(
   // The height is that triangle's.
   prove inward.dot(origin.to(@vertices[opposite]))
     == depth(@winding, origin, end, @vertices[opposite])
-  proof product_is_small(along, @vertices[behind].to(@vertices[ahead]))
   prove level(origin, direction_of(back)) <= level(@vertices[behind], direction_of(back))
-  prove level(origin, direction_of(along)) <= level(@vertices[ahead], direction_of(along))
-  prove back.dot(origin.to(@vertices[behind])) >= 0
-  prove along.dot(origin.to(@vertices[ahead])) >= 0
-  prove back.dot(origin.to(@vertices[behind])) + along.dot(origin.to(@vertices[ahead]))
-    <= 2 * max_twice_area
   Rectangle {
     edge,
     behind: @contact(behind, back),

@@ -62,7 +62,7 @@ fn ends_run(points: [Point], at: Size) -> Bool {
 // Orders points by x and then y, in one number.
 fn rank(point: Point) -> Int { point.x * (2 * max_coordinate + 1) + point.y }
 
-// Returns one number for each place, in order of rank. It's the lowest that ends a run there.
+// Returns a stop for each place, in order of rank: the lowest number that ends a run there.
 fn sorted_stops(points: [Point]) -> List<Size> {
   claim are_stops(points, result, by_rank())
 
@@ -75,8 +75,6 @@ fn sorted_stops(points: [Point]) -> List<Size> {
 
   // The sort is stable, so the lowest number at each place is the one that's kept.
   stops.sort_by_int(stop => rank(points[stop]))
-  prove are_run_ends(points, stops, points.size)
-  prove are_ranked(points, stops)
   proof first_visits_remain(points, stops)
   stops.dedup_by(stop => points[stop])
   stops
@@ -100,13 +98,9 @@ fn half_wrap(points: [Point], stops: [Size], winding: Winding) -> List<Size> {
       chain.size > 0 and chain[0] == stops[0] and chain[chain.size - 1] == stops[at - 1]
     }
 
-    invariant chain.size <= at
-
     while chain is [.., a, b]
         and winding.turn(points[a].to(points[b]), points[b].to(points[stop])) <= 0 {
-      invariant is_chain(points, chain, winding, toward)
-      invariant chain_holds(points, chain, winding, stops, at)
-      invariant chain.size <= at
+      // A link from the chain's end to this stop would hold every stop that it passes.
       invariant at == 0
         or (chain.size > 0
           and chain[0] == stops[0]
