@@ -1,5 +1,5 @@
 # calipers
-Measures a convex outline, whichever way it happens to lie: its diameter, its narrowest width, its tightest enclosing rectangles, and the rotations at which it passes through a slot. Each answer names the corners that fix it.
+Measures a convex outline or a raw scan, whichever way it happens to lie: its diameter, its narrowest width, its tightest enclosing rectangles, and the rotations at which it passes through a slot. Each answer names the corners that fix it.
 
 Add the package with `stet add PATH/TO/THIS/FOLDER shop/calipers`, and then:
 
@@ -45,6 +45,53 @@ Corners are numbered from 0 as you gave them, and edge i runs from corner i to t
 | `:winds_more_than_once` | It always turns the same way, but crosses or retraces itself, as a star does. |
 | `:flat` | It doesn't have three corners that are out of line. |
 
+When an outline crosses itself, the corner that's named may be a sound one. In (0, 0), (100, 0), (100, 10), (50, -30), (0, 10), corner 3 is the stray, but the dent is reported at corner 0.
+
+## A scan
+A real scan is never quite convex, so give it to `Scan` as it is:
+
+```stet
+import shop/calipers { Point, Scan }
+
+fn main() {
+  pairs = [(0, 0), (40, 1), (80, 0), (79, 15), (80, 30), (40, 28), (0, 30), (0, 0)]
+  points = pairs.map(((x, y)) => Point { x, y })
+  scan = Scan(points, tolerance: 2)
+  Console.print("{scan.wrap_corners()}")
+  // [0, 2, 4, 6]
+
+  width = scan.width()
+  if scan.side_end(width.edge) is some(end) {
+    Console.print("{width.length()} from side {width.edge}-{end} to point {width.opposite}")
+    // 30 from side 0-2 to point 4
+  }
+
+  if scan.deepest_dent() is some(dent) {
+    Console.print("point {dent.point} is {dent.depth()} deep, between {dent.contacts}")
+    // point 5 is 2 deep, between (4, 6)
+  }
+
+  _ = Scan(points, tolerance: 1) catch refusal { Console.print("{refusal}") }
+  // the scan has a dent of depth 2 at point 5
+}
+```
+
+The points may be in any order, with repeats and inside points. What's measured is their *wrap*: the smallest convex outline that holds them all, with corners only where it really turns. A scan has all the measurements below, and each answer uses the scan's own numbers:
+- A run of equal points counts as one and goes by its last number, so a closing copy of point 0 goes by 0. A corner that's visited several times goes by the lowest such number.
+- `wrap_corners()` lists the corners from the lowest-numbered, in the scan's direction of travel. That's the sign of its area, and counterclockwise if that's 0.
+- A result's `edge` is a side of the wrap, which goes by the corner where it starts. `side_end(side)` gives the corner where it ends, or none if no side goes by that number.
+
+A point that lies at a corner of the wrap is a *contact*. Any other point's depth is its distance from the endless line through the contacts before and after it in the list, going round past the end, or from their place if they coincide. So a notch is measured from its mouth. `deepest_dent()` gives the `point`, its two `contacts`, the exact `squared_depth`, and `depth()` as a float. A tie goes to the lowest number, and it's none if no depth is above 0.
+
+**Depths only mean something for points that were traced in order, once around the part.** For any others, leave the tolerance out.
+
+The tolerance is any whole number from 0 up, and never changes a measurement. A scan fails with a `ScanRefusal`:
+
+| Refusal | Meaning |
+|-|-|
+| `:dent(dent)` | This is its deepest dent, and it's deeper than the tolerance. An equal depth passes. The exact depth decides, so the rounded one in the text can look equal. |
+| `:flat` | It doesn't have three points that are out of line. |
+
 ## The measurements
 | Call | Exact | As floats | What fixes it |
 |-|-|-|-|
@@ -53,42 +100,49 @@ Corners are numbered from 0 as you gave them, and edge i runs from corner i to t
 | `least_area_rectangle()`, `least_perimeter_rectangle()` | `area()`, `squared_half_perimeter()`, `along`, `inward` | `base()`, `height()`, `perimeter()`, `corners()`, `along.angle()` | `edge`, and corners `behind`, `ahead` and `opposite` |
 | `through_slot(gap)` | Which ranges there are | Each range's `from.angle` and `to.angle` | `from.corners` and `to.corners`, the pairs that jam |
 
-An exact value that needn't be whole is a `Fraction` in lowest terms, with `numerator`, `denominator`, `compare` and `to_float`. Where edges tie, the earliest wins.
+An exact value that needn't be whole is a `Fraction` in lowest terms, with `numerator`, `denominator`, `compare` and `to_float`. Where edges or sides tie, the lowest-numbered wins.
 
 A slot's walls run along the y axis, `gap` apart. The outline is rotated first and then slides through, and may touch both walls. The answer is `:at_any_rotation`, `:at_no_rotation` or `:within(ranges)`. Angles are in radians, from the x axis toward the y axis. Each range includes its ends and repeats every half turn, and the first may start below 0, so test a rotation with `range.has(angle)`. An exact fit gives a range of one angle. The ends are rounded, so `has` counts an angle within 1e-14 radians of an end as that end. That covers the rounding in angles of up to four full turns either way.
 
-Each call takes time in proportion to the number of corners, apart from sorting a slot's ranges. For 3.5 million corners, the slowest took about a quarter of a second.
+Each call takes time in proportion to the number of corners, apart from sorting a slot's ranges. For 3.5 million corners, the slowest took about a quarter of a second. Making a scan sorts its points. For a million of them, in order or shuffled, that and every measurement took about half a second in all.
 
 ## What's proved
-These hold for every list of corners within the bounds, and every gap. The claims are on the public calls, in words that src/terms.stet defines without the code's arithmetic.
+These hold for every list of corners or points within the bounds, every gap and every tolerance. The claims are on the public calls, in words that src/terms.stet defines without the code's arithmetic. They take the standard library's claims, such as those about sorting, as given.
 
 Accepting an outline:
 - It's accepted just when it's convex: its corners aren't all on one line, none is outside any edge, and it doesn't turn at the same point twice.
 - The refusal is `:flat` just when the corners are all on one line. Otherwise, if there's a dent or a spike, the lowest-numbered is named, by its own number and as what it is. Any other refusal is `:winds_more_than_once`.
 
-Measuring it:
+Accepting a scan:
+- It's refused as `:flat` just when its points are all on one line. Otherwise it's refused just when there's a tolerance and some point is deeper, and the refusal has the deepest dent.
+- The wrap holds every point, really turns at each of its corners, and has none twice. It runs in the direction of travel from its lowest number, and each corner goes by the lowest number of a run there. `side_end` gives the next corner, and none for any other number.
+- The deepest dent's squared depth is exact, and its contacts are the nearest before and after it. No point is deeper, and no lower-numbered one is as deep. There's none just when every depth is 0.
+
+Measuring an outline, or a scan with its points as the corners and its wrap's sides as the edges:
 - The squared diameter is exactly that of the two corners that are named, and no two corners are farther apart.
 - Every corner is between the width's jaws and inside each rectangle. One side lies along the named edge, and the named corners touch the others.
-- The squared width, the area and the squared half perimeter are exact. No direction gives a smaller one, whether or not it's an edge's, and no earlier edge gives an equal one.
+- The squared width, the area and the squared half perimeter are exact. No direction gives a smaller one, whether or not it's an edge's, and no lower-numbered edge gives an equal one.
+- Shuffling a scan, or changing its tolerance, changes neither its diameter, its width, its least area nor its least perimeter.
 - Every fraction is in lowest terms, and reducing it kept its value. Comparing two is exact, by `compare` or by `==`.
 
-A slot:
+A slot, for an outline or a scan:
 - The answer is `:at_any_rotation` just when the outline fits in every direction, which is when the gap is at least the diameter.
 - It's `:at_no_rotation` just when the outline fits in no direction, which is when the gap is less than the width.
 - Otherwise there's at least one range, and each end names two corners, lower first, that are farther apart than the gap. The proof stops there, and says nothing of the ranges' angles.
 
 Every call:
 - None overflows or panics, including those that return floats, as long as memory lasts.
-- Making an outline, finding its exact measurements and trying a slot always end.
+- Making an outline or a scan, finding its exact measurements or its deepest dent, and trying a slot always end.
 
 "Every direction" means that of every vector with whole coordinates, however large, and those come as near as you like to any angle.
 
 ## What's only tested
 - A slot's ranges: how many there are, their order, their angles, that the named corners are the ones that jam there, and `has`. They're compared with rotating the corners: at random, at and just past each end, at exact fits, and with each pair of corners broadside.
-- Which corners are named when several would do.
-- Every other float: lengths, `angle()` and a rectangle's `corners()`.
+- Which corners are named when several would do. In a scan, that includes naming a corner of the wrap, by its own number, and not another point that touches the same jaw.
+- That a tolerance changes no other part of an answer, and that a convex outline with no corner in the middle of a side gets the same answers as a scan.
+- Every other float: lengths, depths, `angle()` and a rectangle's `corners()`.
 - `Point.of`, and the wording of refusals and fractions.
-- The speed, by test/largest.stet, which fails if measuring 3.5 million corners takes over a minute.
+- The speed, by test/largest.stet, which fails if measuring 3.5 million corners takes over a minute, or a scan of a million points over 15 seconds.
 
 ## What's checked as it runs
-Where your own code writes a `Point`, a `Vector`, a `Fraction` or a gap from a number that's out of range, it panics there. `Point.of` returns none instead.
+Where your own code writes a `Point`, a `Vector`, a `Fraction`, a gap or a tolerance from a number that's out of range, it panics there. `Point.of` returns none instead.
