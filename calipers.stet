@@ -12,6 +12,7 @@ must not panic
 
 part src/outline
 part src/scan
+part src/strays
 part src/dent
 part src/wrap
 part src/jaw

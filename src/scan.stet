@@ -4,7 +4,11 @@ part of calipers
 
 // Points in any order, and their wrap: the smallest convex outline that holds them all.
 pub type Scan {
+  // The points by their numbers. In place of one that's left out is a copy of the next that
+  // remains.
   pub readonly points: List<Point>,
+  is_left_out: List<Bool>,
+  tolerance: Tolerance?,
   wrap: Wrap,
 
   // For the place of each of the wrap's corners, its position in the wrap.
@@ -53,7 +57,8 @@ pub fn Scan.new(take points: List<Point>, tolerance: Tolerance? = none) -> Scan 
     positions[vertex] = at
   }
 
-  scan = Scan { points, wrap, positions }
+  is_left_out = List.filled(points.size, false)
+  scan = Scan { points, is_left_out, tolerance, wrap, positions }
   limit = tolerance else return scan
   deepest = scan.deepest_dent()
   proof deepest_decides(deepest, scan.points, limit)

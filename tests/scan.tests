@@ -1,29 +1,12 @@
 import random
 
-import calipers { Diameter, Fraction, Outline, Passage, Point, Rectangle, Scan }
+import calipers { Diameter, Fraction, Outline, Point, Rectangle, Scan }
 
 import ./model {
   Bounds, Ratio, area, bounds_toward, ratio_of, squared_half_perimeter, squared_height,
 }
-import ./scans { plain_wrap, sample_scans, scan_of }
+import ./scans { in_degrees, plain_wrap, rectangles, sample_scans, scan_of, width_facts }
 import ./shapes { is_true_corner, leftness, samples, squared_distance }
-
-// A width's square, its side, that side's end, and the opposite point.
-fn width_facts(scan: Scan) -> (Fraction, Int, Int?, Int) {
-  width = scan.width()
-  (width.squared, width.edge, scan.side_end(width.edge), width.opposite)
-}
-
-fn rectangles(scan: Scan) -> List<Rectangle> {
-  [scan.least_area_rectangle(), scan.least_perimeter_rectangle()]
-}
-
-fn in_degrees(passage: Passage) -> List<Text> {
-  :within(ranges) = passage else panic("expected some ranges")
-  ranges.map(range => {
-    "{range.from.angle.to_degrees().to_fixed(1)} to {range.to.angle.to_degrees().to_fixed(1)}"
-  })
-}
 
 test "a noisy block is measured as the block" {
   scan = scan_of(scans.noisy_block)

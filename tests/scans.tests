@@ -1,11 +1,29 @@
-// Scans for the tests to measure, and a slow model of their wraps that's taken from the rules.
+// Scans for the tests to measure, ways to read their answers, and a slow model of their wraps
+// that's taken from the rules.
 import random
 
-import calipers { Point, Scan }
+import calipers { Fraction, Passage, Point, Rectangle, Scan }
 
 import ./shapes { extreme_corners, leftness, points, random_corners, squared_distance }
 
 pub fn scan_of(pairs: [(Int, Int)]) -> Scan { Scan(points(pairs)) }
+
+// A width's square, its side, that side's end, and the opposite point.
+pub fn width_facts(scan: Scan) -> (Fraction, Int, Int?, Int) {
+  width = scan.width()
+  (width.squared, width.edge, scan.side_end(width.edge), width.opposite)
+}
+
+pub fn rectangles(scan: Scan) -> List<Rectangle> {
+  [scan.least_area_rectangle(), scan.least_perimeter_rectangle()]
+}
+
+pub fn in_degrees(passage: Passage) -> List<Text> {
+  :within(ranges) = passage else panic("expected some ranges")
+  ranges.map(range => {
+    "{range.from.angle.to_degrees().to_fixed(1)} to {range.to.angle.to_degrees().to_fixed(1)}"
+  })
+}
 
 pub const noisy_block: List<(Int, Int)> = [
   (0, 0),
