@@ -5,7 +5,7 @@ import calipers { Diameter, Fraction, Outline, Point, Rectangle, Scan }
 import ./model {
   Bounds, Ratio, area, bounds_toward, ratio_of, squared_half_perimeter, squared_height,
 }
-import ./scans { in_degrees, plain_wrap, rectangles, sample_scans, scan_of, width_facts }
+import ./scans { gaps_for, in_degrees, plain_wrap, rectangles, sample_scans, scan_of, width_facts }
 import ./shapes { is_true_corner, leftness, samples, squared_distance }
 
 test "a noisy block is measured as the block" {
@@ -97,13 +97,6 @@ test "each rectangle is the best of those on the wrap's sides" (seed: u64) {
     expect ratio_of(shortest.squared_half_perimeter()).compare(least_half) == 0
     expect_stands_on(points, shortest, side, end)
   }
-}
-
-// Gaps from just under the width to just over the diameter.
-fn gaps_for(scan: Scan) -> List<Int> {
-  width = scan.width().length().to_int() else panic("a width is finite")
-  diameter = scan.diameter().squared.isqrt()
-  List.filled_by(5, step => width + (diameter - width) * step / 4) + [width + 1, diameter + 1]
 }
 
 test "a slot passes a scan just as it does its wrap, and the jams go by the scan's numbers" (

@@ -25,6 +25,13 @@ pub fn in_degrees(passage: Passage) -> List<Text> {
   })
 }
 
+// Gaps from just under the width to just over the diameter.
+pub fn gaps_for(scan: Scan) -> List<Int> {
+  width = scan.width().length().to_int() else panic("a width is finite")
+  diameter = scan.diameter().squared.isqrt()
+  List.filled_by(5, step => width + (diameter - width) * step / 4) + [width + 1, diameter + 1]
+}
+
 pub const noisy_block: List<(Int, Int)> = [
   (0, 0),
   (40, 1),

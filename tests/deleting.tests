@@ -1,0 +1,113 @@
+// Compares leaving points out with deleting them from the list and putting the numbers back.
+import random
+
+import calipers { Dent, Point, Scan, ScanRefusal, Tolerance }
+
+import ./scans { gaps_for, grid_scans, is_flat, rectangles, sample_scans }
+
+fn renumbered(dent: Dent, numbers: [Int]) -> Dent {
+  contacts = (numbers[dent.contacts.0], numbers[dent.contacts.1])
+  Dent { ..dent, point: numbers[dent.point], contacts }
+}
+
+// Describes every answer, with each point that's named going by its entry in `numbers`.
+fn answers(scan: Scan, numbers: [Int]) -> List<Text> {
+  diameter = scan.diameter()
+  width = scan.width()
+  var lines: List<Text> = [
+    "wrap {scan.wrap_corners().map(corner => numbers[corner])}",
+    "diameter {diameter.squared} {numbers[diameter.first]} {numbers[diameter.second]}",
+    "width {width.squared} {width.direction} {numbers[width.edge]} {numbers[width.opposite]}",
+  ]
+
+  for side, number in numbers {
+    if scan.side_end(side) is some(end) { lines.push("side {number} {numbers[end]}") }
+  }
+
+  for box in rectangles(scan) {
+    named = [box.edge, box.behind, box.ahead, box.opposite].map(corner => numbers[corner])
+    lines.push("box {named} {box.along} {box.inward} {box.corners()}")
+    lines.push("size {box.area()} {box.squared_half_perimeter()}")
+  }
+
+  for gap in gaps_for(scan) {
+    match scan.through_slot(gap) {
+      :at_any_rotation => lines.push("gap {gap} always")
+      :at_no_rotation => lines.push("gap {gap} never")
+      :within(ranges) => for jam in ranges.flat_map(range => [range.from, range.to]) {
+        lines.push("gap {gap} {jam.angle} {numbers[jam.corners.0]} {numbers[jam.corners.1]}")
+      }
+    }
+  }
+
+  if scan.deepest_dent() is some(dent) { lines.push("{renumbered(dent, numbers)}") }
+  lines
+}
+
+fn numbers_of(points: [Point]) -> List<Int> { List.filled_by(points.size, at => at) }
+
+fn expect_same_as_deleting(points: [Point], strays: [Int], tolerance: Tolerance? = none) {
+  original = Scan(points, tolerance)
+  kept = numbers_of(points).filter(number => not strays.has(number))
+  by_hand = Scan(kept.map(number => points[number]), tolerance) catch refusal {
+    match refusal {
+      :flat => expect original.without(strays) fails ScanRefusal.flat
+      :dent(dent) => expect original.without(strays) fails ScanRefusal.dent(found)
+        and found == renumbered(dent, kept)
+    }
+
+    return
+  }
+
+  expect answers(original.without(strays), numbers_of(points)) == answers(by_hand, kept)
+}
+
+// Some numbers in any order, perhaps with repeats.
+fn random_strays(edit rng: random.Rng, points: [Point]) -> List<Int> {
+  List.filled_by(rng.below(points.size), _ => rng.below(points.size))
+}
+
+test "in 2,000 short scans on a 3 by 3 grid, every choice of strays is the same as deleting them" {
+  set_time_limit(120s)
+  var rng = random.new(1), all = grid_scans().filter(points => not is_flat(points))
+  rng.shuffle(edit all)
+  for points in all.first_items(2000) {
+    for choice in 0..1 << points.size {
+      expect_same_as_deleting(points, numbers_of(points).filter(at => ((choice >> at) & 1) == 1))
+    }
+  }
+}
+
+test "a random scan gets the answers or the refusal that deleting its strays gives" (seed: u64) {
+  var rng = random.new(seed)
+  for points in sample_scans(seed) {
+    strays = random_strays(edit rng, points)
+    expect_same_as_deleting(points, strays)
+
+    // The whole scan only just meets this tolerance.
+    depth = (Scan(points).deepest_dent()?.depth() else 0.0).to_int() else panic("it's finite")
+    expect_same_as_deleting(points, strays, depth + 1)
+  }
+}
+
+test "several steps measure the same as one, and change no earlier scan" (seed: u64) {
+  var rng = random.new(seed)
+  for points in sample_scans(seed) {
+    numbers = numbers_of(points)
+    original = Scan(points)
+    var scan = original.without([]), strays = List<Int>()
+    for _ in 0..3 {
+      more = random_strays(edit rng, points)
+      strays += more
+      at_once = original.without(strays) catch ScanRefusal.flat {
+        expect scan.without(more) fails ScanRefusal.flat
+        break
+      }
+
+      scan = scan.without(more)
+      expect scan.points == at_once.points and answers(scan, numbers) == answers(at_once, numbers)
+    }
+
+    expect answers(original, numbers) == answers(Scan(points), numbers)
+  }
+}
