@@ -4,7 +4,7 @@
 // It looks the same after a quarter turn, so each answer can be checked in one pass: opposite every
 // corner is the one that's half the list away, and the tightest rectangles are squares.
 //
-// Then it measures scans of a million points, in order and shuffled.
+// Then it measures scans of a million points, in order and shuffled, and leaves points out of one.
 import math { tau }
 import random
 import tasks
@@ -144,6 +144,17 @@ fn measure_in_any_order(name: Str, take points: List<Point>, depth: Int) {
   if shuffled != traced { fail WrongAnswer { call: name } }
 }
 
+// Every point is a corner, so the wrap has to be just the points that remain.
+fn leave_out(scan: Scan, count: Int) {
+  var rng = random.new(1), numbers = List.filled_by(scan.points.size, at => at)
+  rng.shuffle(edit numbers)
+  rest = tasks.isolated(
+    limits: tasks.Limits { cpu: :total(scan_cpu_limit) },
+    () => timed("leaving out {count} of {numbers.size}", () => scan.without(numbers[..count])),
+  )
+  if rest.wrap_corners() != numbers[count..].sorted() { fail WrongAnswer { call: "without" } }
+}
+
 fn main() {
   corners = rounded_square(longest_step)
   tasks.isolated(limits: tasks.Limits { cpu: :total(cpu_limit) }, () => {
@@ -155,4 +166,7 @@ fn main() {
   measure_in_any_order("a large disc", disc(1e9), 2)
   measure_in_any_order("a small disc, with many repeats", disc(10_000.0), 2)
   measure_in_any_order("a deepening notch", deepening_notch(), calipers.max_coordinate)
+
+  scan = Scan(rounded_square(longest_scan_step), tolerance: 0)
+  for count in [1, scan.points.size / 2, scan.points.size - 3] { leave_out(scan, count) }
 }
