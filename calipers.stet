@@ -36,6 +36,7 @@ part proofs/chain
 part proofs/ring
 part proofs/dent
 part proofs/shuffle
+part proofs/padding
 
 import ./src/fraction
 import ./src/plane { Winding, after, before, edge_of }

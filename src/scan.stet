@@ -17,6 +17,11 @@ pub type Scan {
   claim @wrap.points == @points and is_wrap(@points, @wrap.turns)
   claim are_positions(@positions, @wrap.vertices, @wrap.vertices.size)
 
+  // No run goes by the number of a point that's left out.
+  claim @is_left_out.size == @points.size and every at in 0..@points.size {
+    if @is_left_out[at] { not has_length(@points, at) }
+  }
+
 // The depth of the deepest dent that still counts as noise.
 pub type Tolerance = Int where it >= 0
 

@@ -16,24 +16,95 @@ NoSuchPoint is Shown {
 // Returns the same scan without the numbered points. The rest keep their numbers, and have to meet
 // the same tolerance. The numbers may be in any order, repeated or already left out.
 pub fn Scan.without(self, numbers: [Int]) -> Scan fails NoSuchPoint | ScanRefusal {
+  claim never panics
+  claim terminates
+
+  // Only the numbered points go, and the others stay where they were.
+  claim if succeeds {
+    result.points.size == @points.size and every at in 0..@points.size {
+      result.is_left_out[at] == (@is_left_out[at] or numbers.has(at))
+        and (result.is_left_out[at] or result.points[at] == @points[at])
+    }
+  }
+
+  // A dent that's too deep is never measured, now or after more points go.
+  claim if succeeds {
+    result.tolerance == @tolerance and meets(result.points, @tolerance)
+  }
+
+  // The first unknown number is refused. Otherwise, it's refused just as a list of the rest would
+  // be.
+  spec unknown = numbers.find_where(number => number < 0 or number >= @points.size)
+  spec rest = @points_without(numbers)
+  claim (fails NoSuchPoint { .. }) == (unknown is not none)
+  claim if fails NoSuchPoint { number } { unknown is some(at) and number == numbers[at] }
+  claim (fails ScanRefusal.flat) == (unknown is none and is_on_one_line(rest))
+  claim succeeds == (unknown is none and not is_on_one_line(rest) and meets(rest, @tolerance))
+  claim if succeeds {
+    is_padding(result.points, rest, @numbers_without(numbers, @points.size))
+  }
+
   var is_left_out = @is_left_out
-  for number in numbers {
+  for done, number in numbers {
+    invariant is_left_out.size == @points.size and every at in 0..@points.size {
+      is_left_out[at] == (@is_left_out[at] or numbers[..done].has(at))
+    }
+
     if not (0 <= number < @points.size) { fail NoSuchPoint { number } }
     is_left_out[number] = true
   }
 
   points = fill_gaps(@points, is_left_out) else fail ScanRefusal.flat
+  spec kept = @numbers_without(numbers, @points.size)
+  proof padding_keeps_places(points, rest, kept)
+  proof padding_keeps_tolerance(points, rest, kept, @tolerance)
   Scan { ..Scan(points, @tolerance), is_left_out }
 }
 
 // Replaces each point that's left out with the next that remains, going round past the end. Returns
 // none if no point remains.
 fn fill_gaps(points: [Point], is_left_out: [Bool]) -> List<Point>? {
+  proved require is_left_out.size == points.size
+  claim (result is none) == every at in 0..points.size { is_left_out[at] }
+  claim if result is some(filled) {
+    filled.size == points.size and every at in 0..points.size {
+      if is_left_out[at] { not has_length(filled, at) } else { filled[at] == points[at] }
+    }
+  }
+
   first = try is_left_out.find(false)
   var filled = copy points, next = points[first]
   for at in reverse 0..points.size {
+    invariant filled.size == points.size
+    invariant next == if at < points.size { filled[at] } else { points[first] }
+    invariant if at <= first { next == points[first] }
+    invariant every other in 0..points.size { is_left_out[other] or filled[other] == points[other] }
+    invariant every done in at..points.size {
+      if is_left_out[done] {
+        filled[done] == if done + 1 < points.size { filled[done + 1] } else { points[first] }
+      }
+    }
+
     if is_left_out[at] { filled[at] = next } else { next = points[at] }
   }
 
   filled
+}
+
+// Of the first `count` numbers, those that would remain, in order.
+spec fn Scan.numbers_without(self, strays: [Int], count: Int) -> [Int] {
+  claim every at in 0..result.size { 0 <= result[at] < min(count, @points.size) }
+  claim is_rising(result)
+  claim if count <= @points.size {
+    every at in 0..count { result.has(at) == not (@is_left_out[at] or strays.has(at)) }
+  }
+
+  if count <= 0 or count > @points.size { return [] }
+  earlier = @numbers_without(strays, count - 1)
+  if @is_left_out[count - 1] or strays.has(count - 1) { earlier } else { earlier + [count - 1] }
+}
+
+// The list that deleting these points by hand would give, along with those already left out.
+spec fn Scan.points_without(self, strays: [Int]) -> [Point] {
+  @numbers_without(strays, @points.size).map(number => @points[number])
 }

@@ -398,3 +398,28 @@ spec fn is_within_tolerance(points: [Point], tolerance: Int) -> Bool {
     dent_at(points, at).is_at_most(Ratio { top: tolerance * tolerance, bottom: 1 })
   }
 }
+
+spec fn meets(points: [Point], tolerance: Tolerance?) -> Bool {
+  if tolerance is some(limit) { is_within_tolerance(points, limit) } else { true }
+}
+
+spec fn have_same_places(a: [Point], b: [Point]) -> Bool {
+  (every at in 0..a.size { b.has(a[at]) }) and every at in 0..b.size { a.has(b[at]) }
+}
+
+spec fn is_rising(numbers: [Int]) -> Bool {
+  every later in 0..numbers.size {
+    every at in 0..later { numbers[at] < numbers[later] }
+  }
+}
+
+// The padded list has these points at these numbers, and at any other a copy of the point after it.
+spec fn is_padding(padded: [Point], points: [Point], numbers: [Int]) -> Bool {
+  numbers.size == points.size
+    and points.size > 0
+    and is_rising(numbers)
+    and (every at in 0..points.size {
+      0 <= numbers[at] < padded.size and padded[numbers[at]] == points[at]
+    })
+    and every number in 0..padded.size { numbers.has(number) or not has_length(padded, number) }
+}
