@@ -54,11 +54,6 @@ proof fn padding_keeps_contact(padded: [Point], points: [Point], numbers: [Int],
   }
 }
 
-// The number that a contact goes by once it's padded, or -1 if there's no contact.
-spec fn padded_number(numbers: [Int], contact: Int) -> Int {
-  if 0 <= contact < numbers.size { numbers[contact] } else { -1 }
-}
-
 proof fn padding_keeps_flanks(padded: [Point], points: [Point], numbers: [Int], at: Int) {
   require is_padding(padded, points, numbers), 0 <= at < points.size
   claim contact_before(padded, numbers[at]) == padded_number(numbers, contact_before(points, at))
@@ -98,4 +93,70 @@ proof fn padding_keeps_tolerance(
   claim meets(padded, tolerance) == meets(points, tolerance)
 
   padding_keeps_depths(padded, points, numbers)
+}
+
+proof fn padding_keeps_deepest(
+  padded: [Point],
+  points: [Point],
+  numbers: [Int],
+  in_padded: Dent?,
+  in_points: Dent?,
+) {
+  require is_padding(padded, points, numbers)
+  require is_deepest(in_padded, padded, padded.size), is_deepest(in_points, points, points.size)
+  claim is_renumbered(in_padded, in_points, numbers)
+
+  padding_keeps_depths(padded, points, numbers)
+  if in_padded is some(same) and in_points is some(dent) {
+    prove same.point == numbers[dent.point]
+    padding_keeps_flanks(padded, points, numbers, dent.point)
+    equal_ratios_compare_alike(
+      ratio_of(same.squared_depth),
+      dent_at(points, dent.point),
+      ratio_of(dent.squared_depth),
+    )
+    fraction.equality_compares_values(same.squared_depth, dent.squared_depth)
+  }
+}
+
+// An edge of no length adds no area.
+proof fn copies_add_no_area(path: [Point], from: Int, to: Int) {
+  require 0 <= from <= to <= path.size, every at in from..to { not has_length(path, at) }
+  decreases to - from
+  claim shoelace(path, to) == shoelace(path, from)
+
+  if from < to {
+    prove not has_length(path, to - 1)
+    copies_add_no_area(path, from, to - 1)
+  }
+}
+
+proof fn padding_keeps_area(padded: [Point], points: [Point], numbers: [Int], count: Int) {
+  require is_padding(padded, points, numbers), 0 <= count <= points.size
+  decreases count
+
+  spec end = if count < points.size { numbers[count] } else { padded.size }
+  claim shoelace(padded, end) == shoelace(points, count)
+
+  if count == 0 {
+    copies_add_no_area(padded, 0, end)
+  } else {
+    last = numbers[count - 1]
+    padding_keeps_area(padded, points, numbers, count - 1)
+    gap_holds_copies(
+      padded,
+      points,
+      numbers,
+      successor(count - 1, points.size),
+      successor(last, padded.size),
+    )
+    copies_add_no_area(padded, last + 1, end)
+  }
+}
+
+proof fn padding_keeps_direction(padded: [Point], points: [Point], numbers: [Int]) {
+  require is_padding(padded, points, numbers)
+  claim direction_of_travel(padded) == direction_of_travel(points)
+
+  padding_keeps_area(padded, points, numbers, points.size)
 }

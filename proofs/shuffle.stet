@@ -1,21 +1,21 @@
-// Why the same points in another order have the same measurements.
+// Why the same points have the same measurements, in any order and however often they repeat.
 
 part of calipers
 
 proof fn reach_ignores_order(a: [Point], b: [Point], toward: Direction) {
-  require is_permutation(a, b)
+  require have_same_places(a, b)
   claim reach(a, toward) == reach(b, toward)
 }
 
 proof fn measure_ignores_order(goal: Goal, a: [Point], b: [Point], upward: Direction) {
-  require is_permutation(a, b)
+  require have_same_places(a, b)
   claim measure(goal, a, upward) == measure(goal, b, upward)
 
   reach_ignores_order(a, b, upward)
 }
 
 proof fn width_is_no_greater(a: Scan, b: Scan) {
-  require is_permutation(a.points, b.points)
+  require have_same_places(a.points, b.points)
   claim ratio_of(a.width().squared).is_at_most(ratio_of(b.width().squared))
 
   across = direction_of(b.width().direction)
@@ -36,7 +36,7 @@ proof fn rectangles_agree(
   exact_a: Fraction,
   exact_b: Fraction,
 ) {
-  require is_permutation(a, b),
+  require have_same_places(a, b),
     around_a.is_tightest(goal, a, exact_a),
     around_b.is_tightest(goal, b, exact_b)
   claim exact_a == exact_b
@@ -49,4 +49,34 @@ proof fn rectangles_agree(
   equal_ratios_compare_alike(ratio_of(exact_a), around_a.ratio(goal), around_b.ratio(goal))
   equal_ratios_compare_alike(ratio_of(exact_b), around_b.ratio(goal), ratio_of(exact_a))
   fraction.equality_compares_values(exact_a, exact_b)
+}
+
+proof fn same_places_measure_alike(a: Scan, b: Scan) {
+  require have_same_places(a.points, b.points)
+  claim measure_alike(a, b)
+
+  // Each scan has the other's farthest pair, and can be measured in the other's best direction.
+  prove a.diameter().squared <= b.diameter().squared
+
+  width_is_no_greater(a, b)
+  width_is_no_greater(b, a)
+  fraction.equality_compares_values(a.width().squared, b.width().squared)
+  rectangles_agree(
+    :area,
+    a.points,
+    b.points,
+    a.least_area_rectangle(),
+    b.least_area_rectangle(),
+    a.least_area_rectangle().area(),
+    b.least_area_rectangle().area(),
+  )
+  rectangles_agree(
+    :perimeter,
+    a.points,
+    b.points,
+    a.least_perimeter_rectangle(),
+    b.least_perimeter_rectangle(),
+    a.least_perimeter_rectangle().squared_half_perimeter(),
+    b.least_perimeter_rectangle().squared_half_perimeter(),
+  )
 }

@@ -46,6 +46,10 @@ pub fn Scan.new(take points: List<Point>, tolerance: Tolerance? = none) -> Scan 
   claim never panics
   claim terminates
   claim if succeeds { result.points == old points }
+  claim if succeeds {
+    result.tolerance == tolerance and not result.is_left_out.has(true)
+  }
+
   claim (fails :flat) == is_on_one_line(old points)
 
   // Any other scan is refused just when some point is deeper than the tolerance.
@@ -97,36 +101,17 @@ pub fn Scan.side_end(self, side: Int) -> Size? {
 // Neither the order of a scan's points nor its tolerance changes what it measures.
 pub proof fn shuffling_changes_no_measure(a: Scan, b: Scan) {
   require is_permutation(a.points, b.points)
-  claim a.diameter().squared == b.diameter().squared
-  claim a.width().squared == b.width().squared
-  claim a.least_area_rectangle().area() == b.least_area_rectangle().area()
-  claim a.least_perimeter_rectangle().squared_half_perimeter()
-    == b.least_perimeter_rectangle().squared_half_perimeter()
+  claim measure_alike(a, b)
 
-  // Each scan has the other's farthest pair, and can be measured in the other's best direction.
-  prove a.diameter().squared <= b.diameter().squared
+  same_places_measure_alike(a, b)
+}
 
-  width_is_no_greater(a, b)
-  width_is_no_greater(b, a)
-  fraction.equality_compares_values(a.width().squared, b.width().squared)
-  rectangles_agree(
-    :area,
-    a.points,
-    b.points,
-    a.least_area_rectangle(),
-    b.least_area_rectangle(),
-    a.least_area_rectangle().area(),
-    b.least_area_rectangle().area(),
-  )
-  rectangles_agree(
-    :perimeter,
-    a.points,
-    b.points,
-    a.least_perimeter_rectangle(),
-    b.least_perimeter_rectangle(),
-    a.least_perimeter_rectangle().squared_half_perimeter(),
-    b.least_perimeter_rectangle().squared_half_perimeter(),
-  )
+spec fn measure_alike(a: Scan, b: Scan) -> Bool {
+  a.diameter().squared == b.diameter().squared
+    and a.width().squared == b.width().squared
+    and a.least_area_rectangle().area() == b.least_area_rectangle().area()
+    and a.least_perimeter_rectangle().squared_half_perimeter()
+      == b.least_perimeter_rectangle().squared_half_perimeter()
 }
 
 // The map has the first `count` vertices at their positions, and nothing else.

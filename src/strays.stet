@@ -61,6 +61,32 @@ pub fn Scan.without(self, numbers: [Int]) -> Scan fails NoSuchPoint | ScanRefusa
   Scan { ..Scan(points, @tolerance), is_left_out }
 }
 
+// What's left measures the same as a scan whose strays were deleted by hand. It runs the same way,
+// and has the same deepest dent by the original numbers.
+pub proof fn leaving_out_is_like_deleting(scan: Scan, strays: [Int], by_hand: Scan) {
+  require by_hand.points == scan.points_without(strays)
+
+  spec numbers = scan.numbers_without(strays, scan.points.size)
+  claim if (scan.without(strays) catch _ { none }) is some(rest) {
+    measure_alike(rest, by_hand)
+      and direction_of_travel(rest.points) == direction_of_travel(by_hand.points)
+      and is_renumbered(rest.deepest_dent(), by_hand.deepest_dent(), numbers)
+  }
+
+  if (scan.without(strays) catch _ { none }) is some(rest) {
+    padding_keeps_places(rest.points, by_hand.points, numbers)
+    same_places_measure_alike(rest, by_hand)
+    padding_keeps_direction(rest.points, by_hand.points, numbers)
+    padding_keeps_deepest(
+      rest.points,
+      by_hand.points,
+      numbers,
+      rest.deepest_dent(),
+      by_hand.deepest_dent(),
+    )
+  }
+}
+
 // Replaces each point that's left out with the next that remains, going round past the end. Returns
 // none if no point remains.
 fn fill_gaps(points: [Point], is_left_out: [Bool]) -> List<Point>? {
@@ -107,4 +133,14 @@ spec fn Scan.numbers_without(self, strays: [Int], count: Int) -> [Int] {
 // The list that deleting these points by hand would give, along with those already left out.
 spec fn Scan.points_without(self, strays: [Int]) -> [Point] {
   @numbers_without(strays, @points.size).map(number => @points[number])
+}
+
+// It's the same dent, or lack of one, with each point going by its entry in `numbers`.
+spec fn is_renumbered(renumbered: Dent?, original: Dent?, numbers: [Int]) -> Bool {
+  dent = original else return renumbered is none
+  renumbered is some(same)
+    and same.squared_depth == dent.squared_depth
+    and same.point == padded_number(numbers, dent.point)
+    and same.contacts.0 == padded_number(numbers, dent.contacts.0)
+    and same.contacts.1 == padded_number(numbers, dent.contacts.1)
 }

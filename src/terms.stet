@@ -423,3 +423,8 @@ spec fn is_padding(padded: [Point], points: [Point], numbers: [Int]) -> Bool {
     })
     and every number in 0..padded.size { numbers.has(number) or not has_length(padded, number) }
 }
+
+// The number that a point goes by once its list is padded, or -1 if there's no such point.
+spec fn padded_number(numbers: [Int], at: Int) -> Int {
+  if 0 <= at < numbers.size { numbers[at] } else { -1 }
+}
