@@ -160,3 +160,26 @@ proof fn padding_keeps_direction(padded: [Point], points: [Point], numbers: [Int
 
   padding_keeps_area(padded, points, numbers, points.size)
 }
+
+proof fn padding_is_unique(a: [Point], b: [Point], points: [Point], numbers: [Int]) {
+  require is_padding(a, points, numbers), is_padding(b, points, numbers), a.size == b.size
+  claim a == b
+
+  prove every number in 0..a.size { a[number] == b[number] } by {
+    next = numbers.find_where(kept => kept >= number) else 0
+    gap_holds_copies(a, points, numbers, next, number)
+    gap_holds_copies(b, points, numbers, next, number)
+  }
+}
+
+proof fn same_numbers_remain(a: Scan, from_a: [Int], b: Scan, from_b: [Int], count: Int) {
+  require 0 <= count <= a.points.size, a.points.size == b.points.size
+  require every at in 0..count {
+    (a.is_left_out[at] or from_a.has(at)) == (b.is_left_out[at] or from_b.has(at))
+  }
+
+  decreases count
+  claim a.numbers_without(from_a, count) == b.numbers_without(from_b, count)
+
+  if count > 0 { same_numbers_remain(a, from_a, b, from_b, count - 1) }
+}

@@ -44,6 +44,13 @@ pub fn Scan.without(self, numbers: [Int]) -> Scan fails NoSuchPoint | ScanRefusa
     is_padding(result.points, rest, @numbers_without(numbers, @points.size))
   }
 
+  // Nothing else about the original has any effect.
+  claim if succeeds {
+    (Scan(result.points, @tolerance) catch _ { none }) is some(fresh)
+      and identical(result.wrap, fresh.wrap)
+      and identical(result.positions, fresh.positions)
+  }
+
   var is_left_out = @is_left_out
   for done, number in numbers {
     invariant is_left_out.size == @points.size and every at in 0..@points.size {
@@ -84,6 +91,27 @@ pub proof fn leaving_out_is_like_deleting(scan: Scan, strays: [Int], by_hand: Sc
       rest.deepest_dent(),
       by_hand.deepest_dent(),
     )
+  }
+}
+
+// Unless the first step is refused, two steps give the same scan as one, or both are refused.
+pub proof fn steps_are_like_one(scan: Scan, first: [Int], second: [Int], both: [Int]) {
+  require both == first + second
+  claim if (scan.without(first) catch _ { none }) is some(halfway) {
+    identical(halfway.without(second) catch _ { none }, scan.without(both) catch _ { none })
+  }
+
+  if (scan.without(first) catch _ { none }) is some(halfway) {
+    numbers = scan.numbers_without(both, scan.points.size)
+    same_numbers_remain(halfway, second, scan, both, scan.points.size)
+    prove halfway.points_without(second) == scan.points_without(both)
+    in_steps = halfway.without(second) catch _ { none }
+    at_once = scan.without(both) catch _ { none }
+    prove (in_steps is none) == (at_once is none)
+    if in_steps is some(a) and at_once is some(b) {
+      padding_is_unique(a.points, b.points, scan.points_without(both), numbers)
+      prove a.is_left_out == b.is_left_out
+    }
   }
 }
 
