@@ -27,8 +27,10 @@ proof fn short_span_fits(heading: Direction, span: Direction, gap: Int) {
     == (gap * gap - span.squared()) * heading.squared() + heading.dot(span) * heading.dot(span)
 }
 
-spec fn can_all_jam(corners: [Point], limits: [Limit], gap: Int) -> Bool {
-  every limit in limits { can_jam(corners, limit.corners, gap) }
+spec fn Wrap.can_all_jam(self, limits: [Limit], gap: Int) -> Bool {
+  every limit in limits {
+    can_jam(@points, limit.corners, gap) and @has_corners(limit.corners)
+  }
 }
 
 spec fn Wrap.side(self, at: Int) -> Direction { departure(@vertices, at) }
@@ -41,7 +43,7 @@ proof fn long_span_can_jam(wrap: Wrap, near: Int, far: Int, gap: Int) {
   spec a = wrap.turns[near]
   spec b = wrap.turns[far]
   claim if wrap.span(near, far).squared() > gap * gap {
-    can_jam(wrap.points, (min(a, b), max(a, b)), gap)
+    can_jam(wrap.points, (min(a, b), max(a, b)), gap) and wrap.has_corners((min(a, b), max(a, b)))
   }
 }
 

@@ -22,6 +22,9 @@ pub fn Scan.deepest_dent(self) -> Dent? {
   claim never panics
   claim terminates
   claim is_deepest(result, @points, @points.size)
+  claim if result is some(dent) {
+    @still_has(dent.point) and @still_has(dent.contacts.0) and @still_has(dent.contacts.1)
+  }
 
   contacts = @contacts()
   var deepest: Dent? = none, passed: Size = 0

@@ -30,6 +30,7 @@ pub fn Scan.diameter(self) -> Diameter {
   claim never panics
   claim terminates
   claim result.is_between_corners(@points)
+  claim @wrap.has_corners((result.first, result.second))
   claim every a in @points {
     every b in @points { squared_distance(a, b) <= result.squared }
   }
@@ -39,6 +40,7 @@ pub fn Scan.diameter(self) -> Diameter {
 
 fn Wrap.diameter(self) -> Diameter {
   claim result.is_between_corners(@points)
+  claim @has_corners((result.first, result.second))
   claim every a in @points {
     every b in @points { squared_distance(a, b) <= result.squared }
   }
@@ -48,6 +50,7 @@ fn Wrap.diameter(self) -> Diameter {
   var best = @pair(0, 1), opposite: Size = 0
   for vertex in 0..@vertices.size {
     invariant opposite < @vertices.size and best.is_between_corners(@points)
+    invariant @has_corners((best.first, best.second))
     invariant every side in 0..vertex { @is_covered(side, best.squared) }
 
     prove turns_inward(@vertices, @winding, vertex)

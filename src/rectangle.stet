@@ -62,6 +62,7 @@ pub fn Scan.least_area_rectangle(self) -> Rectangle {
   claim never panics
   claim terminates
   claim result.fits_wrap(@points, @wrap.turns)
+  claim result.rests_on(@wrap.turns)
   claim result.ratio(:area) == measure(:area, @points, direction_of(result.inward))
   claim is_best_side(
     :area,
@@ -81,6 +82,7 @@ pub fn Scan.least_perimeter_rectangle(self) -> Rectangle {
   claim never panics
   claim terminates
   claim result.fits_wrap(@points, @wrap.turns)
+  claim result.rests_on(@wrap.turns)
   claim result.ratio(:perimeter) == measure(:perimeter, @points, direction_of(result.inward))
   claim is_best_side(
     :perimeter,
@@ -180,6 +182,7 @@ fn Outline.tightest(self, goal: Goal) -> Rectangle {
 // can win a tie.
 fn Scan.tightest(self, goal: Goal) -> Rectangle {
   claim result.fits_wrap(@points, @wrap.turns)
+  claim result.rests_on(@wrap.turns)
   claim result.ratio(goal) == measure(goal, @points, direction_of(result.inward))
   claim is_best_side(goal, @points, @wrap.turns, result.edge, result.ratio(goal), @wrap.turns.size)
   claim is_least(goal, @points, result.ratio(goal))
@@ -189,6 +192,7 @@ fn Scan.tightest(self, goal: Goal) -> Rectangle {
   proof holder_has_measure(goal, @points, best)
   for side in 1..@wrap.vertices.size {
     invariant jaws.rest_on(@wrap) and best.fits_wrap(@points, @wrap.turns)
+    invariant best.rests_on(@wrap.turns)
     invariant is_best_side(goal, @points, @wrap.turns, best.edge, best.ratio(goal), side)
 
     candidate = @wrap.rectangle_on_side(side, edit jaws)
@@ -213,6 +217,7 @@ fn Wrap.rectangle_on_side(self, side: Size, edit jaws: Jaws) -> Rectangle {
   proved require side < @vertices.size, jaws.rest_on(self)
   claim jaws.rest_on(self) and result.holds(@points) and result.edge == @turns[side]
   claim direction_of(result.along) == along_side(@points, @turns, side)
+  claim result.rests_on(@turns)
 
   proof side_is_outermost(self, side, @side(side))
   @rectangle_on(@turns[side], @vertices[side], @vertices[after(side, @vertices.size)], edit jaws)
@@ -234,6 +239,7 @@ inline fn Wrap.rectangle_on(
   proved require is_outermost(@points, inward_of(@winding, aim(origin, end)).negated(), origin)
   claim jaws.rest_on(self)
   claim result.edge == edge and result.along == origin.to(end) and result.holds(@points)
+  claim result.rests_on(@turns)
 
   along = origin.to(end)
   back = along.negated()
@@ -308,6 +314,11 @@ spec fn Rectangle.fits(self, corners: [Point]) -> Bool {
 // It holds a scan's points, and stands on the side that it names.
 spec fn Rectangle.fits_wrap(self, points: [Point], corners: [Size]) -> Bool {
   @holds(points) and is_side_from(points, corners, @edge, direction_of(@along))
+}
+
+// The points that are named for its other three sides are among these corners.
+spec fn Rectangle.rests_on(self, corners: [Size]) -> Bool {
+  corners.has(@behind) and corners.has(@ahead) and corners.has(@opposite)
 }
 
 // No point is outside it, and each of its sides touches the point that's named for it.

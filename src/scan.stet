@@ -81,6 +81,7 @@ pub fn Scan.new(take points: List<Point>, tolerance: Tolerance? = none) -> Scan 
 // Returns the numbers of the wrap's corners, in the scan's direction of travel and from the lowest.
 pub fn Scan.wrap_corners(self) -> [Size] {
   claim result == @wrap.turns and is_wrap(@points, result)
+  claim every corner in result { @still_has(corner) }
 
   @wrap.turns
 }

@@ -51,12 +51,14 @@ pub fn Scan.through_slot(self, gap: Gap) -> Passage {
   claim never panics
   claim terminates
   claim result.is_true_of(@points, gap)
+  claim result.jams_at_corners(@wrap)
 
   @wrap.through_slot(gap)
 }
 
 fn Wrap.through_slot(self, gap: Gap) -> Passage {
   claim result.is_true_of(@points, gap)
+  claim result.jams_at_corners(self)
 
   proof diameter_decides(@points, @diameter(), gap)
   if i128(gap) * gap >= @diameter().squared { return :at_any_rotation }
@@ -98,6 +100,13 @@ spec fn Passage.is_true_of(self, points: [Point], gap: Int) -> Bool {
     }
 }
 
+spec fn Passage.jams_at_corners(self, wrap: Wrap) -> Bool {
+  :within(ranges) = self else return true
+  every range in ranges {
+    wrap.has_corners(range.from.corners) and wrap.has_corners(range.to.corners)
+  }
+}
+
 // These are two corners, in order, that are farther apart than the gap.
 spec fn can_jam(corners: [Point], pair: (Size, Size), gap: Int) -> Bool {
   pair.0 < pair.1 < corners.size and squared_distance(corners[pair.0], corners[pair.1]) > gap * gap
@@ -112,7 +121,7 @@ fn Wrap.range_limits(self, gap: Gap) -> (List<Limit>, List<Limit>) {
   proved require can_matter(gap), not always_slides_through(@points, gap)
   claim result.0.size == result.1.size
   claim result.0.is_empty() == never_slides_through(@points, gap)
-  claim can_all_jam(@points, result.0, gap) and can_all_jam(@points, result.1, gap)
+  claim @can_all_jam(result.0, gap) and @can_all_jam(result.1, gap)
 
   var starts = List<Limit>(), ends = List<Limit>()
   var heading = @side_from(0)
@@ -129,7 +138,7 @@ fn Wrap.range_limits(self, gap: Gap) -> (List<Limit>, List<Limit>) {
     invariant starts.size <= step and ends.size <= step and (ends.size > 0 or not is_wrapped)
 
     // Each limit names corners that are too far apart.
-    invariant can_all_jam(@points, starts, gap) and can_all_jam(@points, ends, gap)
+    invariant @can_all_jam(starts, gap) and @can_all_jam(ends, gap)
 
     // Each change between fitting and jamming has been noted.
     invariant starts.size + @count_fit(@side(0), 1, top, gap)

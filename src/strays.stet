@@ -145,6 +145,10 @@ fn fill_gaps(points: [Point], is_left_out: [Bool]) -> List<Point>? {
   filled
 }
 
+spec fn Scan.still_has(self, number: Int) -> Bool {
+  0 <= number < @points.size and not @is_left_out[number]
+}
+
 // Of the first `count` numbers, those that would remain, in order.
 spec fn Scan.numbers_without(self, strays: [Int], count: Int) -> [Int] {
   claim every at in 0..result.size { 0 <= result[at] < min(count, @points.size) }

@@ -35,6 +35,7 @@ pub fn Scan.width(self) -> Width {
   claim never panics
   claim terminates
   claim result.fits_wrap(@points, @wrap.turns)
+  claim @wrap.has_corners((result.edge, result.opposite))
   claim ratio_of(result.squared).equals(measure(:height, @points, direction_of(result.direction)))
   claim is_best_side(
     :height,
