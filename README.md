@@ -92,6 +92,30 @@ The tolerance is any whole number from 0 up, and never changes a measurement. A 
 | `:dent(dent)` | This is its deepest dent, and it's deeper than the tolerance. An equal depth passes. The exact depth decides, so the rounded one in the text can look equal. |
 | `:flat` | It doesn't have three points that are out of line. |
 
+## Leaving strays out
+One speck of dust can set a measurement. `without(numbers)` gives the same scan without those points, and the rest keep their numbers:
+
+```stet
+import shop/calipers { Point, Scan }
+
+fn main() {
+  pairs = [(0, 0), (40, -5), (80, 0), (80, 30), (40, 28), (0, 30)]
+  scan = Scan(pairs.map(((x, y)) => Point { x, y }))
+  Console.print("{scan.width().length()} wide, at point {scan.width().opposite}")
+  // 35 wide, at point 1
+
+  clean = scan.without([1])
+  Console.print("{clean.width().length()} wide, with corners {clean.wrap_corners()}")
+  // 30 wide, with corners [0, 2, 3, 5]
+}
+```
+
+Every answer is the one that you'd get by deleting those points yourself, but with the original numbers. Another point at the same place stays, and the original scan doesn't change. The numbers may be in any order, repeated or already left out, and more can be left out of the result.
+
+It fails with `NoSuchPoint { number }` for the first number that the scan never had. Otherwise it fails with a `ScanRefusal` if what remains is flat, or has a dent that's deeper than the scan's tolerance. **The tolerance still applies at each step,** and leaving a point out can uncover a deeper dent. If that's a stray too, leave both out in one call.
+
+The result's `points` is as long as the original's, so an answer's numbers still index it. In place of a point that's left out, it has a copy of the next one that remains, going round past the end. Look a stray up in the original scan.
+
 ## The measurements
 | Call | Exact | As floats | What fixes it |
 |-|-|-|-|
@@ -122,6 +146,7 @@ Measuring an outline, or a scan with its points as the corners and its wrap's si
 - The squared diameter is exactly that of the two corners that are named, and no two corners are farther apart.
 - Every corner is between the width's jaws and inside each rectangle. One side lies along the named edge, and the named corners touch the others.
 - The squared width, the area and the squared half perimeter are exact. No direction gives a smaller one, whether or not it's an edge's, and no lower-numbered edge gives an equal one.
+- In a scan, every point that a measurement or a slot names is one of `wrap_corners()`.
 - Shuffling a scan, or changing its tolerance, changes neither its diameter, its width, its least area nor its least perimeter.
 - Every fraction is in lowest terms, and reducing it kept its value. Comparing two is exact, by `compare` or by `==`.
 
@@ -130,19 +155,26 @@ A slot, for an outline or a scan:
 - It's `:at_no_rotation` just when the outline fits in no direction, which is when the gap is less than the width.
 - Otherwise there's at least one range, and each end names two corners, lower first, that are farther apart than the gap. The proof stops there, and says nothing of the ranges' angles.
 
+Leaving points out of a scan:
+- Just the numbered points go, along with any that had gone already. The rest keep their numbers and places, and no answer of the result names one that has gone.
+- It fails with `NoSuchPoint` just when the scan never had one of the numbers, and names the first. Otherwise it's refused just when a list of the remaining points would be at that tolerance, and as `:flat` just when that would.
+- The result has the same exact diameter, width, least area, least perimeter and direction of travel as a scan of that list. It has the same deepest dent too, by the original numbers.
+- Unless the first is refused, two steps give the very same scan as leaving all their points out at once, or both ways are refused.
+
 Every call:
 - None overflows or panics, including those that return floats, as long as memory lasts.
-- Making an outline or a scan, finding its exact measurements or its deepest dent, and trying a slot always end.
+- Making an outline or a scan, leaving points out, finding the exact measurements or the deepest dent, and trying a slot always end.
 
 "Every direction" means that of every vector with whole coordinates, however large, and those come as near as you like to any angle.
 
 ## What's only tested
 - A slot's ranges: how many there are, their order, their angles, that the named corners are the ones that jam there, and `has`. They're compared with rotating the corners: at random, at and just past each end, at exact fits, and with each pair of corners broadside.
-- Which corners are named when several would do. In a scan, that includes naming a corner of the wrap, by its own number, and not another point that touches the same jaw.
+- Which corners are named when several would do.
+- That leaving points out gives the same wrap, the same named corners and sides, the same ranges in a slot and the same dent in a refusal as deleting them does.
 - That a tolerance changes no other part of an answer, and that a convex outline with no corner in the middle of a side gets the same answers as a scan.
 - Every other float: lengths, depths, `angle()` and a rectangle's `corners()`.
 - `Point.of`, and the wording of refusals and fractions.
-- The speed, by test/largest.stet, which fails if measuring 3.5 million corners takes over a minute, or a scan of a million points over 15 seconds.
+- The speed, by test/largest.stet, which fails if measuring 3.5 million corners takes over a minute, or if measuring a scan of a million points or leaving points out of it takes over 15 seconds.
 
 ## What's checked as it runs
 Where your own code writes a `Point`, a `Vector`, a `Fraction`, a gap or a tolerance from a number that's out of range, it panics there. `Point.of` returns none instead.
