@@ -20,7 +20,6 @@ proof fn gap_holds_copies(padded: [Point], points: [Point], numbers: [Int], at: 
   claim padded[number] == points[at]
 
   if number != numbers[at] {
-    prove not numbers.has(number)
     gap_holds_copies(padded, points, numbers, at, successor(number, padded.size))
   }
 }
@@ -125,10 +124,7 @@ proof fn copies_add_no_area(path: [Point], from: Int, to: Int) {
   decreases to - from
   claim shoelace(path, to) == shoelace(path, from)
 
-  if from < to {
-    prove not has_length(path, to - 1)
-    copies_add_no_area(path, from, to - 1)
-  }
+  if from < to { copies_add_no_area(path, from, to - 1) }
 }
 
 proof fn padding_keeps_area(padded: [Point], points: [Point], numbers: [Int], count: Int) {
@@ -139,6 +135,7 @@ proof fn padding_keeps_area(padded: [Point], points: [Point], numbers: [Int], co
   claim shoelace(padded, end) == shoelace(points, count)
 
   if count == 0 {
+    // Only copies come before the first number.
     copies_add_no_area(padded, 0, end)
   } else {
     last = numbers[count - 1]

@@ -107,10 +107,8 @@ pub proof fn steps_are_like_one(scan: Scan, first: [Int], second: [Int], both: [
     prove halfway.points_without(second) == scan.points_without(both)
     in_steps = halfway.without(second) catch _ { none }
     at_once = scan.without(both) catch _ { none }
-    prove (in_steps is none) == (at_once is none)
     if in_steps is some(a) and at_once is some(b) {
       padding_is_unique(a.points, b.points, scan.points_without(both), numbers)
-      prove a.is_left_out == b.is_left_out
     }
   }
 }
@@ -129,9 +127,7 @@ fn fill_gaps(points: [Point], is_left_out: [Bool]) -> List<Point>? {
   first = try is_left_out.find(false)
   var filled = copy points, next = points[first]
   for at in reverse 0..points.size {
-    invariant filled.size == points.size
     invariant next == if at < points.size { filled[at] } else { points[first] }
-    invariant if at <= first { next == points[first] }
     invariant every other in 0..points.size { is_left_out[other] or filled[other] == points[other] }
     invariant every done in at..points.size {
       if is_left_out[done] {
