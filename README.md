@@ -133,18 +133,20 @@ Each call takes time in proportion to the number of corners, apart from sorting 
 ## What's proved
 These hold for every list of corners or points within the bounds, every gap and every tolerance. The claims are on the public calls, in words that src/terms.stet defines without the code's arithmetic. They take the standard library's claims, such as those about sorting, as given.
 
+**The proofs cover the exact answers, and no float's value.** So `length()`, `depth()`, every angle, and a rectangle's `base()`, `height()`, `perimeter()` and `corners()` are only tested.
+
 Accepting an outline:
 - It's accepted just when it's convex: its corners aren't all on one line, none is outside any edge, and it doesn't turn at the same point twice.
-- The refusal is `:flat` just when the corners are all on one line. Otherwise, if there's a dent or a spike, the lowest-numbered is named, by its own number and as what it is. Any other refusal is `:winds_more_than_once`.
+- The refusal is `:flat` just when the corners are all on one line. Otherwise it names the lowest-numbered dent or spike, if there is one, and says which of the two it is. Any other refusal is `:winds_more_than_once`.
 
 Accepting a scan:
 - It's refused as `:flat` just when its points are all on one line. Otherwise it's refused just when there's a tolerance and some point is deeper, and the refusal has the deepest dent.
-- The wrap holds every point, really turns at each of its corners, and has none twice. It runs in the direction of travel from its lowest number, and each corner goes by the lowest number of a run there. `side_end` gives the next corner, and none for any other number.
+- The wrap holds every point, really turns at each of its corners, and has none twice. It runs in the direction of travel from its lowest number, and its corners are numbered as "A scan" says above. `side_end` gives the next corner, and none for any other number.
 - The deepest dent's squared depth is exact, and its contacts are the nearest before and after it. No point is deeper, and no lower-numbered one is as deep. There's none just when every depth is 0.
 
-Measuring an outline, or a scan with its points as the corners and its wrap's sides as the edges:
+Measuring an outline or a scan (for a scan, read "point" for "corner", and "side of the wrap" for "edge"):
 - The squared diameter is exactly that of the two corners that are named, and no two corners are farther apart.
-- Every corner is between the width's jaws and inside each rectangle. One side lies along the named edge, and the named corners touch the others.
+- Every corner is between the width's jaws and inside each rectangle. One jaw or side lies along the named edge, and the named corners touch the others.
 - The squared width, the area and the squared half perimeter are exact. No direction gives a smaller one, whether or not it's an edge's, and no lower-numbered edge gives an equal one.
 - In a scan, every point that a measurement or a slot names is one of `wrap_corners()`.
 - Shuffling a scan, or changing its tolerance, changes neither its diameter, its width, its least area nor its least perimeter.
@@ -153,16 +155,16 @@ Measuring an outline, or a scan with its points as the corners and its wrap's si
 A slot, for an outline or a scan:
 - The answer is `:at_any_rotation` just when the outline fits in every direction, which is when the gap is at least the diameter.
 - It's `:at_no_rotation` just when the outline fits in no direction, which is when the gap is less than the width.
-- Otherwise there's at least one range, and each end names two corners, lower first, that are farther apart than the gap. The proof stops there, and says nothing of the ranges' angles.
+- Otherwise there's at least one range, and each end names two corners, lower first, that are farther apart than the gap. **Which rotations pass is only tested.**
 
 Leaving points out of a scan:
 - Just the numbered points go, along with any that had gone already. The rest keep their numbers and places, and no answer of the result names one that has gone.
-- It fails with `NoSuchPoint` just when the scan never had one of the numbers, and names the first. Otherwise it's refused just when a list of the remaining points would be at that tolerance, and as `:flat` just when that would.
-- The result has the same exact diameter, width, least area, least perimeter and direction of travel as a scan of that list. It has the same deepest dent too, by the original numbers.
-- Unless the first is refused, two steps give the very same scan as leaving all their points out at once, or both ways are refused.
+- It fails with `NoSuchPoint` just when the scan never had one of the numbers, and names the first. Otherwise it's refused just when the remaining points are all on one line, which gives `:flat`, or have a dent that's deeper than the scan's tolerance.
+- The result has the same exact diameter, width, least area, least perimeter and direction of travel as a scan of just the remaining points. It has the same deepest dent too, by the original numbers.
+- If a first step is accepted, a second gives the same scan as leaving all their points out at once, or both ways are refused.
 
 Every call:
-- None overflows or panics, including those that return floats, as long as memory lasts.
+- None overflows or panics, including those that return floats, as long as memory lasts. A number that's out of range panics before the call, as the last section says.
 - Making an outline or a scan, leaving points out, finding the exact measurements or the deepest dent, and trying a slot always end.
 
 "Every direction" means that of every vector with whole coordinates, however large, and those come as near as you like to any angle.
@@ -172,7 +174,7 @@ Every call:
 - Which corners are named when several would do.
 - That leaving points out gives the same wrap, the same named corners and sides, the same ranges in a slot and the same dent in a refusal as deleting them does.
 - That a tolerance changes no other part of an answer, and that a convex outline with no corner in the middle of a side gets the same answers as a scan.
-- Every other float: lengths, depths, `angle()` and a rectangle's `corners()`.
+- The value of every other float.
 - `Point.of`, and the wording of refusals and fractions.
 - The speed, by test/largest.stet, which fails if measuring 3.5 million corners takes over a minute, or if measuring a scan of a million points or leaving points out of it takes over 15 seconds.
 
