@@ -1,5 +1,22 @@
 # Reviews
 
+## 2027-01-06, second review, at 788c1f9
+**No bug was found.**
+
+### What was tried
+This went where the review below didn't, again through a separate program that added the package.
+- The answers for large inputs. 966 scans of 16 to a million points, and 277 outlines, agreed with a new model in exact numbers. They included noisy traces of tilted parts, small parts far from the origin, many laps, slivers, and sizes beside each power of two up to 131,072. Up to eight steps left out the whole wrap, the farthest pair, half the points or a stretch across the list's end. Of 9,052 slot ranges, no end was off by more than 1e-15 radians.
+- The same cases built as JavaScript and as WebAssembly. The output was the same, byte for byte.
+- The speed when the wrap is large: up to 4.3 million corners, coordinates that share a power of two, sides split into many edges, half discs, and shapes of constant width with up to 24,490 ranges. No step took over a second, and those that are convex measured the same as outlines. Ten million random points took under 4 s a call.
+- `has`, given degrees that were converted to radians, at every quarter turn up to four turns either way. In 18 million tries, a part that touched both walls always passed, and never with a unit less.
+- A negative gap or tolerance and an out-of-range `Point`, `Vector` or `Fraction` panic in the caller, as README.md says. The least and greatest Int as a point's number, and lists of under three points, are refused. 200 tasks that shared a scan got the same answers as one.
+- `stet prove deps` passes in the caller's project, and `stet release --no-tests` in the package.
+
+### For the owner to decide
+There's nothing new, and the two questions below are still open. Two small things were seen, and neither is a wrong answer:
+- A range that ends exactly at rotation 0 can be rounded to just under pi, and then it's listed last and not first. The scan (174112685,-19786299), (-528632686,520294269), (175566907,152600723), (-20944208,767404582), (371096683,452491995) with a gap of 899729369 gives 0.1504 to 3.1415926535897927. `has(0.0)` is still true, but a caller that compares the ends itself would miss it.
+- Built as plain JavaScript, a scan of a million points took 2.3 to 2.8 s, and up to 6.5 s with a tolerance. As WebAssembly it took 0.6 s at most. README.md's times are for a native build.
+
 ## 2027-01-06, at 076d586
 **No bug was found.**
 
