@@ -1,7 +1,7 @@
 # Notes
 
 ## Open questions about the spec
-- Should a scan's tolerance still apply once points are left out? The ticket doesn't say. For now it does, as rule 9 asks, and as it would if the points were deleted by hand: leaving a point out can uncover a deeper dent. So one of several steps can be refused for a dent, though leaving all their points out at once passes.
+None.
 
 ## Rules that must always hold
 1. The squared diameter is exact, no two corners are farther apart, and the two that are named are that far apart. In a scan, that goes for every point.
@@ -14,8 +14,9 @@
 8. Shuffling a scan's points changes neither the diameter, the width, the least area nor the least perimeter.
 9. A scan with a dent deeper than its tolerance is never measured, no other is refused unless it's flat, and rounding never decides which. A tolerance never changes a measurement.
 10. Given as a scan, a convex outline with no corner in the middle of a side gets the same answers as it does as an outline.
-11. With points left out, a scan gets the answers that deleting them from the list would give, but with the original numbers. A point that's left out is never named, and the rules above are about those that remain.
-12. Leaving points out in several steps measures the same as leaving them out at once, unless rule 9 refuses a step.
+11. With points left out, a scan gets the answers that deleting them from the list would give, but with the original numbers. A point that's left out is never named or measured again, whatever tolerances are set and whatever is left out afterwards. The rules above are about the points that remain.
+12. Leaving points out in several steps measures the same as leaving them out at once, unless rule 9 refuses a step. The tolerance applies each time, so one step may be refused where leaving all out at once passes.
+13. Setting a tolerance changes no measurement, and is refused just when the remaining points have a deeper dent.
 
 ## Other rules
 - A coordinate is within ±1,000,000,000, the largest round bound at which a squared distance fits an Int.
@@ -43,6 +44,11 @@
 ### Leaving points out of a scan
 - Only the numbered points go, and another at the same place stays. The original scan doesn't change.
 - The numbers may be in any order, repeated or already left out, and there may be none.
-- A number that the scan never had is refused before anything else, and the first in the list is named. Then what remains is refused if it's flat, or has a dent that's deeper than the original's tolerance.
+- A number that the scan never had is refused before anything else, and the first in the list is named. Then what remains is refused if it's flat, or has a dent that's deeper than the scan's tolerance.
 - The result's `points` is as long as the original's, so an answer's numbers still index it. At a number that's left out, it has a copy of the next remaining point, going round past the end.
 - Leaving any number of points out of a million takes a few seconds at most.
+
+### Setting a scan's tolerance
+- The new tolerance replaces any earlier one, whether it's stricter or looser. The original scan doesn't change, and keeps its own.
+- A refusal has the deepest dent of the remaining points, by the original numbers. An equal depth passes.
+- A million points take a few seconds at most.
