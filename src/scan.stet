@@ -5,7 +5,7 @@ part of calipers
 // Points in any order, and their wrap: the smallest convex outline that holds them all.
 pub type Scan {
   // The points by their numbers. In place of one that's left out is a copy of the next that
-  // remains.
+  // remains. A new scan that's made from this list takes those copies for real points.
   pub readonly points: List<Point>,
   is_left_out: List<Bool>,
   tolerance: Tolerance?,
@@ -68,14 +68,24 @@ pub fn Scan.new(take points: List<Point>, tolerance: Tolerance? = none) -> Scan 
 
   is_left_out = List.filled(points.size, false)
   scan = Scan { points, is_left_out, tolerance, wrap, positions }
-  limit = tolerance else return scan
-  deepest = scan.deepest_dent()
-  proof deepest_decides(deepest, scan.points, limit)
+  if tolerance is some(limit) { scan.check_dents(limit) }
+  scan
+}
+
+// Returns the same scan with this tolerance in place of any earlier one. Points that were left out
+// stay out. It's refused with the deepest dent of the rest, if that's deeper than the tolerance.
+pub fn Scan.with_tolerance(self, tolerance: Tolerance) -> Scan fails ScanRefusal {
+  @check_dents(tolerance)
+  Scan { ..self, tolerance }
+}
+
+// Fails with the deepest dent if that's deeper than the limit.
+fn Scan.check_dents(self, limit: Tolerance) fails ScanRefusal {
+  deepest = @deepest_dent()
+  proof deepest_decides(deepest, @points, limit)
   if deepest is some(dent) and dent.squared_depth.compare(Fraction(i128(limit) * limit)) > 0 {
     fail :dent(dent)
   }
-
-  scan
 }
 
 // Returns the numbers of the wrap's corners, in the scan's direction of travel and from the lowest.
