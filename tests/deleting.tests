@@ -1,7 +1,7 @@
 // Compares leaving points out with deleting them from the list and putting the numbers back.
 import random
 
-import calipers { Dent, Point, Scan, ScanRefusal, Tolerance }
+import calipers { Dent, NoSuchPoint, Point, Scan, ScanRefusal, Tolerance }
 
 import ./scans { gaps_for, grid_scans, is_flat, rectangles, sample_scans }
 
@@ -46,25 +46,37 @@ fn answers(scan: Scan, numbers: [Int]) -> List<Text> {
 
 fn numbers_of(points: [Point]) -> List<Int> { List.filled_by(points.size, at => at) }
 
-fn expect_same_as_deleting(points: [Point], strays: [Int], tolerance: Tolerance? = none) {
-  original = Scan(points, tolerance)
-  kept = numbers_of(points).filter(number => not strays.has(number))
-  by_hand = Scan(kept.map(number => points[number]), tolerance) catch refusal {
-    match refusal {
-      :flat => expect original.without(strays) fails ScanRefusal.flat
-      :dent(dent) => expect original.without(strays) fails ScanRefusal.dent(found)
-        and found == renumbered(dent, kept)
+// Describes the answers of the scan that's made, or its refusal.
+fn outcome(numbers: [Int], make: fn() -> Scan fails NoSuchPoint | ScanRefusal) -> List<Text> {
+  scan = make() catch ScanRefusal(refusal) {
+    return match refusal {
+      :flat => ["refused as flat"]
+      :dent(dent) => ["refused for {renumbered(dent, numbers)}"]
     }
-
-    return
   }
 
-  expect answers(original.without(strays), numbers_of(points)) == answers(by_hand, kept)
+  answers(scan, numbers)
+}
+
+fn by_hand(points: [Point], strays: [Int], tolerance: Tolerance?) -> List<Text> {
+  kept = numbers_of(points).filter(number => not strays.has(number))
+  outcome(kept, () => Scan(kept.map(number => points[number]), tolerance))
+}
+
+fn expect_same_as_deleting(points: [Point], strays: [Int], tolerance: Tolerance? = none) {
+  original = Scan(points, tolerance)
+  expect outcome(numbers_of(points), () => original.without(strays))
+    == by_hand(points, strays, tolerance)
 }
 
 // Some numbers in any order, perhaps with repeats.
 fn random_strays(edit rng: random.Rng, points: [Point]) -> List<Int> {
   List.filled_by(rng.below(points.size), _ => rng.below(points.size))
+}
+
+// The deepest dent's depth, rounded down.
+fn whole_depth(scan: Scan) -> Int {
+  (scan.deepest_dent()?.depth() else 0.0).to_int() else panic("it's finite")
 }
 
 test "in 2,000 short scans on a 3 by 3 grid, every choice of strays is the same as deleting them" {
@@ -85,8 +97,7 @@ test "a random scan gets the answers or the refusal that deleting its strays giv
     expect_same_as_deleting(points, strays)
 
     // The whole scan only just meets this tolerance.
-    depth = (Scan(points).deepest_dent()?.depth() else 0.0).to_int() else panic("it's finite")
-    expect_same_as_deleting(points, strays, depth + 1)
+    expect_same_as_deleting(points, strays, whole_depth(Scan(points)) + 1)
   }
 }
 
@@ -109,5 +120,27 @@ test "several steps measure the same as one, and change no earlier scan" (seed: 
     }
 
     expect answers(original, numbers) == answers(Scan(points), numbers)
+  }
+}
+
+test "any mix of tolerances and strays is like deleting, with the latest tolerance" (seed: u64) {
+  var rng = random.new(seed)
+  for points in sample_scans(seed) {
+    numbers = numbers_of(points)
+    var scan = Scan(points), strays = List<Int>(), tolerance: Tolerance? = none
+    for _ in 0..6 {
+      if rng.below(2) == 0 {
+        more = [rng.below(points.size)]
+        expect outcome(numbers, () => scan.without(more))
+          == by_hand(points, strays + more, tolerance)
+        scan = scan.without(more) catch _ { continue }
+        strays += more
+      } else {
+        limit = [0, whole_depth(scan), whole_depth(scan) + 1, Int.max_value()][rng.below(4)]
+        expect outcome(numbers, () => scan.with_tolerance(limit)) == by_hand(points, strays, limit)
+        scan = scan.with_tolerance(limit) catch _ { continue }
+        tolerance = limit
+      }
+    }
   }
 }
