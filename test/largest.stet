@@ -4,7 +4,8 @@
 // It looks the same after a quarter turn, so each answer can be checked in one pass: opposite every
 // corner is the one that's half the list away, and the tightest rectangles are squares.
 //
-// Then it measures scans of a million points, in order and shuffled, and leaves points out of one.
+// Then it measures scans of a million points, in order and shuffled, leaves points out of one, and
+// sets the tolerance of another.
 import math { tau }
 import random
 import tasks
@@ -155,6 +156,20 @@ fn leave_out(scan: Scan, count: Int) {
   if rest.wrap_corners() != numbers[count..].sorted() { fail WrongAnswer { call: "without" } }
 }
 
+// The notch's last point is its deepest. Without it, the one before decides.
+fn set_tolerance() {
+  scan = Scan(deepening_notch()).without([scan_size])
+  depth = scan.points[scan_size - 1].y + calipers.max_coordinate
+  passed = timed("setting a tolerance", () => scan.with_tolerance(depth))
+  if passed.wrap_corners() != scan.wrap_corners() { fail WrongAnswer { call: "with_tolerance" } }
+
+  _ = scan.with_tolerance(depth - 1) catch refusal {
+    if refusal is :dent(dent) and dent.point == scan_size - 1 { return }
+  }
+
+  fail WrongAnswer { call: "with_tolerance, a unit too strict" }
+}
+
 fn main() {
   corners = rounded_square(longest_step)
   tasks.isolated(limits: tasks.Limits { cpu: :total(cpu_limit) }, () => {
@@ -169,4 +184,5 @@ fn main() {
 
   scan = Scan(rounded_square(longest_scan_step), tolerance: 0)
   for count in [1, scan.points.size / 2, scan.points.size - 3] { leave_out(scan, count) }
+  tasks.isolated(limits: tasks.Limits { cpu: :total(scan_cpu_limit) }, () => set_tolerance())
 }
