@@ -4,6 +4,7 @@ import random
 import calipers { Jam, Outline, Passage, Point, RotationRange, max_coordinate }
 
 import ./model { bounds_on_edge, squared_height }
+import ./scans { scan_of }
 import ./shapes { outline_of, samples, squared_distance }
 
 fn ranges_of(passage: Passage) -> List<RotationRange> {
@@ -92,6 +93,62 @@ test "an exact fit is a range of one angle, at any size and tilt" (seed: u64) {
 
 test "a triangle that touches both walls as it lies needn't be turned" {
   expect allows(outline_of([(0, 0), (6, 4), (2, 3)]).through_slot(6), 0.0)
+}
+
+const large_triangle: List<(Int, Int)> = [
+  (-715969999, 414471000),
+  (9581000, -701025000),
+  (607343001, 402288000),
+]
+
+test "a range that ends at rotation 0 ends at exactly 0, and comes first" {
+  gap = 1323313000
+  passage = outline_of(large_triangle).through_slot(gap)
+  [first, second] = ranges_of(passage) else panic("expected two ranges")
+  expect first.to == Jam { angle: 0.0, corners: (0, 2) }
+  expect first.from.angle.is_near(-2.0420746883, 1e-10) and first.from.corners == (0, 1)
+  expect second.from.angle.is_near(0.0184123572, 1e-10) and second.from.corners == (0, 2)
+  expect second.to.angle.is_near(0.8887211374, 1e-10) and second.to.corners == (0, 1)
+  expect scan_of(large_triangle).through_slot(gap) == passage
+}
+
+test "a scan's only range ends at 0, and not half a turn later" {
+  scan = scan_of([
+    (174112685, -19786299),
+    (-528632686, 520294269),
+    (175566907, 152600723),
+    (-20944208, 767404582),
+    (371096683, 452491995),
+  ])
+
+  [range] = ranges_of(scan.through_slot(899729369)) else panic("expected one range")
+  expect range.to.angle == 0.0 and range.from.angle.is_near(-2.9911599473, 1e-10)
+}
+
+test "a range that starts at rotation 0 starts at exactly 0" {
+  expect outline_of([(2, 5), (1, 0), (0, 1)]).through_slot(2) is :within([range])
+    and range.from.angle == 0.0
+    and range.to.angle.is_near(0.6004526343, 1e-10)
+  expect outline_of([(0, 0), (30, 0), (30, 80), (0, 80)]).through_slot(30) is :within([fit])
+    and fit.from.angle == 0.0
+    and fit.to.angle == 0.0
+}
+
+test "an end that's only near 0 or pi stays where it is" {
+  far = max_coordinate
+  expect outline_of([(10, far), (0, 0), (0, -far)]).through_slot(9) is :within([early])
+    and has_ends_near(early, 1e-9, 9e-9, 1e-15)
+    and not early.has(0.0)
+  expect outline_of([(0, far), (0, 0), (10, -far)]).through_slot(9) is :within([late])
+    and has_ends_near(late, pi - 9e-9, pi - 1e-9, 1e-15)
+    and not late.has(0.0)
+  expect outline_of(large_triangle).through_slot(1323312999) is :within([first, second])
+    and has_ends_near(first, 0.0184124393, 0.8887211302, 1e-10)
+    and has_ends_near(second, 1.0995179724, 3.1415925715, 1e-10)
+}
+
+fn has_ends_near(range: RotationRange, from: F64, to: F64, error: F64) -> Bool {
+  range.from.angle.is_near(from, error) and range.to.angle.is_near(to, error)
 }
 
 test "what isn't an angle is in no range" {
