@@ -17,6 +17,7 @@ None.
 11. With points left out, a scan gets the answers that deleting them from the list would give, but with the original numbers. A point that's left out is never named or measured again, whatever tolerances are set and whatever is left out afterwards. The rules above are about the points that remain.
 12. Leaving points out in several steps measures the same as leaving them out at once, unless rule 9 refuses a step. The tolerance applies each time, so one step may be refused where leaving all out at once passes.
 13. Setting a tolerance changes no measurement, and is refused just when the remaining points have a deeper dent.
+14. When a slot's answer is a list of ranges, the first runs from 0 or below to 0 or above just when the part fits as it lies.
 
 ## Other rules
 - A coordinate is within ±1,000,000,000, the largest round bound at which a squared distance fits an Int.
@@ -30,7 +31,7 @@ None.
 - Where a whole side touches a jaw, the lower-numbered of its ends is named.
 - Of several farthest pairs, the one with the lowest first corner is named, and then the lowest second.
 - Of several pairs that would jam at a range's end, the one that's farthest apart is named.
-- A slot's ranges are sorted by their ends, which are at least 0 and less than pi.
+- A slot's ranges are sorted by their ends, which are at least 0 and less than pi. Where a range starts or ends exactly at rotation 0, that end is exactly 0, so the range comes first. An end that's only near 0 or pi stays where it is.
 
 ### Scans
 - A scan's points may be in any order, with repeats and inside points. It's measured by its wrap: the smallest convex outline that holds them all, with corners only where it really turns. A scan without three points out of line is refused as flat.

@@ -1,10 +1,10 @@
 import math { pi }
 import random
 
-import calipers { Jam, Outline, Passage, Point, RotationRange, max_coordinate }
+import calipers { Jam, Outline, Passage, Point, RotationRange, Scan, max_coordinate }
 
 import ./model { bounds_on_edge, squared_height }
-import ./scans { scan_of }
+import ./scans { sample_scans, scan_of }
 import ./shapes { outline_of, samples, squared_distance }
 
 fn ranges_of(passage: Passage) -> List<RotationRange> {
@@ -306,5 +306,47 @@ test "two corners that are farther apart than the gap never pass broadside" (see
         }
       }
     }
+  }
+}
+
+// At rotation 0, whole numbers say whether the part fits, and which way it can't be turned. So this
+// reads the ends as a caller would, with no allowance for rounding.
+fn expect_exact_at_zero(points: [Point], through_slot: fn(Int) -> Passage) {
+  xs = points.map(point => point.x).sorted()
+  breadth = xs[xs.size - 1] - xs[0]
+  for gap in breadth - 1..=breadth + 1 {
+    :within(ranges) = through_slot(gap) else continue
+    (from, to) = (ranges[0].from.angle, ranges[0].to.angle)
+    expect (from <= 0.0 <= to) == (breadth <= gap)
+    expect ranges[1..].all(range => range.from.angle > to)
+
+    // Each runs from a point on the left wall to one on the right. Turning forward jams one that
+    // slopes down, and turning back jams one that slopes up.
+    spans = points.flat_map(a => points.map(b => a.to(b))).filter(span => span.x == breadth)
+    expect (to == 0.0) == (gap == breadth and spans.any(span => span.y < 0))
+    expect (from == 0.0) == (gap == breadth and spans.any(span => span.y > 0))
+  }
+}
+
+// Returns the shape as it is, and stretched as far as it goes along each axis, which brings its
+// ranges' ends very near to 0 and pi.
+fn stretches(points: [Point]) -> List<List<Point>> {
+  scale = max_coordinate / (points.map(point => max(point.x.abs(), point.y.abs())).max() else 1)
+  [(1, 1), (scale, 1), (1, scale)].map(((wider, taller)) => {
+    points.map(point => Point { x: point.x * wider, y: point.y * taller })
+  })
+}
+
+test "an outline's first range has rotation 0 just when it fits as it lies" (seed: u64) {
+  for corners in samples(seed).flat_map(stretches) {
+    outline = Outline(corners)
+    expect_exact_at_zero(corners, gap => outline.through_slot(gap))
+  }
+}
+
+test "a scan's first range has rotation 0 just when it fits as it lies" (seed: u64) {
+  for points in sample_scans(seed).flat_map(stretches) {
+    scan = Scan(points)
+    expect_exact_at_zero(points, gap => scan.through_slot(gap))
   }
 }
