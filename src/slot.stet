@@ -2,8 +2,8 @@
 //
 // Two jaws roll through half a turn. For as long as they rest on the same two vertices, their
 // distance can rise and then fall, but never the reverse. So every range of rotations has in it one
-// at which a side lies along a wall, and whole numbers decide which ranges there are. Floats only
-// place their ends.
+// at which a side lies along a wall, and whole numbers decide which ranges there are, and which
+// ends are at rotation 0. Floats only place the other ends.
 
 part of calipers
 
@@ -19,7 +19,8 @@ pub type Passage =
   | within(List<RotationRange>)
 
 // Both ends are included. `to.angle` is at least 0 and less than pi, and `from.angle` is no
-// greater, so a range that spans the outline's present position starts below 0.
+// greater, so a range that spans the outline's present position starts below 0. An end that's
+// exactly at that position is exactly 0.
 pub data RotationRange { from: Jam, to: Jam }
 
 // A rotation at which the outline touches both walls, and the two corners that would jam if it
@@ -68,8 +69,8 @@ fn Wrap.through_slot(self, gap: Gap) -> Passage {
 
   // Turning the jaws one way is the same as turning the outline the other.
   var ranges = List.filled_by(starts.size, at => match @winding {
-    :counterclockwise => range_between(ends[at], starts[at])
-    :clockwise => range_between(starts[at], ends[at])
+    :counterclockwise => range_between(ends[at], starts[at], gap)
+    :clockwise => range_between(starts[at], ends[at], gap)
   })
 
   ranges.sort_by(range => range.to.angle)
@@ -113,8 +114,8 @@ spec fn can_jam(corners: [Point], pair: (Size, Size), gap: Int) -> Bool {
 }
 
 // One end of a range: the last heading in it at which a jaw lies along a side, how many radians the
-// jaws can turn beyond that, and the corners that then jam.
-data Limit { heading: Vector, slack: F64, corners: (Size, Size) }
+// jaws can turn beyond that, and the corners that then jam, with the vector between them.
+data Limit { heading: Vector, slack: F64, corners: (Size, Size), span: Vector }
 
 // Returns where each range starts and ends, in the direction that the jaws turn.
 fn Wrap.range_limits(self, gap: Gap) -> (List<Limit>, List<Limit>) {
@@ -238,13 +239,18 @@ fn limit_near(heading: Vector, span: Vector, corners: (Size, Size), gap: Gap) ->
   excess = F64(span.dot(span) - gap * gap).sqrt()
   sine = F64(span.dot(span)) * F64(spare) / (along * F64(gap) + across * excess)
   cosine = along * excess + across * F64(gap)
-  Limit { heading, slack: sine.atan2(cosine), corners }
+  Limit { heading, slack: sine.atan2(cosine), corners, span }
 }
 
-fn range_between(low: Limit, high: Limit) -> RotationRange {
+fn range_between(low: Limit, high: Limit, gap: Gap) -> RotationRange {
+  // Rounding mustn't decide which side of 0 an end is on. A span that touches both walls as it lies
+  // can't be turned back if it slopes up, or forward if it slopes down.
+  starts_at_zero = low.span.x.abs() == gap and low.span.x * low.span.y > 0
+  ends_at_zero = high.span.x.abs() == gap and high.span.x * high.span.y < 0
+
   between = F64(low.heading.cross(high.heading).abs()).atan2(F64(low.heading.dot(high.heading)))
-  to = (upright_rotation(high.heading) + high.slack).floor_mod(pi)
-  from = to - (low.slack + between + high.slack)
+  to = if ends_at_zero { 0.0 } else { (upright_rotation(high.heading) + high.slack).floor_mod(pi) }
+  from = if starts_at_zero { 0.0 } else { to - (low.slack + between + high.slack) }
   RotationRange {
     from: Jam { angle: from, corners: low.corners },
     to: Jam { angle: to, corners: high.corners },
