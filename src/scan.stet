@@ -75,6 +75,18 @@ pub fn Scan.new(take points: List<Point>, tolerance: Tolerance? = none) -> Scan 
 // Returns the same scan with this tolerance in place of any earlier one. Points that were left out
 // stay out. It's refused with the deepest dent of the rest, if that's deeper than the tolerance.
 pub fn Scan.with_tolerance(self, tolerance: Tolerance) -> Scan fails ScanRefusal {
+  claim never panics
+  claim terminates
+
+  // Nothing changes but the tolerance, so no point comes back.
+  claim if succeeds { identical(result, Scan { ..self, tolerance }) }
+
+  // It's refused just as a list of the remaining points would be.
+  spec rest = @points_without([])
+  claim succeeds == is_within_tolerance(rest, tolerance)
+  claim succeeds or (fails :dent(dent) and @deepest_dent() == dent)
+
+  proof padding_keeps_tolerance(@points, rest, @numbers_without([], @points.size), tolerance)
   @check_dents(tolerance)
   Scan { ..self, tolerance }
 }
@@ -115,6 +127,20 @@ pub proof fn shuffling_changes_no_measure(a: Scan, b: Scan) {
   claim measure_alike(a, b)
 
   same_places_measure_alike(a, b)
+}
+
+// Setting a tolerance changes no part of any answer.
+pub proof fn tolerance_changes_no_answer(scan: Scan, tolerance: Tolerance, side: Int, gap: Gap) {
+  claim if (scan.with_tolerance(tolerance) catch _ { none }) is some(same) {
+    same.wrap_corners() == scan.wrap_corners()
+      and same.side_end(side) == scan.side_end(side)
+      and same.deepest_dent() == scan.deepest_dent()
+      and same.diameter() == scan.diameter()
+      and same.width() == scan.width()
+      and identical(same.least_area_rectangle(), scan.least_area_rectangle())
+      and identical(same.least_perimeter_rectangle(), scan.least_perimeter_rectangle())
+      and identical(same.through_slot(gap), scan.through_slot(gap))
+  }
 }
 
 spec fn measure_alike(a: Scan, b: Scan) -> Bool {

@@ -35,13 +35,17 @@ pub fn Scan.without(self, numbers: [Int]) -> Scan fails NoSuchPoint | ScanRefusa
   // The first unknown number is refused. Otherwise, it's refused just as a list of the rest would
   // be.
   spec unknown = numbers.find_where(number => number < 0 or number >= @points.size)
+  spec kept = @numbers_without(numbers, @points.size)
   spec rest = @points_without(numbers)
   claim (fails NoSuchPoint { .. }) == (unknown is not none)
   claim if fails NoSuchPoint { number } { unknown is some(at) and number == numbers[at] }
   claim (fails ScanRefusal.flat) == (unknown is none and is_on_one_line(rest))
   claim succeeds == (unknown is none and not is_on_one_line(rest) and meets(rest, @tolerance))
-  claim if succeeds {
-    is_padding(result.points, rest, @numbers_without(numbers, @points.size))
+  claim if succeeds { is_padding(result.points, rest, kept) }
+
+  // A refusal doesn't name a point that has gone, either.
+  claim if fails ScanRefusal.dent(dent) {
+    kept.has(dent.point) and kept.has(dent.contacts.0) and kept.has(dent.contacts.1)
   }
 
   // Nothing else about the original has any effect.
@@ -62,8 +66,8 @@ pub fn Scan.without(self, numbers: [Int]) -> Scan fails NoSuchPoint | ScanRefusa
   }
 
   points = fill_gaps(@points, is_left_out) else fail ScanRefusal.flat
-  spec kept = @numbers_without(numbers, @points.size)
   proof padding_keeps_places(points, rest, kept)
+  proof padding_keeps_depths(points, rest, kept)
   proof padding_keeps_tolerance(points, rest, kept, @tolerance)
   Scan { ..Scan(points, @tolerance), is_left_out }
 }
