@@ -114,7 +114,27 @@ Every answer is the one that you'd get by deleting those points yourself, but wi
 
 It fails with `NoSuchPoint { number }` for the first number that the scan never had. Otherwise it fails with a `ScanRefusal` if what remains is flat, or has a dent that's deeper than the scan's tolerance. **The tolerance still applies at each step,** and leaving a point out can uncover a deeper dent. If that's a stray too, leave both out in one call.
 
-The result's `points` is as long as the original's, so an answer's numbers still index it. In place of a point that's left out, it has a copy of the next one that remains, going round past the end. Look a stray up in the original scan.
+The result's `points` is as long as the original's, so an answer's numbers still index it. In place of a point that's left out, it has a copy of the next one that remains, going round past the end. Look a stray up in the original scan. **Don't make a new scan from a result's `points`.** It takes those copies for real points, so one that you left out can be named and measured again.
+
+## Setting a tolerance afterwards
+A speck makes false dents, so a scan with a tolerance may be refused before you can leave the speck out. Make it with no tolerance, leave the speck out, and then call `with_tolerance`:
+
+```stet
+import shop/calipers { Point, Scan }
+
+fn main() {
+  pairs = [(0, 0), (20, 0), (30, -6), (40, 0), (80, 0), (80, 30), (0, 30)]
+  scan = Scan(pairs.map(((x, y)) => Point { x, y }))
+  _ = scan.with_tolerance(4) catch :dent(dent) { Console.print("a dent at point {dent.point}") }
+  // a dent at point 3
+
+  clean = scan.without([2]).with_tolerance(4)
+  Console.print("{clean.width().length()} wide, with corners {clean.wrap_corners()}")
+  // 30 wide, with corners [0, 4, 5, 6]
+}
+```
+
+It gives the same scan with that tolerance, in place of any earlier one, whether stricter or looser. Points that were left out stay out, and the rest keep their numbers. It fails with `:dent(dent)`, the deepest dent of the remaining points, if that's deeper than the tolerance. The original scan doesn't change, and keeps its own tolerance.
 
 ## The measurements
 | Call | Exact | As floats | What fixes it |
@@ -127,6 +147,8 @@ The result's `points` is as long as the original's, so an answer's numbers still
 An exact value that needn't be whole is a `Fraction` in lowest terms, with `numerator`, `denominator`, `compare` and `to_float`. Where edges or sides tie, the lowest-numbered wins.
 
 A slot's walls run along the y axis, `gap` apart. The outline is rotated first and then slides through, and may touch both walls. The answer is `:at_any_rotation`, `:at_no_rotation` or `:within(ranges)`. Angles are in radians, from the x axis toward the y axis. Each range includes its ends and repeats every half turn, and the first may start below 0, so test a rotation with `range.has(angle)`. An exact fit gives a range of one angle. The ends are rounded, so `has` counts an angle within 1e-14 radians of an end as that end. That covers the rounding in angles of up to four full turns either way.
+
+The first range runs from 0 or below to 0 or above just when the part fits as it lies. Where a range starts or ends exactly at rotation 0, that end is exactly 0.
 
 Each call takes time in proportion to the number of corners, apart from sorting a slot's ranges. For 3.5 million corners, the slowest took about a quarter of a second. Making a scan sorts its points. For a million of them, in order or shuffled, that and every measurement took about half a second in all.
 
@@ -158,25 +180,31 @@ A slot, for an outline or a scan:
 - Otherwise there's at least one range, and each end names two corners, lower first, that are farther apart than the gap. **Which rotations pass is only tested.**
 
 Leaving points out of a scan:
-- Just the numbered points go, along with any that had gone already. The rest keep their numbers and places, and no answer of the result names one that has gone.
+- Just the numbered points go, along with any that had gone already. The rest keep their numbers and places, and neither a refusal nor an answer of the result names one that has gone.
 - It fails with `NoSuchPoint` just when the scan never had one of the numbers, and names the first. Otherwise it's refused just when the remaining points are all on one line, which gives `:flat`, or have a dent that's deeper than the scan's tolerance.
 - The result has the same exact diameter, width, least area, least perimeter and direction of travel as a scan of just the remaining points. It has the same deepest dent too, by the original numbers.
 - If a first step is accepted, a second gives the same scan as leaving all their points out at once, or both ways are refused.
 
+Setting a scan's tolerance:
+- It's refused just when the remaining points have a deeper dent, and the refusal has the scan's deepest dent.
+- Otherwise the result has the new tolerance, and nothing else changes. The wrap, the deepest dent, every measurement and every slot's answer are the same.
+- A point that was left out stays out, whatever tolerances are set and whatever is left out afterwards.
+
 Every call:
 - None overflows or panics, including those that return floats, as long as memory lasts. A number that's out of range panics before the call, as the last section says.
-- Making an outline or a scan, leaving points out, finding the exact measurements or the deepest dent, and trying a slot always end.
+- Making an outline or a scan, leaving points out, setting a tolerance, finding the exact measurements or the deepest dent, and trying a slot always end.
 
 "Every direction" means that of every vector with whole coordinates, however large, and those come as near as you like to any angle.
 
 ## What's only tested
 - A slot's ranges: how many there are, their order, their angles, that the named corners are the ones that jam there, and `has`. They're compared with rotating the corners: at random, at and just past each end, at exact fits, and with each pair of corners broadside.
+- That the first range has rotation 0 just when the part fits as it lies, and which ends are exactly 0. They're compared with whole-number answers, for random outlines and scans in gaps at and beside their extent along x.
 - Which corners are named when several would do.
 - That leaving points out gives the same wrap, the same named corners and sides, the same ranges in a slot and the same dent in a refusal as deleting them does.
-- That a tolerance changes no other part of an answer, and that a convex outline with no corner in the middle of a side gets the same answers as a scan.
+- That making a scan with a tolerance changes no other part of an answer, and that a convex outline with no corner in the middle of a side gets the same answers as a scan.
 - The value of every other float.
 - `Point.of`, and the wording of refusals and fractions.
-- The speed, by test/largest.stet, which fails if measuring 3.5 million corners takes over a minute, or if measuring a scan of a million points or leaving points out of it takes over 15 seconds.
+- The speed, by test/largest.stet, which fails if measuring 3.5 million corners takes over a minute, or if measuring a scan of a million points, leaving points out of it or setting its tolerance takes over 15 seconds.
 
 ## What's checked as it runs
 Where your own code writes a `Point`, a `Vector`, a `Fraction`, a gap or a tolerance from a number that's out of range, it panics there. `Point.of` returns none instead.
