@@ -56,6 +56,10 @@ test "an outline that crosses or retraces itself is refused" {
   expect outline_of([(0, 0), (2, 0), (0, 2), (2, 2)]) fails :dent(2)
 }
 
+test "an outline that crosses itself can be refused at a sound corner" {
+  expect outline_of([(0, 0), (100, 0), (100, 10), (50, -30), (0, 10)]) fails :dent(0)
+}
+
 test "a refusal says what's wrong" {
   expect "{calipers.Refusal.dent(3)}" == "the outline has a dent at corner 3"
   expect "{calipers.Refusal.spike(1)}" == "the outline doubles back at corner 1"

@@ -14,6 +14,15 @@ test "a tilted rectangle is its own tightest rectangle" {
   expect rectangle.along.angle().is_near(0.75.atan(), 1e-15)
 }
 
+test "a clockwise outline's rectangle runs clockwise, and can overhang both ends of its edge" {
+  outline = outline_of([(60, 0), (0, 0), (-10, 20), (70, 20)])
+  for box in [outline.least_area_rectangle(), outline.least_perimeter_rectangle()] {
+    expect (box.edge, box.behind, box.ahead, box.opposite) == (0, 3, 2, 2)
+    expect box.area() == Fraction(1600)
+    expect box.corners() == [(70.0, 0.0), (-10.0, 0.0), (-10.0, 20.0), (70.0, 20.0)]
+  }
+}
+
 test "the least area and the least perimeter can be on different edges" {
   outline = outline_of([(4, 0), (0, 3), (0, 0)])
   expect outline.least_area_rectangle().edge == 0

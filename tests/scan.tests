@@ -1,12 +1,12 @@
 import random
 
-import calipers { Diameter, Fraction, Outline, Point, Rectangle, Scan }
+import calipers { Diameter, Fraction, Outline, Point, Rectangle, Scan, Vector }
 
 import ./model {
   Bounds, Ratio, area, bounds_toward, ratio_of, squared_half_perimeter, squared_height,
 }
 import ./scans { gaps_for, in_degrees, plain_wrap, rectangles, sample_scans, scan_of, width_facts }
-import ./shapes { is_true_corner, leftness, samples, squared_distance }
+import ./shapes { is_true_corner, leftness, outline_of, samples, squared_distance }
 
 test "a noisy block is measured as the block" {
   scan = scan_of(scans.noisy_block)
@@ -33,6 +33,23 @@ test "a tie goes to the lowest number, and not to the first on the way around" {
 
 test "a clockwise scan's sides run clockwise" {
   expect width_facts(scan_of(scans.clockwise_from_dent)) == (Fraction(400), 4, 5, 3)
+}
+
+test "an outline is measured from part of a side, and a scan only from a whole one" {
+  pairs = [(30, 0), (80, 0), (80, 30), (0, 30), (0, 0)]
+  outline = outline_of(pairs)
+  width = outline.width()
+  expect (width.squared, width.edge, width.opposite) == (Fraction(900), 0, 2)
+  for box in [outline.least_area_rectangle(), outline.least_perimeter_rectangle()] {
+    expect box.edge == 0 and box.along == Vector { x: 50, y: 0 }
+    expect (box.base(), box.height()) == (80.0, 30.0)
+  }
+
+  scan = scan_of(pairs)
+  expect scan.wrap_corners() == [1, 2, 3, 4] and width_facts(scan) == (Fraction(900), 2, 3, 1)
+  for box in rectangles(scan) {
+    expect (box.edge, box.base(), box.height()) == (1, 30.0, 80.0)
+  }
 }
 
 test "the diameter is the largest of all pairs, and names the lowest corners" (seed: u64) {

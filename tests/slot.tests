@@ -55,6 +55,15 @@ test "a square that fits exactly goes through at just two rotations" {
   expect square.through_slot(2 * far - 1) == :at_no_rotation
 }
 
+test "each of a triangle's three ranges has its own ends and corners" {
+  ranges = ranges_of(outline_of([(0, 0), (30, 52), (60, 0)]).through_slot(55))
+  expect ranges.map(range => (range.from.corners, range.to.corners))
+    == [((0, 2), (1, 2)), ((1, 2), (0, 1)), ((0, 1), (0, 2))]
+  expect has_ends_near(ranges[0], 0.4111378623, 0.6351088018, 1e-10)
+  expect has_ends_near(ranges[1], 1.4599272076, 1.6816654460, 1e-10)
+  expect has_ends_near(ranges[2], 2.5064838518, 2.7304547913, 1e-10)
+}
+
 test "a slot as wide as the diameter never jams, and one of no width always does" {
   triangle = outline_of([(0, 0), (4, 0), (0, 3)])
   expect triangle.through_slot(each(5, Int.max_value())) == :at_any_rotation

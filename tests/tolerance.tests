@@ -1,4 +1,4 @@
-import calipers { Fraction, Point, Scan, Tolerance }
+import calipers { Dent, Fraction, Point, Scan, ScanRefusal, Tolerance }
 
 import ./scans { sample_scans, scan_of }
 import ./shapes { outline_of, points }
@@ -52,6 +52,14 @@ test "given as an outline, a noisy block is still refused" {
   expect outline_of(scans.noisy_block) fails :dent(1)
 }
 
+test "doubling back along a side is a spike in an outline, and no dent in a scan" {
+  pairs = [(0, 0), (60, 0), (20, 0), (80, 0), (80, 30), (0, 30)]
+  expect outline_of(pairs) fails :spike(1)
+
+  scan = Scan(points(pairs), tolerance: 0)
+  expect scan.wrap_corners() == [0, 3, 4, 5] and scan.deepest_dent() is none
+}
+
 test "the least tolerance that passes is the depth, rounded up" (seed: u64) {
   for scan in sample_scans(seed) {
     squared = Scan(scan).deepest_dent()?.squared_depth else Fraction(0)
@@ -65,4 +73,24 @@ test "the least tolerance that passes is the depth, rounded up" (seed: u64) {
     expect_same_answers(scan, least)
     if least > 0 { expect_refusal(scan, least - 1) }
   }
+}
+
+test "setting a tolerance goes by the exact depth, even where the refusal's text looks equal" {
+  scan = scan_of(scans.deeper_by_a_hair)
+  expect scan.with_tolerance(1) fails refusal
+    and "{refusal}" == "the scan has a dent of depth 1 at point 1"
+  expect scan.with_tolerance(1) fails :dent(dent)
+    and dent.squared_depth == Fraction(320032002400080002, 320032002400080001)
+}
+
+test "leaving out a contact measures an undercut notch from its new mouth" {
+  pairs = [(0, 0), (40, 0), (38, 2), (10, 10), (50, 15), (60, 12), (80, 1), (80, 60), (0, 60)]
+  scan = Scan(points(pairs), tolerance: 15)
+  undercut = Dent { point: 3, contacts: (1, 5), squared_depth: Fraction(9800, 17) }
+  expect scan.without([6]) fails ScanRefusal.dent(dent) and dent == undercut
+  expect scan.with_tolerance(24) succeeds
+  expect scan.with_tolerance(24).without([6]) fails ScanRefusal.dent(dent) and dent == undercut
+  expect scan.with_tolerance(25).without([6]).wrap_corners() == [0, 1, 5, 7, 8]
+  expect scan.without([3]).without([6]).deepest_dent()
+    == Dent { point: 4, contacts: (1, 5), squared_depth: Fraction(2025, 34) }
 }
