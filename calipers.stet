@@ -17,6 +17,7 @@ part src/dent
 part src/wrap
 part src/jaw
 part src/diameter
+part src/tightest
 part src/rectangle
 part src/width
 part src/slot
@@ -26,7 +27,7 @@ part proofs/refusal
 part proofs/acceptance
 part proofs/jaw
 part proofs/diameter
-part proofs/rectangle
+part proofs/tightest
 part proofs/wedge
 part proofs/tilt
 part proofs/half_turn
