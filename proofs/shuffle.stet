@@ -14,6 +14,11 @@ proof fn measure_ignores_order(goal: Goal, a: [Point], b: [Point], upward: Direc
   reach_ignores_order(a, b, upward)
 }
 
+proof fn diameter_is_no_greater(a: Scan, b: Scan) {
+  require have_same_places(a.points, b.points)
+  claim a.diameter().squared <= b.diameter().squared
+}
+
 proof fn width_is_no_greater(a: Scan, b: Scan) {
   require have_same_places(a.points, b.points)
   claim ratio_of(a.width().squared).is_at_most(ratio_of(b.width().squared))
@@ -56,8 +61,8 @@ proof fn same_places_measure_alike(a: Scan, b: Scan) {
   claim measure_alike(a, b)
 
   // Each scan has the other's farthest pair, and can be measured in the other's best direction.
-  prove a.diameter().squared <= b.diameter().squared
-
+  diameter_is_no_greater(a, b)
+  diameter_is_no_greater(b, a)
   width_is_no_greater(a, b)
   width_is_no_greater(b, a)
   fraction.equality_compares_values(a.width().squared, b.width().squared)

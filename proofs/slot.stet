@@ -61,9 +61,9 @@ proof fn ratio_decides(width: Ratio, other: Ratio, limit: Int) {
   claim if other.top <= limit * other.bottom { width.top <= limit * width.bottom }
 }
 
-proof fn width_decides(corners: [Point], edge: Int, width: Ratio, gap: Int) {
-  require is_best_edge(:height, corners, edge, width, corners.size),
-    is_least(:height, corners, width)
+proof fn width_decides(corners: [Point], across: Direction, width: Ratio, gap: Int) {
+  require not across.is_zero(), width.equals(measure(:height, corners, across))
+  require width.bottom > 0, is_least(:height, corners, width)
   claim never_slides_through(corners, gap) == (gap * gap * width.bottom < width.top)
 
   if gap * gap * width.bottom < width.top {
@@ -73,9 +73,9 @@ proof fn width_decides(corners: [Point], edge: Int, width: Ratio, gap: Int) {
       ratio_decides(width, measure(:height, corners, walls.left()), gap * gap)
     }
   } else {
-    along = aim(corners[edge], corners[successor(edge, corners.size)])
-    measure_is_defined(:height, corners, edge)
-    ratio_decides(measure(:height, corners, along.left()), width, gap * gap)
+    measure_is_defined(:height, corners, across)
+    ratio_decides(measure(:height, corners, across), width, gap * gap)
+    prove slides_through(corners, across.left().negated(), gap)
   }
 }
 

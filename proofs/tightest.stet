@@ -6,11 +6,22 @@ spec fn Jaws.rest_on(self, wrap: Wrap) -> Bool {
   max(@behind, max(@ahead, @opposite)) < wrap.vertices.size
 }
 
-proof fn edge_is_outermost(outline: Outline, edge: Int) {
-  require 0 <= edge < outline.corners.size
+// The path has the places of a route's points. It has some length, and no point is outside any of
+// its edges.
+spec fn Wrap.is_followed_by(self, route: [Int], path: [Point]) -> Bool {
+  route.size == path.size
+    and (every at in 0..path.size {
+      0 <= route[at] < @points.size and path[at] == @points[route[at]]
+    })
+    and (any at in 0..path.size { has_length(path, at) })
+    and encloses(path, @winding, @points)
+}
 
-  spec outward = inward_of(outline.wrap.winding, departure(outline.corners, edge)).negated()
-  claim is_outermost(outline.corners, outward, outline.corners[edge])
+proof fn edge_is_outermost(wrap: Wrap, route: [Int], path: [Point], edge: Int) {
+  require wrap.is_followed_by(route, path), 0 <= edge < path.size
+
+  spec outward = inward_of(wrap.winding, departure(path, edge)).negated()
+  claim is_outermost(wrap.points, outward, path[edge])
 }
 
 proof fn holder_has_measure(goal: Goal, corners: [Point], rectangle: Rectangle) {
@@ -28,47 +39,37 @@ proof fn holder_has_measure(goal: Goal, corners: [Point], rectangle: Rectangle) 
   prove spread(corners, upward.left()) == rectangle.reach_behind + rectangle.reach_ahead
 }
 
-proof fn measure_is_defined(goal: Goal, corners: [Point], edge: Int) {
-  require has_length(corners, edge)
-  claim measure(goal, corners, across_edge(corners, edge)).bottom > 0
+proof fn measure_is_defined(goal: Goal, points: [Point], upward: Direction) {
+  claim upward.is_zero() or measure(goal, points, upward).bottom > 0
 }
 
-proof fn better_stays_best(goal: Goal, corners: [Point], best: Int, value: Ratio, next: Int) {
-  require is_best_edge(goal, corners, best, value, next), best < next, has_length(corners, next)
+proof fn better_stays_best(
+  goal: Goal,
+  points: [Point],
+  route: [Int],
+  best: Int,
+  value: Ratio,
+  next: Int,
+) {
+  require every at in 0..route.size { 0 <= route[at] < points.size }
+  require 0 <= next < route.size, not along_edge(points, route, next).is_zero()
+  require is_best_edge(goal, points, route, best, value, next), value.bottom > 0
 
-  spec rival = measure(goal, corners, across_edge(corners, next))
-  claim if value.is_at_most(rival) {
-    is_best_edge(goal, corners, best, value, next + 1)
+  spec rival = measure(goal, points, along_edge(points, route, next).left())
+  claim if is_no_better(rival, value, route[next] < best) {
+    is_best_edge(goal, points, route, best, value, next + 1)
   } else {
-    is_best_edge(goal, corners, next, rival, next + 1)
+    is_best_edge(goal, points, route, route[next], rival, next + 1)
   }
 
-  measure_is_defined(goal, corners, next)
-}
-
-proof fn better_side_stays_best(wrap: Wrap, goal: Goal, best: Int, value: Ratio, next: Int) {
-  require 0 <= next < wrap.turns.size, value.bottom > 0
-  require is_best_side(goal, wrap.points, wrap.turns, best, value, next)
-
-  spec rival = measure(goal, wrap.points, along_side(wrap.points, wrap.turns, next).left())
-
-  require rival.bottom > 0
-
-  claim if is_no_better(rival, value, wrap.turns[next] < best) {
-    is_best_side(goal, wrap.points, wrap.turns, best, value, next + 1)
-  } else {
-    is_best_side(goal, wrap.points, wrap.turns, wrap.turns[next], rival, next + 1)
-  }
-
-  if is_no_better(rival, value, wrap.turns[next] < best) { return }
+  if is_no_better(rival, value, route[next] < best) { return }
+  measure_is_defined(goal, points, along_edge(points, route, next).left())
   prove every at in 0..next {
-    is_no_better(
-      measure(goal, wrap.points, along_side(wrap.points, wrap.turns, at).left()),
-      rival,
-      wrap.turns[at] < wrap.turns[next],
-    )
+    along = along_edge(points, route, at)
+    along.is_zero()
+      or is_no_better(measure(goal, points, along.left()), rival, route[at] < route[next])
   } by {
-    measure_is_defined(goal, wrap.vertices, at)
+    measure_is_defined(goal, points, along_edge(points, route, at).left())
   }
 }
 

@@ -290,7 +290,7 @@ proof fn tilt_is_no_better(wrap: Wrap, goal: Goal, value: Ratio, upward: Directi
   )
 }
 
-proof fn best_side_is_least(wrap: Wrap, goal: Goal, value: Ratio) {
+proof fn no_tilt_is_better(wrap: Wrap, goal: Goal, value: Ratio) {
   require wrap.is_side_minimum(goal, value), value.top >= 0, value.bottom > 0
   claim is_least(goal, wrap.points, value)
 
@@ -352,7 +352,8 @@ proof fn same_way_measures_alike(
 }
 
 proof fn best_edge_is_least(outline: Outline, goal: Goal, best: Int, value: Ratio) {
-  require is_best_edge(goal, outline.corners, best, value, outline.corners.size), value.top >= 0
+  require is_best_edge(goal, outline.corners, outline.route(), best, value, outline.corners.size)
+  require value.top >= 0, value.bottom > 0
   claim is_least(goal, outline.corners, value)
 
   // Each side runs the same way as its first edge.
@@ -370,5 +371,5 @@ proof fn best_edge_is_least(outline: Outline, goal: Goal, best: Int, value: Rati
     )
   }
 
-  best_side_is_least(wrap, goal, value)
+  no_tilt_is_better(wrap, goal, value)
 }

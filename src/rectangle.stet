@@ -39,8 +39,7 @@ pub type Rectangle {
 pub fn Outline.least_area_rectangle(self) -> Rectangle {
   claim never panics
   claim terminates
-  claim result.fits(@corners)
-  claim is_best_edge(:area, @corners, result.edge, result.ratio(:area), @corners.size)
+  claim result.is_best_on(:area, @corners, @route())
   claim is_least(:area, @corners, result.ratio(:area))
 
   @tightest(:area)
@@ -50,8 +49,7 @@ pub fn Outline.least_area_rectangle(self) -> Rectangle {
 pub fn Outline.least_perimeter_rectangle(self) -> Rectangle {
   claim never panics
   claim terminates
-  claim result.fits(@corners)
-  claim is_best_edge(:perimeter, @corners, result.edge, result.ratio(:perimeter), @corners.size)
+  claim result.is_best_on(:perimeter, @corners, @route())
   claim is_least(:perimeter, @corners, result.ratio(:perimeter))
 
   @tightest(:perimeter)
@@ -61,17 +59,8 @@ pub fn Outline.least_perimeter_rectangle(self) -> Rectangle {
 pub fn Scan.least_area_rectangle(self) -> Rectangle {
   claim never panics
   claim terminates
-  claim result.fits_wrap(@points, @wrap.turns)
+  claim result.is_best_on(:area, @points, @wrap.turns)
   claim result.rests_on(@wrap.turns)
-  claim result.ratio(:area) == measure(:area, @points, direction_of(result.inward))
-  claim is_best_side(
-    :area,
-    @points,
-    @wrap.turns,
-    result.edge,
-    result.ratio(:area),
-    @wrap.turns.size,
-  )
   claim is_least(:area, @points, result.ratio(:area))
 
   @tightest(:area)
@@ -81,17 +70,8 @@ pub fn Scan.least_area_rectangle(self) -> Rectangle {
 pub fn Scan.least_perimeter_rectangle(self) -> Rectangle {
   claim never panics
   claim terminates
-  claim result.fits_wrap(@points, @wrap.turns)
+  claim result.is_best_on(:perimeter, @points, @wrap.turns)
   claim result.rests_on(@wrap.turns)
-  claim result.ratio(:perimeter) == measure(:perimeter, @points, direction_of(result.inward))
-  claim is_best_side(
-    :perimeter,
-    @points,
-    @wrap.turns,
-    result.edge,
-    result.ratio(:perimeter),
-    @wrap.turns.size,
-  )
   claim is_least(:perimeter, @points, result.ratio(:perimeter))
 
   @tightest(:perimeter)
@@ -143,16 +123,16 @@ fn Rectangle.scaled_base(self) -> Int { @reach_behind + @reach_ahead }
 
 fn Rectangle.squared_edge(self) -> Int { @along.dot(@along) }
 
-// It holds the corners, and stands on the edge that it names.
-spec fn Rectangle.fits(self, corners: [Point]) -> Bool {
-  @holds(corners)
-    and has_length(corners, @edge)
-    and direction_of(@along) == aim(@origin, corners[successor(@edge, corners.size)])
+// It stands on the best of a route's edges, and its own numbers give its true measure.
+spec fn Rectangle.is_best_on(self, goal: Goal, points: [Point], route: [Int]) -> Bool {
+  @fits(points, route)
+    and @ratio(goal) == measure(goal, points, direction_of(@inward))
+    and is_best_edge(goal, points, route, @edge, @ratio(goal), route.size)
 }
 
-// It holds a scan's points, and stands on the side that it names.
-spec fn Rectangle.fits_wrap(self, points: [Point], corners: [Size]) -> Bool {
-  @holds(points) and is_side_from(points, corners, @edge, direction_of(@along))
+// It holds the points, and stands on the edge that it names.
+spec fn Rectangle.fits(self, points: [Point], route: [Int]) -> Bool {
+  @holds(points) and is_edge_from(points, route, @edge, direction_of(@along))
 }
 
 // The points that are named for its other three sides are among these corners.

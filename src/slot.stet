@@ -84,7 +84,7 @@ pub proof fn slot_agrees_with_calipers(outline: Outline, gap: Gap) {
   claim (passage is :at_any_rotation) == (gap * gap >= outline.diameter().squared)
   claim (passage is :at_no_rotation) == (gap * gap * width.denominator < width.numerator)
 
-  width_decides(outline.corners, outline.width().edge, ratio_of(width), gap)
+  width_decides(outline.corners, direction_of(outline.width().direction), ratio_of(width), gap)
 }
 
 // It says rightly whether every rotation passes, or none. Otherwise its ranges end at corners that

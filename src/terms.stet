@@ -45,6 +45,8 @@ spec fn aim(from: Point, to: Point) -> Direction {
   Direction { x: to.x - from.x, y: to.y - from.y }
 }
 
+spec fn Direction.is_zero(self) -> Bool { @x == 0 and @y == 0 }
+
 spec fn Direction.negated(self) -> Direction { Direction { x: -@x, y: -@y } }
 
 spec fn Direction.left(self) -> Direction { Direction { x: -@y, y: @x } }
@@ -148,17 +150,36 @@ spec fn across_edge(corners: [Point], edge: Int) -> Direction {
   aim(corners[edge], corners[successor(edge, corners.size)]).left()
 }
 
-// Of the first `count` edges, none has a measure below this value, and `best` is the first to have
-// it.
-spec fn is_best_edge(goal: Goal, corners: [Point], best: Int, value: Ratio, count: Int) -> Bool {
-  has_length(corners, best)
-    and value.bottom > 0
-    and value.equals(measure(goal, corners, across_edge(corners, best)))
-    and every edge in 0..count {
-      if has_length(corners, edge) {
-        is_no_better(measure(goal, corners, across_edge(corners, edge)), value, edge < best)
-      }
-    }
+// A route lists the numbers of some points, and has an edge from each to the next. An outline is
+// measured on the route through all its corners, and a scan on that through its wrap's.
+spec fn Outline.route(self) -> [Int] { range_list(0, @corners.size) }
+
+// The vector along the edge that starts at this position in a route.
+spec fn along_edge(points: [Point], route: [Int], at: Int) -> Direction {
+  aim(points[route[at]], points[route[successor(at, route.size)]])
+}
+
+// An edge of some length starts at this corner, and runs this way.
+spec fn is_edge_from(points: [Point], route: [Int], corner: Int, along: Direction) -> Bool {
+  not along.is_zero() and any at in 0..route.size {
+    route[at] == corner and along_edge(points, route, at) == along
+  }
+}
+
+// Of a route's first `count` edges, none has a measure below this value, and none that goes by a
+// lower number than `best` has an equal one. An edge of no length has no measure.
+spec fn is_best_edge(
+  goal: Goal,
+  points: [Point],
+  route: [Int],
+  best: Int,
+  value: Ratio,
+  count: Int,
+) -> Bool {
+  every at in 0..count {
+    along = along_edge(points, route, at)
+    along.is_zero() or is_no_better(measure(goal, points, along.left()), value, route[at] < best)
+  }
 }
 
 spec fn is_no_better(rival: Ratio, value: Ratio, is_earlier: Bool) -> Bool {
@@ -291,37 +312,6 @@ spec fn is_ring(points: [Point], corners: [Size], winding: Winding) -> Bool {
 spec fn is_wrap(points: [Point], corners: [Size]) -> Bool {
   is_ring(points, corners, direction_of_travel(points)) and every at in 0..corners.size {
     is_first_visit(points, corners[at]) and corners[0] <= corners[at]
-  }
-}
-
-// The vector along the side that starts at this position in a list of corners.
-spec fn along_side(points: [Point], corners: [Size], at: Int) -> Direction {
-  aim(points[corners[at]], points[corners[successor(at, corners.size)]])
-}
-
-// A side starts at this corner, and runs this way.
-spec fn is_side_from(points: [Point], corners: [Size], corner: Int, along: Direction) -> Bool {
-  any at in 0..corners.size {
-    corners[at] == corner and along_side(points, corners, at) == along
-  }
-}
-
-// Of the first `count` sides, none has a measure below this value, and none that goes by a lower
-// number than `best` has an equal one.
-spec fn is_best_side(
-  goal: Goal,
-  points: [Point],
-  corners: [Size],
-  best: Int,
-  value: Ratio,
-  count: Int,
-) -> Bool {
-  every at in 0..count {
-    is_no_better(
-      measure(goal, points, along_side(points, corners, at).left()),
-      value,
-      corners[at] < best,
-    )
   }
 }
 

@@ -6,85 +6,69 @@ part of calipers
 // What a rectangle is judged by.
 type Goal = height | area | perimeter
 
-// Rolls three jaws around the outline, while a fourth lies along each edge in turn.
+// An outline is tried on each of its own edges, even one that's only part of a side.
 fn Outline.tightest(self, goal: Goal) -> Rectangle {
-  claim result.fits(@corners)
-  claim is_best_edge(goal, @corners, result.edge, result.ratio(goal), @corners.size)
+  claim result.is_best_on(goal, @corners, @route())
   claim is_least(goal, @corners, result.ratio(goal))
+
+  prove has_length(@corners, @wrap.turns[0])
+  best = @wrap.tightest(goal, @corners, edge => edge)
+  proof best_edge_is_least(self, goal, best.edge, best.ratio(goal))
+  best
+}
+
+// A scan is tried on each whole side of its wrap, and their numbers can come in any order.
+fn Scan.tightest(self, goal: Goal) -> Rectangle {
+  claim result.is_best_on(goal, @points, @wrap.turns) and result.rests_on(@wrap.turns)
+  claim is_least(goal, @points, result.ratio(goal))
+
+  prove every side in 0..@wrap.vertices.size { has_length(@wrap.vertices, side) } by {
+    prove turns_inward(@wrap.vertices, @wrap.winding, side)
+  }
+
+  prove has_length(@wrap.vertices, 0)
+  best = @wrap.tightest(goal, @wrap.vertices, side => @wrap.turns[side])
+  proof no_tilt_is_better(@wrap, goal, best.ratio(goal))
+  best
+}
+
+// Rolls three jaws around the wrap, while a fourth lies along each edge of a path that follows it.
+// `number_of` gives the number that each of the path's points goes by.
+fn Wrap.tightest(self, goal: Goal, path: [Point], number_of: pure fn(Size) -> Size) -> Rectangle {
+  spec route = range_list(0, path.size).map(at => Int(number_of(at)))
+
+  proved require @is_followed_by(route, path)
+  claim result.is_best_on(goal, @points, route) and result.rests_on(@turns)
 
   var best: Rectangle? = none
   var jaws = Jaws {}
-  for edge in 0..@corners.size {
+  for at, origin in path {
+    invariant jaws.rest_on(self)
     invariant if best is some(leader) {
-      leader.edge < edge
-        and leader.fits(@corners)
-        and is_best_edge(goal, @corners, leader.edge, leader.ratio(goal), edge)
+      leader.fits(@points, route)
+        and leader.rests_on(@turns)
+        and is_best_edge(goal, @points, route, leader.edge, leader.ratio(goal), at)
     } else {
-      every earlier in 0..edge { not has_length(@corners, earlier) }
+      every earlier in 0..at { not has_length(path, earlier) }
     }
 
-    end = @corners[after(edge, @corners.size)]
-    if end == @corners[edge] { continue }
+    end = path[after(at, path.size)]
+    if end == origin { continue }
 
-    proof edge_is_outermost(self, edge)
-    candidate = @wrap.rectangle_on(edge, @corners[edge], end, edit jaws)
-    proof holder_has_measure(goal, @corners, candidate)
+    proof edge_is_outermost(self, route, path, at)
+    candidate = @rectangle_on(number_of(at), origin, end, edit jaws)
+    proof holder_has_measure(goal, @points, candidate)
     proof if best is some(rival) {
-      better_stays_best(goal, @corners, rival.edge, rival.ratio(goal), edge)
+      better_stays_best(goal, @points, route, rival.edge, rival.ratio(goal), at)
     }
 
     if best is some(rival) and not candidate.beats(rival, goal) { continue }
     best = candidate
   }
 
-  winner = best else panic("an outline has an edge with some length")
-  proof best_edge_is_least(self, goal, winner.edge, winner.ratio(goal))
+  winner = best else panic("the path has an edge with some length")
+  proof holder_has_measure(goal, @points, winner)
   winner
-}
-
-// Does the same with each side of the wrap. Their numbers can come in any order, so a later side
-// can win a tie.
-fn Scan.tightest(self, goal: Goal) -> Rectangle {
-  claim result.fits_wrap(@points, @wrap.turns)
-  claim result.rests_on(@wrap.turns)
-  claim result.ratio(goal) == measure(goal, @points, direction_of(result.inward))
-  claim is_best_side(goal, @points, @wrap.turns, result.edge, result.ratio(goal), @wrap.turns.size)
-  claim is_least(goal, @points, result.ratio(goal))
-
-  var jaws = Jaws {}
-  var best = @wrap.rectangle_on_side(0, edit jaws)
-  proof holder_has_measure(goal, @points, best)
-  for side in 1..@wrap.vertices.size {
-    invariant jaws.rest_on(@wrap) and best.fits_wrap(@points, @wrap.turns)
-    invariant best.rests_on(@wrap.turns)
-    invariant is_best_side(goal, @points, @wrap.turns, best.edge, best.ratio(goal), side)
-
-    candidate = @wrap.rectangle_on_side(side, edit jaws)
-    proof holder_has_measure(goal, @points, best)
-    proof holder_has_measure(goal, @points, candidate)
-    proof better_side_stays_best(@wrap, goal, best.edge, best.ratio(goal), side)
-    wins = if candidate.edge < best.edge {
-      not best.beats(candidate, goal)
-    } else {
-      candidate.beats(best, goal)
-    }
-
-    if wins { best = candidate }
-  }
-
-  proof holder_has_measure(goal, @points, best)
-  proof best_side_is_least(@wrap, goal, best.ratio(goal))
-  best
-}
-
-fn Wrap.rectangle_on_side(self, side: Size, edit jaws: Jaws) -> Rectangle {
-  proved require side < @vertices.size, jaws.rest_on(self)
-  claim jaws.rest_on(self) and result.holds(@points) and result.edge == @turns[side]
-  claim direction_of(result.along) == along_side(@points, @turns, side)
-  claim result.rests_on(@turns)
-
-  proof side_is_outermost(self, side, @side(side))
-  @rectangle_on(@turns[side], @vertices[side], @vertices[after(side, @vertices.size)], edit jaws)
 }
 
 // The vertices that a rectangle's other three sides rest on.
@@ -137,11 +121,13 @@ inline fn Wrap.rectangle_on(
   }
 }
 
+// A tie goes to the lower-numbered edge.
 fn Rectangle.beats(self, other: Rectangle, goal: Goal) -> Bool {
-  claim result == not other.ratio(goal).is_at_most(@ratio(goal))
+  claim result == not is_no_better(@ratio(goal), other.ratio(goal), @edge < other.edge)
 
-  fraction.compare_ratios(@score(goal), @squared_edge(), other.score(goal), other.squared_edge())
-    < 0
+  order =
+    fraction.compare_ratios(@score(goal), @squared_edge(), other.score(goal), other.squared_edge())
+  order < 0 or (order == 0 and @edge < other.edge)
 }
 
 fn Rectangle.exact(self, goal: Goal) -> Fraction {

@@ -22,8 +22,7 @@ pub fn Width.length(self) -> F64 { @squared.to_float().sqrt() }
 pub fn Outline.width(self) -> Width {
   claim never panics
   claim terminates
-  claim result.fits(@corners)
-  claim is_best_edge(:height, @corners, result.edge, ratio_of(result.squared), @corners.size)
+  claim result.is_best_on(@corners, @route())
   claim is_least(:height, @corners, ratio_of(result.squared))
 
   width_of(@tightest(:height))
@@ -34,17 +33,8 @@ pub fn Outline.width(self) -> Width {
 pub fn Scan.width(self) -> Width {
   claim never panics
   claim terminates
-  claim result.fits_wrap(@points, @wrap.turns)
+  claim result.is_best_on(@points, @wrap.turns)
   claim @wrap.has_corners((result.edge, result.opposite))
-  claim ratio_of(result.squared).equals(measure(:height, @points, direction_of(result.direction)))
-  claim is_best_side(
-    :height,
-    @points,
-    @wrap.turns,
-    result.edge,
-    ratio_of(result.squared),
-    @wrap.turns.size,
-  )
   claim is_least(:height, @points, ratio_of(result.squared))
 
   width_of(@tightest(:height))
@@ -59,20 +49,19 @@ fn width_of(lowest: Rectangle) -> Width {
   }
 }
 
-// It holds the corners, and its direction is square to the edge that it names.
-spec fn Width.fits(self, corners: [Point]) -> Bool {
-  inward = direction_of(@direction)
-  @holds(corners)
-    and has_length(corners, @edge)
-    and (inward == across_edge(corners, @edge) or inward == across_edge(corners, @edge).negated())
+// It's measured from the best of a route's edges, and its square is the true one.
+spec fn Width.is_best_on(self, points: [Point], route: [Int]) -> Bool {
+  @fits(points, route)
+    and ratio_of(@squared).equals(measure(:height, points, direction_of(@direction)))
+    and is_best_edge(:height, points, route, @edge, ratio_of(@squared), route.size)
 }
 
-// It holds a scan's points, and its direction is square to the side that it names.
-spec fn Width.fits_wrap(self, points: [Point], corners: [Size]) -> Bool {
+// It holds the points, and its direction is square to the edge that it names.
+spec fn Width.fits(self, points: [Point], route: [Int]) -> Bool {
   square = direction_of(@direction).left()
   @holds(points)
-    and (is_side_from(points, corners, @edge, square)
-      or is_side_from(points, corners, @edge, square.negated()))
+    and (is_edge_from(points, route, @edge, square)
+      or is_edge_from(points, route, @edge, square.negated()))
 }
 
 // No point is beyond the edge's jaw or the opposite one's.
