@@ -27,9 +27,13 @@ proof fn short_span_fits(heading: Direction, span: Direction, gap: Int) {
     == (gap * gap - span.squared()) * heading.squared() + heading.dot(span) * heading.dot(span)
 }
 
-spec fn Wrap.can_all_jam(self, limits: [Limit], gap: Int) -> Bool {
-  every limit in limits {
-    can_jam(@points, limit.corners, gap) and @has_corners(limit.corners)
+spec fn Wrap.can_jam_at(self, pair: (Size, Size), gap: Int) -> Bool {
+  can_jam(@points, pair, gap) and @has_corners(pair)
+}
+
+spec fn Wrap.can_all_jam(self, ranges: [RotationRange], gap: Int) -> Bool {
+  every range in ranges {
+    @can_jam_at(range.from.corners, gap) and @can_jam_at(range.to.corners, gap)
   }
 }
 
@@ -43,13 +47,13 @@ proof fn long_span_can_jam(wrap: Wrap, near: Int, far: Int, gap: Int) {
   spec a = wrap.turns[near]
   spec b = wrap.turns[far]
   claim if wrap.span(near, far).squared() > gap * gap {
-    can_jam(wrap.points, (min(a, b), max(a, b)), gap) and wrap.has_corners((min(a, b), max(a, b)))
+    wrap.can_jam_at((min(a, b), max(a, b)), gap)
   }
 }
 
-// It's 1 if these two vertices fit between walls that run in this heading, and otherwise 0.
-spec fn Wrap.count_fit(self, heading: Direction, near: Int, far: Int, gap: Int) -> Int {
-  if leeway(heading, @span(near, far), gap) >= 0 { 1 } else { 0 }
+// The two vertices that are gripped fit between walls that run in the jaws' heading.
+spec fn Wrap.has_room(self, grip: Grip, gap: Int) -> Bool {
+  leeway(direction_of(grip.heading), @span(grip.near, grip.far), gap) >= 0
 }
 
 // Moving a jaw to the other end of the side that it lies along doesn't change the room.

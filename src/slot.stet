@@ -64,14 +64,8 @@ fn Wrap.through_slot(self, gap: Gap) -> Passage {
   proof diameter_decides(@points, @diameter(), gap)
   if i128(gap) * gap >= @diameter().squared { return :at_any_rotation }
 
-  (starts, ends) = @range_limits(gap)
-  if starts.is_empty() { return :at_no_rotation }
-
-  // Turning the jaws one way is the same as turning the outline the other.
-  var ranges = List.filled_by(starts.size, at => match @winding {
-    :counterclockwise => range_between(ends[at], starts[at], gap)
-    :clockwise => range_between(starts[at], ends[at], gap)
-  })
+  var ranges = @passing_ranges(gap)
+  if ranges.is_empty() { return :at_no_rotation }
 
   ranges.sort_by(range => range.to.angle)
   :within(ranges)
@@ -113,85 +107,87 @@ spec fn can_jam(corners: [Point], pair: (Size, Size), gap: Int) -> Bool {
   pair.0 < pair.1 < corners.size and squared_distance(corners[pair.0], corners[pair.1]) > gap * gap
 }
 
-// One end of a range: the last heading in it at which a jaw lies along a side, how many radians the
-// jaws can turn beyond that, and the corners that then jam, with the vector between them.
-data Limit { heading: Vector, slack: F64, corners: (Size, Size), span: Vector }
+// Two parallel jaws that run in this heading, and the vertices that they rest on.
+data Grip { heading: Vector, near: Size, far: Size }
 
-// Returns where each range starts and ends, in the direction that the jaws turn.
-fn Wrap.range_limits(self, gap: Gap) -> (List<Limit>, List<Limit>) {
+// Turns the jaws until one of them lies along its next side, and moves it to that side's end.
+inline fn Wrap.turn_jaws(self, grip: Grip) -> Grip {
+  near_side = @side_from(grip.near)
+  far_side = @side_from(grip.far).negated()
+  if @winding.turn(near_side, far_side) > 0 {
+    Grip { ..grip, heading: near_side, near: after(grip.near, @vertices.size) }
+  } else {
+    Grip { ..grip, heading: far_side, far: after(grip.far, @vertices.size) }
+  }
+}
+
+// Returns the ranges that the jaws go through in half a turn. Each runs from one jam to the next.
+fn Wrap.passing_ranges(self, gap: Gap) -> List<RotationRange> {
   proved require can_matter(gap), not always_slides_through(@points, gap)
-  claim result.0.size == result.1.size
-  claim result.0.is_empty() == never_slides_through(@points, gap)
-  claim @can_all_jam(result.0, gap) and @can_all_jam(result.1, gap)
+  claim result.is_empty() == never_slides_through(@points, gap)
+  claim @can_all_jam(result, gap)
 
-  var starts = List<Limit>(), ends = List<Limit>()
-  var heading = @side_from(0)
-  var near: Size = 1, far = @roll_jaw(0, @winding.inward(heading))
-  var is_wrapped = false
-  spec top = far
+  top = @roll_jaw(0, @winding.inward(@side_from(0)))
+  var grip = Grip { heading: @side_from(0), near: 1, far: top }
+  var ranges = List<RotationRange>()
+
+  // The start of the range that the jaws have entered, and the end of any that they began in.
+  var last_start: Limit? = none, first_end: Limit? = none
+  spec first_grip = grip
   proof half_turn_begins(self, top)
   proof grip_begins(self, top, gap)
   for step in 0..@vertices.size {
-    invariant @is_partway(top, step, near, far)
-    invariant far != 1 or direction_of(heading) == @side(0).negated()
-
-    // A step adds at most one of each, and there's an end to move if the jaws began inside a range.
-    invariant starts.size <= step and ends.size <= step and (ends.size > 0 or not is_wrapped)
+    invariant @is_partway(top, step, grip.near, grip.far) and ranges.size <= step
+    invariant grip.far != 1 or direction_of(grip.heading) == @side(0).negated()
+    invariant @grips(direction_of(grip.heading), grip.near, grip.far)
 
     // Each limit names corners that are too far apart.
-    invariant @can_all_jam(starts, gap) and @can_all_jam(ends, gap)
+    invariant @can_all_jam(ranges, gap)
+    invariant if last_start is some(start) { @can_jam_at(start.corners, gap) }
+    invariant if first_end is some(end) { @can_jam_at(end.corners, gap) and ranges.size < step }
 
-    // Each change between fitting and jamming has been noted.
-    invariant starts.size + @count_fit(@side(0), 1, top, gap)
-      == ends.size + @count_fit(direction_of(heading), near, far, gap)
-    invariant @grips(direction_of(heading), near, far)
-
-    // Until the first change, every heading has been like the first. After it, one has fitted.
-    invariant if starts.is_empty() and ends.is_empty() {
-      @is_alike_until(direction_of(heading), gap)
+    // Until the first limit, every heading has been like the first. After it, one has fitted, and
+    // each change between fitting and jamming has been noted.
+    invariant if ranges.is_empty() and last_start is none and first_end is none {
+      @is_alike_until(direction_of(grip.heading), gap)
+        and @has_room(grip, gap) == @has_room(first_grip, gap)
     } else {
       not never_slides_through(@points, gap)
+        and (last_start is not none) == @has_room(grip, gap)
+        and (first_end is not none) == @has_room(first_grip, gap)
     }
 
+    Grip { heading, near, far } = grip
     proof grip_goes_on(self, direction_of(heading), near, far, gap)
     proof half_turn_goes_on(self, top, step, near, far)
     proof jaw_slides_along_side(self, near, far, gap)
     proof long_span_can_jam(self, near, far, gap)
     span = @vertices[near].to(@vertices[far])
+    grip = @turn_jaws(grip)
+    if not jams_between(heading, grip.heading, span, gap) { continue }
+
     corners = (min(@turns[near], @turns[far]), max(@turns[near], @turns[far]))
-
-    // The jaws turn until one of them lies along its next side.
-    var next = @side_from(near)
-    far_side = @side_from(far).negated()
-    if @winding.turn(next, far_side) > 0 {
-      near = after(near, @vertices.size)
-    } else {
-      next = far_side
-      far = after(far, @vertices.size)
-    }
-
-    if jams_between(heading, next, span, gap) {
-      if limit_near(heading, span, corners, gap) is some(end) {
-        if starts.is_empty() { is_wrapped = true }
-        ends.push(end)
+    if limit_near(heading, span, corners, gap) is some(end) {
+      if last_start is some(start) {
+        ranges.push(range_between(start, end, @winding))
+      } else {
+        first_end = end
       }
-
-      if limit_near(next, span, corners, gap) is some(start) { starts.push(start) }
     }
 
-    heading = next
+    last_start = limit_near(grip.heading, span, corners, gap)
   }
 
   proof half_turn_ends(self, top, gap)
-  proof if starts.is_empty() { half_turn_is_enough(self, top, gap) }
+  proof if ranges.is_empty() and last_start is none { half_turn_is_enough(self, top, gap) }
 
-  // If the jaws began inside a range, they met its end first, and its start half a turn later.
-  if is_wrapped {
-    end = ends.remove(0)
-    ends.push(Limit { ..end, heading: end.heading.negated() })
+  // The jaws finish in a range just when they began in one. It's the same one, half a turn later.
+  prove (last_start is none) == (first_end is none)
+  if last_start is some(start) and first_end is some(end) {
+    ranges.push(range_between(start, Limit { ..end, heading: end.heading.negated() }, @winding))
   }
 
-  (starts, ends)
+  ranges
 }
 
 // Returns a number that has the sign of the room to spare, when walls that run in this heading have
@@ -223,6 +219,19 @@ fn jams_between(from: Vector, to: Vector, span: Vector, gap: Gap) -> Bool {
   room(from, span, gap) < 0 or room(to, span, gap) < 0
 }
 
+// One end of a range.
+data Limit {
+  // The last heading in the range at which a jaw lies along a side.
+  heading: Vector,
+
+  // How many radians the jaws can turn beyond that, and the corners that then jam.
+  slack: F64,
+  corners: (Size, Size),
+
+  // They jam at exactly rotation 0, which the rounded slack can't show.
+  is_at_zero: Bool,
+}
+
 // Returns none if the span doesn't fit at this heading.
 fn limit_near(heading: Vector, span: Vector, corners: (Size, Size), gap: Gap) -> Limit? {
   proved require can_matter(gap), direction_of(span).squared() > gap * gap
@@ -239,22 +248,42 @@ fn limit_near(heading: Vector, span: Vector, corners: (Size, Size), gap: Gap) ->
   excess = F64(span.dot(span) - gap * gap).sqrt()
   sine = F64(span.dot(span)) * F64(spare) / (along * F64(gap) + across * excess)
   cosine = along * excess + across * F64(gap)
-  Limit { heading, slack: sine.atan2(cosine), corners, span }
+  Limit {
+    heading,
+    slack: sine.atan2(cosine),
+    corners,
+    is_at_zero: jams_at_zero(heading, span, gap),
+  }
 }
 
-fn range_between(low: Limit, high: Limit, gap: Gap) -> RotationRange {
-  // Rounding mustn't decide which side of 0 an end is on. A span that touches both walls as it lies
-  // can't be turned back if it slopes up, or forward if it slopes down.
-  starts_at_zero = low.span.x.abs() == gap and low.span.x * low.span.y > 0
-  ends_at_zero = high.span.x.abs() == gap and high.span.x * high.span.y < 0
+// Says whether a span that fits at this heading jams just as the walls come to run along the y
+// axis. It touches both walls once on each side of broadside, so that has to be on the same side.
+fn jams_at_zero(heading: Vector, span: Vector, gap: Gap) -> Bool {
+  span.x.abs() == gap and lean(heading, span) == lean(Vector { x: 0, y: 1 }, span)
+}
+
+// Returns 1 if a span leans to the left of walls that run in this heading, and -1 if to the right.
+fn lean(heading: Vector, span: Vector) -> Int {
+  heading.cross(span).sign() * heading.dot(span).sign()
+}
+
+// Returns the rotations between the limit where the jaws enter a range and that where they leave.
+fn range_between(start: Limit, end: Limit, winding: Winding) -> RotationRange {
+  // Turning the jaws one way is the same as turning the outline the other.
+  (low, high) = match winding {
+    :counterclockwise => (end, start)
+    :clockwise => (start, end)
+  }
 
   between = F64(low.heading.cross(high.heading).abs()).atan2(F64(low.heading.dot(high.heading)))
-  to = if ends_at_zero { 0.0 } else { (upright_rotation(high.heading) + high.slack).floor_mod(pi) }
-  from = if starts_at_zero { 0.0 } else { to - (low.slack + between + high.slack) }
-  RotationRange {
-    from: Jam { angle: from, corners: low.corners },
-    to: Jam { angle: to, corners: high.corners },
-  }
+  to = high.jam_near((upright_rotation(high.heading) + high.slack).floor_mod(pi))
+  from = low.jam_near(to.angle - (low.slack + between + high.slack))
+  RotationRange { from, to }
+}
+
+// Rounding mustn't decide which side of 0 an end is on.
+fn Limit.jam_near(self, rounded_angle: F64) -> Jam {
+  Jam { angle: if @is_at_zero { 0.0 } else { rounded_angle }, corners: @corners }
 }
 
 // Returns the rotation, from 0 up to pi, that makes a heading parallel to the y axis.
