@@ -12,10 +12,17 @@ fn Wrap.roll_jaw(self, from: Size, direction: Vector) -> Size {
 
   var at = from
   while direction.dot(@side_from(at)) > 0 {
+    invariant at < @vertices.size
+      and (at == from
+        or level(@vertex_before(at), direction_of(direction))
+          < level(@vertices[at], direction_of(direction)))
     decreases @headroom(at, direction_of(direction))
 
     at = after(at, @vertices.size)
   }
+
+  // A jaw that has climbed forward needn't look back.
+  if at != from { return at }
 
   while direction.dot(@side_to(at)) < 0 {
     invariant at < @vertices.size

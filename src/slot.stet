@@ -164,7 +164,10 @@ fn Wrap.passing_ranges(self, gap: Gap) -> List<RotationRange> {
     proof long_span_can_jam(self, near, far, gap)
     span = @vertices[near].to(@vertices[far])
     grip = @turn_jaws(grip)
-    if not jams_between(heading, grip.heading, span, gap) { continue }
+    prove direction_of(span) == @span(near, far)
+    prove direction_of(grip.heading) == @next_heading(near, far)
+    prove @has_room(grip, gap) == (leeway(direction_of(grip.heading), direction_of(span), gap) >= 0)
+    if not has_limit_between(heading, grip.heading, span, gap) { continue }
 
     corners = (min(@turns[near], @turns[far]), max(@turns[near], @turns[far]))
     if limit_near(heading, span, corners, gap) is some(end) {
@@ -200,23 +203,30 @@ fn room(heading: Vector, span: Vector, gap: Gap) -> i128 {
   i128(gap) * gap * heading.dot(heading) - across * across
 }
 
-// Says whether a span is too wide for the gap at any heading from one to the other.
-fn jams_between(from: Vector, to: Vector, span: Vector, gap: Gap) -> Bool {
+// Says whether a range starts or ends while the walls turn around a span from one heading to the
+// other.
+fn has_limit_between(from: Vector, to: Vector, span: Vector, gap: Gap) -> Bool {
   proved require can_matter(gap)
-  claim result == is_jam(direction_of(from), direction_of(to), direction_of(span), gap)
+
+  spec fits_before = leeway(direction_of(from), direction_of(span), gap) >= 0
+  spec fits_after = leeway(direction_of(to), direction_of(span), gap) >= 0
+  claim result == not is_uneventful(direction_of(from), direction_of(to), direction_of(span), gap)
   claim if result {
-    direction_of(span).squared() > gap * gap
+    direction_of(span).squared() > gap * gap and (fits_before or fits_after)
   } else {
-    leeway(direction_of(from), direction_of(span), gap) >= 0
-      and leeway(direction_of(to), direction_of(span), gap) >= 0
+    fits_before == fits_after
   }
 
   // A span that's no longer than the gap fits at both headings.
   proof short_span_fits(direction_of(from), direction_of(span), gap)
   proof short_span_fits(direction_of(to), direction_of(span), gap)
-  passes_broadside = from.dot(span) < 0 and to.dot(span) > 0
-  if passes_broadside { return span.dot(span) > gap * gap }
-  room(from, span, gap) < 0 or room(to, span, gap) < 0
+  if span.dot(span) <= gap * gap { return false }
+
+  fits = room(from, span, gap) >= 0
+  if fits != (room(to, span, gap) >= 0) { return true }
+
+  // One that fits at both can still jam on the way, as it passes broadside.
+  fits and from.dot(span) < 0 and to.dot(span) > 0
 }
 
 // One end of a range.

@@ -12,7 +12,7 @@ fn Outline.tightest(self, goal: Goal) -> Rectangle {
   claim is_least(goal, @corners, result.ratio(goal))
 
   prove has_length(@corners, @wrap.turns[0])
-  best = @wrap.tightest(goal, @corners, edge => edge)
+  best = @wrap.tightest(goal, @corners, numbers: none)
   proof best_edge_is_least(self, goal, best.edge, best.ratio(goal))
   best
 }
@@ -27,15 +27,15 @@ fn Scan.tightest(self, goal: Goal) -> Rectangle {
   }
 
   prove has_length(@wrap.vertices, 0)
-  best = @wrap.tightest(goal, @wrap.vertices, side => @wrap.turns[side])
+  best = @wrap.tightest(goal, @wrap.vertices, numbers: @wrap.turns)
   proof no_tilt_is_better(@wrap, goal, best.ratio(goal))
   best
 }
 
 // Rolls three jaws around the wrap, while a fourth lies along each edge of a path that follows it.
-// `number_of` gives the number that each of the path's points goes by.
-fn Wrap.tightest(self, goal: Goal, path: [Point], number_of: pure fn(Size) -> Size) -> Rectangle {
-  spec route = range_list(0, path.size).map(at => Int(number_of(at)))
+// The path's points go by these numbers, or by their positions if there are none.
+fn Wrap.tightest(self, goal: Goal, path: [Point], numbers: [Size]?) -> Rectangle {
+  spec route = if numbers is some(given) { given } else { range_list(0, path.size) }
 
   proved require @is_followed_by(route, path)
   claim result.is_best_on(goal, @points, route) and result.rests_on(@turns)
@@ -56,7 +56,8 @@ fn Wrap.tightest(self, goal: Goal, path: [Point], number_of: pure fn(Size) -> Si
     if end == origin { continue }
 
     proof edge_is_outermost(self, route, path, at)
-    candidate = @rectangle_on(number_of(at), origin, end, edit jaws)
+    edge = if numbers is some(given) { given[at] } else { at }
+    candidate = @rectangle_on(edge, origin, end, edit jaws)
     proof holder_has_measure(goal, @points, candidate)
     proof if best is some(rival) {
       better_stays_best(goal, @points, route, rival.edge, rival.ratio(goal), at)
