@@ -33,7 +33,7 @@ proof fn fan_goes_around_once(
 
 proof fn same_way_same_side(winding: Winding, from: Point, a: Point, b: Point, point: Point) {
   require is_same_way(aim(from, a), aim(from, b))
-  claim depth(winding, from, a, point).sign() == depth(winding, from, b, point).sign()
+  claim twice_area(winding, from, a, point).sign() == twice_area(winding, from, b, point).sign()
 
   same_way_turns_alike(aim(from, a), aim(from, b), aim(from, point))
 }
@@ -46,7 +46,8 @@ proof fn sides_enclose(corners: [Point], turns: [Size], vertices: [Point], windi
 
   prove every side in 0..vertices.size {
     every at in 0..corners.size {
-      depth(winding, vertices[side], vertices[successor(side, vertices.size)], corners[at]) >= 0
+      twice_area(winding, vertices[side], vertices[successor(side, vertices.size)], corners[at])
+        >= 0
     }
   } by {
     start = turns[side]
@@ -64,7 +65,7 @@ proof fn sides_enclose(corners: [Point], turns: [Size], vertices: [Point], windi
 // A point that's inside both edges of a spike is on their line.
 proof fn spike_pins_point(winding: Winding, a: Point, b: Point, c: Point, point: Point) {
   require is_same_way(aim(b, a), aim(b, c))
-  require depth(winding, a, b, point) >= 0, depth(winding, b, c, point) >= 0
+  require twice_area(winding, a, b, point) >= 0, twice_area(winding, b, c, point) >= 0
   claim sweep(:counterclockwise, aim(b, c), aim(b, point)) == 0
 
   same_way_same_side(winding, b, a, c, point)
@@ -127,7 +128,7 @@ proof fn fan_grows(vertices: [Point], winding: Winding, count: Int) {
   start = vertices[count - 1]
   end = vertices[successor(count - 1, vertices.size)]
   prove fan_area(vertices, count)
-    == fan_area(vertices, count - 1) + depth(:counterclockwise, start, end, vertices[0])
+    == fan_area(vertices, count - 1) + twice_area(:counterclockwise, start, end, vertices[0])
   if count > 2 { fan_grows(vertices, winding, count - 1) }
 }
 
@@ -140,9 +141,9 @@ proof fn vertex_sticks_out(
   vertex: Point,
   b: Point,
 ) {
-  require depth(winding, a, vertex, b) > 0
-  require depth(winding, a, vertex, start) >= 0, depth(winding, a, vertex, end) >= 0
-  require depth(winding, vertex, b, start) >= 0, depth(winding, vertex, b, end) >= 0
+  require twice_area(winding, a, vertex, b) > 0
+  require twice_area(winding, a, vertex, start) >= 0, twice_area(winding, a, vertex, end) >= 0
+  require twice_area(winding, vertex, b, start) >= 0, twice_area(winding, vertex, b, end) >= 0
   claim not is_same_way(aim(start, vertex), aim(vertex, end))
 
   if is_same_way(aim(start, vertex), aim(vertex, end)) {
@@ -176,7 +177,7 @@ proof fn is_not_between(vertices: [Point], winding: Winding, i: Int, j: Int, k: 
 }
 
 proof fn one_is_between(a: Point, b: Point, c: Point) {
-  require a != b, b != c, c != a, depth(:counterclockwise, a, b, c) == 0
+  require a != b, b != c, c != a, twice_area(:counterclockwise, a, b, c) == 0
   claim is_same_way(aim(a, b), aim(b, c))
     or is_same_way(aim(b, c), aim(c, a))
     or is_same_way(aim(c, a), aim(a, b))
@@ -188,12 +189,12 @@ proof fn one_is_between(a: Point, b: Point, c: Point) {
 proof fn no_three_in_line(vertices: [Point], winding: Winding, j: Int, k: Int) {
   require is_strictly_convex(vertices, winding), 0 < j < k < vertices.size
   require vertices[0] != vertices[j], vertices[j] != vertices[k], vertices[k] != vertices[0]
-  claim depth(winding, vertices[0], vertices[j], vertices[k]) != 0
+  claim twice_area(winding, vertices[0], vertices[j], vertices[k]) != 0
 
   is_not_between(vertices, winding, 0, j, k)
   is_not_between(vertices, winding, j, k, 0)
   is_not_between(vertices, winding, k, 0, j)
-  if depth(winding, vertices[0], vertices[j], vertices[k]) == 0 {
+  if twice_area(winding, vertices[0], vertices[j], vertices[k]) == 0 {
     one_is_between(vertices[0], vertices[j], vertices[k])
   }
 }
@@ -207,11 +208,15 @@ proof fn convex_fans_out(vertices: [Point], winding: Winding) {
   claim fans_out(vertices, winding, vertices.size)
 
   prove every at in 2..vertices.size {
-    depth(winding, vertices[0], vertices[at - 1], vertices[at]) > 0
-      and depth(winding, vertices[0], vertices[1], vertices[at]) > 0
+    twice_area(winding, vertices[0], vertices[at - 1], vertices[at]) > 0
+      and twice_area(winding, vertices[0], vertices[1], vertices[at]) > 0
   } by {
-    prove depth(winding, vertices[at - 1], vertices[successor(at - 1, vertices.size)], vertices[0])
-      >= 0
+    prove twice_area(
+      winding,
+      vertices[at - 1],
+      vertices[successor(at - 1, vertices.size)],
+      vertices[0],
+    ) >= 0
     no_three_in_line(vertices, winding, at - 1, at)
 
     // Nor is the vertex in line with the first side.

@@ -3,7 +3,7 @@
 part of calipers
 
 // Seen from a hub, three points' turns are tied together by how far each is in any direction.
-proof fn depths_relate(
+proof fn areas_relate(
   winding: Winding,
   toward: Direction,
   hub: Point,
@@ -11,9 +11,9 @@ proof fn depths_relate(
   b: Point,
   c: Point,
 ) {
-  claim depth(winding, hub, a, c) * (level(b, toward) - level(hub, toward))
-    == depth(winding, hub, a, b) * (level(c, toward) - level(hub, toward))
-      + depth(winding, hub, b, c) * (level(a, toward) - level(hub, toward))
+  claim twice_area(winding, hub, a, c) * (level(b, toward) - level(hub, toward))
+    == twice_area(winding, hub, a, b) * (level(c, toward) - level(hub, toward))
+      + twice_area(winding, hub, b, c) * (level(a, toward) - level(hub, toward))
 }
 
 // A link from a that skips b holds what the link to b did, from a onward.
@@ -26,10 +26,10 @@ proof fn shortcut_holds(
   point: Point,
 ) {
   require level(a, toward) < level(b, toward) < level(next, toward)
-  require depth(winding, a, b, next) <= 0, depth(winding, a, b, point) >= 0
-  claim if level(a, toward) <= level(point, toward) { depth(winding, a, next, point) >= 0 }
+  require twice_area(winding, a, b, next) <= 0, twice_area(winding, a, b, point) >= 0
+  claim if level(a, toward) <= level(point, toward) { twice_area(winding, a, next, point) >= 0 }
 
-  depths_relate(winding, toward, a, next, b, point)
+  areas_relate(winding, toward, a, next, b, point)
 }
 
 // Where a chain turns inward at b, the link after b holds what the link before does, up to b. And
@@ -42,22 +42,22 @@ proof fn bend_holds(
   c: Point,
   point: Point,
 ) {
-  require level(a, toward) < level(b, toward) < level(c, toward), depth(winding, a, b, c) > 0
+  require level(a, toward) < level(b, toward) < level(c, toward), twice_area(winding, a, b, c) > 0
 
   spec rise = level(point, toward) - level(b, toward)
-  spec first = depth(winding, a, b, point)
-  spec second = depth(winding, b, c, point)
+  spec first = twice_area(winding, a, b, point)
+  spec second = twice_area(winding, b, c, point)
   claim if rise <= 0 and first >= 0 { second >= 0 and (second > 0 or rise == 0) }
   claim if rise > 0 and second >= 0 { first > 0 }
 
-  depths_relate(winding, toward, b, c, a, point)
-  turn = depth(winding, a, b, c)
-  prove depth(winding, b, c, a) == turn and depth(winding, b, a, point) == -first
+  areas_relate(winding, toward, b, c, a, point)
+  turn = twice_area(winding, a, b, c)
+  prove twice_area(winding, b, c, a) == turn and twice_area(winding, b, a, point) == -first
 }
 
 spec fn is_chain(points: [Point], chain: [Size], winding: Winding, toward: Direction) -> Bool {
   climbs(points, chain, toward) and every at in 2..chain.size {
-    depth(winding, points[chain[at - 2]], points[chain[at - 1]], points[chain[at]]) > 0
+    twice_area(winding, points[chain[at - 2]], points[chain[at - 1]], points[chain[at]]) > 0
   }
 }
 
@@ -66,7 +66,7 @@ spec fn is_inside_chain(points: [Point], chain: [Size], winding: Winding, point:
   every link in 1..chain.size {
     chain[link - 1] < points.size
       and chain[link] < points.size
-      and depth(winding, points[chain[link - 1]], points[chain[link]], point) >= 0
+      and twice_area(winding, points[chain[link - 1]], points[chain[link]], point) >= 0
   }
 }
 
@@ -98,7 +98,7 @@ spec fn bridges(
     and every at in 0..next {
       stops[at] < points.size
         and (level(points[stops[at]], toward) < level(points[from], toward)
-          or depth(winding, points[from], points[stops[next]], points[stops[at]]) >= 0)
+          or twice_area(winding, points[from], points[stops[next]], points[stops[at]]) >= 0)
     }
 }
 
@@ -117,13 +117,13 @@ proof fn bridge_lengthens(
   spec a = points[chain[chain.size - 2]]
   spec b = points[chain[chain.size - 1]]
 
-  require depth(winding, a, b, points[stops[next]]) <= 0
+  require twice_area(winding, a, b, points[stops[next]]) <= 0
 
   claim bridges(points, chain[chain.size - 2], winding, toward, stops, next)
 
   prove every at in 0..next {
     level(points[stops[at]], toward) < level(a, toward)
-      or depth(winding, a, points[stops[next]], points[stops[at]]) >= 0
+      or twice_area(winding, a, points[stops[next]], points[stops[at]]) >= 0
   } by {
     shortcut_holds(winding, toward, a, b, points[stops[next]], points[stops[at]])
   }
@@ -140,9 +140,10 @@ proof fn is_inside_earlier_link(
 ) {
   require is_chain(points, chain, winding, toward), 1 <= link < chain.size
   require level(points[chain[chain.size - 1]], toward) < level(point, toward)
-  require depth(winding, points[chain[chain.size - 2]], points[chain[chain.size - 1]], point) > 0
+  require twice_area(winding, points[chain[chain.size - 2]], points[chain[chain.size - 1]], point)
+    > 0
   decreases chain.size - link
-  claim depth(winding, points[chain[link - 1]], points[chain[link]], point) > 0
+  claim twice_area(winding, points[chain[link - 1]], points[chain[link]], point) > 0
 
   if link < chain.size - 1 {
     is_inside_earlier_link(points, chain, winding, toward, point, link + 1)
@@ -172,7 +173,7 @@ proof fn chain_grows(
       and chain[0] == stops[0]
       and bridges(points, chain[chain.size - 1], winding, toward, stops, next))
   require chain.size < 2
-    or depth(
+    or twice_area(
       winding,
       points[chain[chain.size - 2]],
       points[chain[chain.size - 1]],
@@ -185,12 +186,12 @@ proof fn chain_grows(
   point = points[stops[next]]
   end = points[chain[chain.size - 1]]
   prove every link in 1..chain.size {
-    depth(winding, points[chain[link - 1]], points[chain[link]], point) > 0
+    twice_area(winding, points[chain[link - 1]], points[chain[link]], point) > 0
   } by {
     is_inside_earlier_link(points, chain, winding, toward, point, link)
   }
 
-  prove every at in 0..next { depth(winding, end, point, points[stops[at]]) >= 0 } by {
+  prove every at in 0..next { twice_area(winding, end, point, points[stops[at]]) >= 0 } by {
     if chain.size >= 2 {
       bend_holds(winding, toward, points[chain[chain.size - 2]], end, point, points[stops[at]])
     }

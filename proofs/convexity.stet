@@ -7,26 +7,26 @@ part of calipers
 
 spec fn fans_out(vertices: [Point], winding: Winding, count: Int) -> Bool {
   every at in 2..min(count, vertices.size) {
-    depth(winding, vertices[0], vertices[at - 1], vertices[at]) > 0
-      and depth(winding, vertices[0], vertices[1], vertices[at]) > 0
+    twice_area(winding, vertices[0], vertices[at - 1], vertices[at]) > 0
+      and twice_area(winding, vertices[0], vertices[1], vertices[at]) > 0
   }
 }
 
 // Seen from the hub, the four points go by in order, if that's so for all but one of their pairs.
 proof fn four_in_order(winding: Winding, hub: Point, a: Point, b: Point, c: Point, d: Point) {
-  require depth(winding, hub, a, b) > 0, depth(winding, hub, b, c) > 0
-  require depth(winding, hub, c, d) > 0, depth(winding, hub, a, d) > 0
-  claim (depth(winding, hub, a, c) > 0) == (depth(winding, hub, b, d) > 0)
+  require twice_area(winding, hub, a, b) > 0, twice_area(winding, hub, b, c) > 0
+  require twice_area(winding, hub, c, d) > 0, twice_area(winding, hub, a, d) > 0
+  claim (twice_area(winding, hub, a, c) > 0) == (twice_area(winding, hub, b, d) > 0)
 
-  prove depth(winding, hub, a, c) * depth(winding, hub, b, d)
-    == depth(winding, hub, a, b) * depth(winding, hub, c, d)
-      + depth(winding, hub, a, d) * depth(winding, hub, b, c)
+  prove twice_area(winding, hub, a, c) * twice_area(winding, hub, b, d)
+    == twice_area(winding, hub, a, b) * twice_area(winding, hub, c, d)
+      + twice_area(winding, hub, a, d) * twice_area(winding, hub, b, c)
 }
 
 proof fn fan_is_ordered(vertices: [Point], winding: Winding, i: Int, j: Int) {
   require fans_out(vertices, winding, vertices.size), 0 < i < j < vertices.size
   decreases j
-  claim depth(winding, vertices[0], vertices[i], vertices[j]) > 0
+  claim twice_area(winding, vertices[0], vertices[i], vertices[j]) > 0
 
   if i > 1 and j > i + 1 {
     fan_is_ordered(vertices, winding, i, j - 1)
@@ -38,7 +38,7 @@ proof fn triple_is_ordered(vertices: [Point], winding: Winding, i: Int, j: Int, 
   require fans_out(vertices, winding, vertices.size), 0 <= i < j < k < vertices.size
   require every at in 0..vertices.size { turns_inward(vertices, winding, at) }
   decreases k - i
-  claim depth(winding, vertices[i], vertices[j], vertices[k]) > 0
+  claim twice_area(winding, vertices[i], vertices[j], vertices[k]) > 0
 
   fan_is_ordered(vertices, winding, j, k)
   if i == 0 { return }
@@ -59,7 +59,8 @@ proof fn vertex_is_inside(vertices: [Point], winding: Winding, side: Int, at: In
   require fans_out(vertices, winding, vertices.size)
   require every each_at in 0..vertices.size { turns_inward(vertices, winding, each_at) }
   require 0 <= side < vertices.size, 0 <= at < vertices.size
-  claim depth(winding, vertices[side], vertices[successor(side, vertices.size)], vertices[at]) >= 0
+  claim twice_area(winding, vertices[side], vertices[successor(side, vertices.size)], vertices[at])
+    >= 0
 
   if side == vertices.size - 1 {
     if 0 < at < side { triple_is_ordered(vertices, winding, 0, at, side) }
@@ -237,8 +238,8 @@ proof fn stays_inside(
   b: Point,
 ) {
   require lies_along(heading, start, from, to, end)
-  require depth(winding, a, b, start) >= 0, depth(winding, a, b, end) >= 0
-  claim depth(winding, a, b, from) >= 0
+  require twice_area(winding, a, b, start) >= 0, twice_area(winding, a, b, end) >= 0
+  claim twice_area(winding, a, b, from) >= 0
 
   crosses_alike(heading, start, from, b.x - a.x, b.y - a.y)
   crosses_alike(heading, from, end, b.x - a.x, b.y - a.y)
@@ -255,8 +256,8 @@ proof fn shares_line(
   point: Point,
 ) {
   require lies_along(heading, start, from, to, end), start != end
-  require depth(winding, start, end, point) >= 0
-  claim depth(winding, from, to, point) >= 0
+  require twice_area(winding, start, end, point) >= 0
+  claim twice_area(winding, from, to, point) >= 0
 
   crosses_alike(heading, start, end, point.x - start.x, point.y - start.y)
   crosses_alike(heading, from, to, point.x - from.x, point.y - from.y)
@@ -280,7 +281,7 @@ proof fn checks_suffice(corners: [Point], turns: [Size], vertices: [Point], wind
   count = vertices.size
   prove every line in 0..count {
     every edge in 0..corners.size {
-      depth(winding, vertices[line], vertices[successor(line, count)], corners[edge]) >= 0
+      twice_area(winding, vertices[line], vertices[successor(line, count)], corners[edge]) >= 0
     }
   } by {
     side_is_found(turns, corners.size, edge, 0)
@@ -305,7 +306,7 @@ proof fn checks_suffice(corners: [Point], turns: [Size], vertices: [Point], wind
 
   prove every edge in 0..corners.size {
     every at in 0..corners.size {
-      depth(winding, corners[edge], corners[successor(edge, corners.size)], corners[at]) >= 0
+      twice_area(winding, corners[edge], corners[successor(edge, corners.size)], corners[at]) >= 0
     }
   } by {
     side_is_found(turns, corners.size, edge, 0)

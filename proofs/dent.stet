@@ -5,9 +5,9 @@ part of calipers
 // Contacts: a place sticks out just when it's a vertex of the wrap.
 
 proof fn two_lines_meet_once(winding: Winding, a: Point, b: Point, c: Point, point: Point) {
-  require depth(winding, a, b, c) > 0,
-    depth(winding, a, b, point) == 0,
-    depth(winding, b, c, point) == 0
+  require twice_area(winding, a, b, c) > 0,
+    twice_area(winding, a, b, point) == 0,
+    twice_area(winding, b, c, point) == 0
   claim point == b
 }
 
@@ -26,7 +26,7 @@ proof fn vertex_is_contact(wrap: Wrap, vertex: Int, at: Int) {
   } by {
     point = wrap.points[other]
     prove level(b, toward) - level(point, toward)
-      == depth(wrap.winding, a, b, point) + depth(wrap.winding, b, c, point)
+      == twice_area(wrap.winding, a, b, point) + twice_area(wrap.winding, b, c, point)
     if level(point, toward) == level(b, toward) {
       two_lines_meet_once(wrap.winding, a, b, c, point)
     }

@@ -32,19 +32,19 @@ proof fn rising_ends_meet(
 ) {
   require level(a, toward) < level(b, toward), level(c, toward) < level(d, toward)
   require level(b, toward) == level(d, toward)
-  require depth(winding, a, b, d) >= 0, depth(winding, c, d, b) >= 0
+  require twice_area(winding, a, b, d) >= 0, twice_area(winding, c, d, b) >= 0
   claim b == d
 
   aside = toward.x * (d.y - b.y) - toward.y * (d.x - b.x)
   signs_match(
     toward.squared(),
-    depth(:counterclockwise, a, b, d),
+    twice_area(:counterclockwise, a, b, d),
     level(b, toward) - level(a, toward),
     aside,
   )
   signs_match(
     toward.squared(),
-    -depth(:counterclockwise, c, d, b),
+    -twice_area(:counterclockwise, c, d, b),
     level(d, toward) - level(c, toward),
     aside,
   )
@@ -103,22 +103,22 @@ proof fn climbs_to_far_end(
   b: Point,
   c: Point,
 ) {
-  require depth(winding, a, b, c) > 0, level(start, toward) < level(end, toward)
+  require twice_area(winding, a, b, c) > 0, level(start, toward) < level(end, toward)
   require level(a, toward) < level(b, toward), level(c, toward) < level(b, toward)
-  require depth(winding, start, end, c) <= depth(winding, start, end, b)
-  claim depth(winding, start, end, a) < depth(winding, start, end, b)
+  require twice_area(winding, start, end, c) <= twice_area(winding, start, end, b)
+  claim twice_area(winding, start, end, a) < twice_area(winding, start, end, b)
 
-  prove (depth(winding, start, end, b) - depth(winding, start, end, a))
+  prove (twice_area(winding, start, end, b) - twice_area(winding, start, end, a))
       * (level(b, toward) - level(c, toward))
-    == depth(winding, a, b, c) * (level(end, toward) - level(start, toward))
-      + (depth(winding, start, end, b) - depth(winding, start, end, c))
+    == twice_area(winding, a, b, c) * (level(end, toward) - level(start, toward))
+      + (twice_area(winding, start, end, b) - twice_area(winding, start, end, c))
         * (level(b, toward) - level(a, toward))
 }
 
-proof fn depth_is_level(wrap: Wrap, side: Int, a: Point, b: Point) {
+proof fn area_is_level(wrap: Wrap, side: Int, a: Point, b: Point) {
   require 0 <= side < wrap.vertices.size
-  claim depth(wrap.winding, wrap.vertices[side], wrap.vertex_after(side), a)
-      - depth(wrap.winding, wrap.vertices[side], wrap.vertex_after(side), b)
+  claim twice_area(wrap.winding, wrap.vertices[side], wrap.vertex_after(side), a)
+      - twice_area(wrap.winding, wrap.vertices[side], wrap.vertex_after(side), b)
     == level(a, wrap.into_side(side)) - level(b, wrap.into_side(side))
 }
 
@@ -132,7 +132,7 @@ proof fn far_end_is_opposite(wrap: Wrap, side: Int, at: Int) {
 
   start = wrap.vertices[side]
   far = wrap.vertices[at]
-  depth_is_level(wrap, side, far, wrap.vertex_after(at))
+  area_is_level(wrap, side, far, wrap.vertex_after(at))
   beyond_is_farther(start, far, wrap.vertex_before(at))
   beyond_is_farther(start, far, wrap.vertex_after(at))
   beyond_is_farther(far, start, wrap.vertex_after(side))

@@ -108,8 +108,12 @@ proof fn keeps_falling(wrap: Wrap, base: Int, from: Int, to: Int) {
 proof fn has_no_valley(wrap: Wrap, base: Int, side: Int) {
   require 0 <= base < wrap.vertices.size, 0 <= side < wrap.vertices.size
   require wrap.rise(base, side) <= 0
-  require depth(wrap.winding, wrap.vertices[base], wrap.vertex_after(base), wrap.vertex_after(side))
-    > 0
+  require twice_area(
+    wrap.winding,
+    wrap.vertices[base],
+    wrap.vertex_after(base),
+    wrap.vertex_after(side),
+  ) > 0
   claim wrap.rise(base, successor(side, wrap.vertices.size)) < 0
 
   next = successor(side, wrap.vertices.size)
@@ -119,7 +123,7 @@ proof fn has_no_valley(wrap: Wrap, base: Int, side: Int) {
   if wrap.rise(base, next) >= 0 {
     summit_is_outermost(wrap, next, outward)
     is_within_reach(wrap.points, wrap.turns[base], outward)
-    depth_is_level(wrap, base, wrap.vertices[next], wrap.vertices[base])
+    area_is_level(wrap, base, wrap.vertices[next], wrap.vertices[base])
   }
 }
 

@@ -33,15 +33,15 @@ proof fn below_summit(
   c: Point,
   point: Point,
 ) {
-  require depth(winding, a, b, c) > 0,
-    depth(winding, a, b, point) >= 0,
-    depth(winding, b, c, point) >= 0
+  require twice_area(winding, a, b, c) > 0,
+    twice_area(winding, a, b, point) >= 0,
+    twice_area(winding, b, c, point) >= 0
   require level(a, toward) <= level(b, toward), level(c, toward) <= level(b, toward)
   claim level(point, toward) <= level(b, toward)
 
-  prove depth(winding, a, b, c) * (level(b, toward) - level(point, toward))
-    == depth(winding, b, c, point) * (level(b, toward) - level(a, toward))
-      + depth(winding, a, b, point) * (level(b, toward) - level(c, toward))
+  prove twice_area(winding, a, b, c) * (level(b, toward) - level(point, toward))
+    == twice_area(winding, b, c, point) * (level(b, toward) - level(a, toward))
+      + twice_area(winding, a, b, point) * (level(b, toward) - level(c, toward))
 }
 
 proof fn summit_is_outermost(wrap: Wrap, at: Int, toward: Direction) {
@@ -69,14 +69,14 @@ proof fn level_points_are_in_line(
 ) {
   require toward.x != 0 or toward.y != 0
   claim if level(a, toward) == level(b, toward) and level(b, toward) == level(c, toward) {
-    depth(winding, a, b, c) == 0
+    twice_area(winding, a, b, c) == 0
   }
 
   rise = level(b, toward) - level(a, toward)
   other_rise = level(c, toward) - level(a, toward)
-  prove depth(:counterclockwise, a, b, c) * toward.x
+  prove twice_area(:counterclockwise, a, b, c) * toward.x
     == rise * (c.y - a.y) - other_rise * (b.y - a.y)
-  prove depth(:counterclockwise, a, b, c) * toward.y
+  prove twice_area(:counterclockwise, a, b, c) * toward.y
     == other_rise * (b.x - a.x) - rise * (c.x - a.x)
 }
 

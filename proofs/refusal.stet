@@ -89,7 +89,12 @@ spec fn is_reduced_to(corners: [Point], turns: [Size], vertices: [Point]) -> Boo
 
 spec fn vertex_turn(vertices: [Point], winding: Winding, at: Int) -> Int {
   count = vertices.size
-  depth(winding, vertices[predecessor(at, count)], vertices[at], vertices[successor(at, count)])
+  twice_area(
+    winding,
+    vertices[predecessor(at, count)],
+    vertices[at],
+    vertices[successor(at, count)],
+  )
 }
 
 proof fn side_keeps_heading(corners: [Point], turns: [Size], vertices: [Point], side: Int) {
@@ -228,7 +233,7 @@ proof fn all_on_line(points: [Point], origin: Point, line: Direction) {
   prove every a in 0..points.size {
     every b in 0..points.size {
       every c in 0..points.size {
-        depth(:counterclockwise, points[a], points[b], points[c]) == 0
+        twice_area(:counterclockwise, points[a], points[b], points[c]) == 0
       }
     }
   } by {

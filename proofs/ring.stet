@@ -26,15 +26,15 @@ proof fn fold_pins_point(
   point: Point,
 ) {
   require level(a, toward) < level(tip, toward), level(b, toward) < level(tip, toward)
-  require depth(winding, a, tip, b) == 0
-  require depth(winding, a, tip, point) >= 0, depth(winding, tip, b, point) >= 0
+  require twice_area(winding, a, tip, b) == 0
+  require twice_area(winding, a, tip, point) >= 0, twice_area(winding, tip, b, point) >= 0
   claim sweep(:counterclockwise, aim(tip, a), aim(tip, point)) == 0
 
   signs_match(
     level(tip, toward) - level(a, toward),
-    depth(winding, tip, b, point),
+    twice_area(winding, tip, b, point),
     level(tip, toward) - level(b, toward),
-    depth(winding, tip, a, point),
+    twice_area(winding, tip, a, point),
   )
 }
 
@@ -50,9 +50,9 @@ proof fn tip_turns_inward(
   spec a = points[there[there.size - 2]]
   spec tip = points[back[0]]
   spec b = points[back[1]]
-  claim depth(winding, a, tip, b) > 0 or is_on_one_line(points)
+  claim twice_area(winding, a, tip, b) > 0 or is_on_one_line(points)
 
-  if depth(winding, a, tip, b) == 0 {
+  if twice_area(winding, a, tip, b) == 0 {
     prove every at in 0..points.size {
       sweep(:counterclockwise, aim(tip, a), aim(tip, points[at])) == 0
     } by {
@@ -80,8 +80,8 @@ proof fn halves_are_apart(
     corner = points[there[i]]
     ahead = points[there[i + 1]]
     behind = points[back[j + 1]]
-    prove depth(winding, points[there[i - 1]], corner, behind) >= 0
-    prove depth(winding, corner, behind, ahead) >= 0
+    prove twice_area(winding, points[there[i - 1]], corner, behind) >= 0
+    prove twice_area(winding, corner, behind, ahead) >= 0
     bend_holds(winding, toward, points[there[i - 1]], corner, ahead, behind)
   }
 }
@@ -104,7 +104,7 @@ proof fn halves_join(
   if ring.size < 3 { return }
 
   half = if there.size > 2 { there } else { back }
-  prove depth(winding, points[half[0]], points[half[1]], points[half[2]]) > 0
+  prove twice_area(winding, points[half[0]], points[half[1]], points[half[2]]) > 0
   prove not is_on_one_line(points)
 
   count = ring.size
@@ -115,7 +115,7 @@ proof fn halves_join(
   }
 
   prove every at in 0..count {
-    depth(
+    twice_area(
       winding,
       points[ring[predecessor(at, count)]],
       points[ring[at]],
@@ -125,7 +125,7 @@ proof fn halves_join(
 
   prove every at in 0..count {
     every other in 0..points.size {
-      depth(winding, points[ring[at]], points[ring[successor(at, count)]], points[other]) >= 0
+      twice_area(winding, points[ring[at]], points[ring[successor(at, count)]], points[other]) >= 0
     }
   }
 

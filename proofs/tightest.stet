@@ -74,7 +74,7 @@ proof fn better_stays_best(
 }
 
 proof fn triangle_is_bounded(winding: Winding, a: Point, b: Point, c: Point) {
-  claim depth(winding, a, b, c) <= max_twice_area
+  claim twice_area(winding, a, b, c) <= max_twice_area
 
   // Twice the area is a sum of three terms, whose rises add up to twice the triangle's height.
   term_is_bounded(a.x, b.y - c.y)

@@ -165,7 +165,7 @@ proof fn side_is_outermost(wrap: Wrap, side: Int, toward: Direction) {
 
   prove turns_inward(wrap.vertices, wrap.winding, side)
   is_within_reach(wrap.points, wrap.turns[side], outward)
-  depth_is_level(
+  area_is_level(
     wrap,
     side,
     wrap.points[peak(wrap.points, outward, wrap.points.size)],

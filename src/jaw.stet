@@ -42,7 +42,7 @@ fn Wrap.side_from(self, vertex: Size) -> Vector { edge_of(@vertices, vertex) }
 fn Wrap.side_to(self, vertex: Size) -> Vector { edge_of(@vertices, before(vertex, @vertices.size)) }
 
 // Returns the number of the corner that a jaw touches, or the lower one if it lies along a side.
-fn Wrap.contact(self, vertex: Size, direction: Vector) -> Size {
+fn Wrap.corner_touched(self, vertex: Size, direction: Vector) -> Size {
   proved require vertex < @vertices.size
   claim result < @points.size
     and level(@points[result], direction_of(direction))

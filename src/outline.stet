@@ -146,14 +146,14 @@ fn is_flat(vertices: [Point]) -> Bool {
 fn winding_of(vertices: [Point]) -> Winding {
   claim result == direction_of_travel(vertices)
 
-  var twice_area: i128 = 0
+  var sum: i128 = 0
   for at, vertex in vertices {
-    invariant twice_area == fan_area(vertices, at)
+    invariant sum == fan_area(vertices, at)
 
-    twice_area += vertices[0].to(vertex).cross(edge_of(vertices, at))
+    sum += vertices[0].to(vertex).cross(edge_of(vertices, at))
   }
 
-  if twice_area < 0 { :clockwise } else { :counterclockwise }
+  if sum < 0 { :clockwise } else { :counterclockwise }
 }
 
 // Seen from the first vertex, the others have to go by in order, in less than half a turn.

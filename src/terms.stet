@@ -4,7 +4,7 @@ part of calipers
 
 // Twice the area of a triangle, which is positive if it has this winding. It's also how far c is to
 // the inner side of the line from a to b, times that line's length.
-spec fn depth(winding: Winding, a: Point, b: Point, c: Point) -> Int {
+spec fn twice_area(winding: Winding, a: Point, b: Point, c: Point) -> Int {
   leftward = (b.x - a.x) * (c.y - a.y) - (b.y - a.y) * (c.x - a.x)
   if winding is :counterclockwise { leftward } else { -leftward }
 }
@@ -21,15 +21,19 @@ spec fn predecessor(at: Int, size: Int) -> Int {
 spec fn encloses(path: [Point], winding: Winding, points: [Point]) -> Bool {
   every edge in 0..path.size {
     every at in 0..points.size {
-      depth(winding, path[edge], path[successor(edge, path.size)], points[at]) >= 0
+      twice_area(winding, path[edge], path[successor(edge, path.size)], points[at]) >= 0
     }
   }
 }
 
 spec fn turns_inward(path: [Point], winding: Winding, at: Int) -> Bool {
   0 <= at < path.size
-    and depth(winding, path[predecessor(at, path.size)], path[at], path[successor(at, path.size)])
-      > 0
+    and twice_area(
+      winding,
+      path[predecessor(at, path.size)],
+      path[at],
+      path[successor(at, path.size)],
+    ) > 0
 }
 
 spec fn squared_distance(a: Point, b: Point) -> Int {
@@ -204,7 +208,7 @@ spec fn is_stopped_by(
 spec fn is_on_one_line(points: [Point]) -> Bool {
   every a in points {
     every b in points {
-      every c in points { depth(:counterclockwise, a, b, c) == 0 }
+      every c in points { twice_area(:counterclockwise, a, b, c) == 0 }
     }
   }
 }
@@ -302,8 +306,8 @@ spec fn is_ring(points: [Point], corners: [Size], winding: Winding) -> Bool {
   count >= 3 and (every at in 0..count { corners[at] < points.size }) and every at in 0..count {
     corner = points[corners[at]]
     next = points[corners[successor(at, count)]]
-    depth(winding, points[corners[predecessor(at, count)]], corner, next) > 0
-      and (every other in 0..points.size { depth(winding, corner, next, points[other]) >= 0 })
+    twice_area(winding, points[corners[predecessor(at, count)]], corner, next) > 0
+      and (every other in 0..points.size { twice_area(winding, corner, next, points[other]) >= 0 })
       and every earlier in 0..at { points[corners[earlier]] != corner }
   }
 }
@@ -364,8 +368,8 @@ spec fn contact_after(points: [Point], at: Int) -> Int {
 // The squared distance from a point to the line through two others, or to their place.
 spec fn offset_from(a: Point, b: Point, point: Point) -> Ratio {
   if a == b { return Ratio { top: squared_distance(a, point), bottom: 1 } }
-  twice_area = depth(:counterclockwise, a, b, point)
-  Ratio { top: twice_area * twice_area, bottom: squared_distance(a, b) }
+  across = twice_area(:counterclockwise, a, b, point)
+  Ratio { top: across * across, bottom: squared_distance(a, b) }
 }
 
 // The squared depth of the run that goes by this number. It's 0 for a contact, or if none does.

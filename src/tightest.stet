@@ -106,13 +106,13 @@ inline fn Wrap.rectangle_on(
 
   // The height is that triangle's.
   prove inward.dot(origin.to(@vertices[opposite]))
-    == depth(@winding, origin, end, @vertices[opposite])
+    == twice_area(@winding, origin, end, @vertices[opposite])
   prove level(origin, direction_of(back)) <= level(@vertices[behind], direction_of(back))
   Rectangle {
     edge,
-    behind: @contact(behind, back),
-    ahead: @contact(ahead, along),
-    opposite: @contact(opposite, inward),
+    behind: @corner_touched(behind, back),
+    ahead: @corner_touched(ahead, along),
+    opposite: @corner_touched(opposite, inward),
     along,
     inward,
     origin,

@@ -192,14 +192,14 @@ test "the outline fits at the rotations that are reported, and at no others" (se
         angle = (rng.float() - 0.5) * 4.0 * pi
         is_allowed = allows(passage, angle)
         room = F64(gap) - extent(corners, angle)
-        expect if is_allowed { room > -tolerance(corners) } else { room < tolerance(corners) }
+        expect if is_allowed { room > -float_error(corners) } else { room < float_error(corners) }
       }
     }
   }
 }
 
 // How far the floats in these tests may be off, which grows with the coordinates.
-fn tolerance(corners: [Point]) -> F64 {
+fn float_error(corners: [Point]) -> F64 {
   1e-14 * F64(corners.map(point => point.x.abs() + point.y.abs()).max() else 0)
 }
 
@@ -246,7 +246,8 @@ test "the ranges are in order and apart, and end where the named corners jam" (s
         expect touches_both_walls(corners, range.from, gap)
         expect touches_both_walls(corners, range.to, gap)
         expect widening(corners, range.from) < -0.5 and widening(corners, range.to) > 0.5
-        expect extent(corners, (last_end + range.from.angle) / 2.0) > F64(gap) - tolerance(corners)
+        expect extent(corners, (last_end + range.from.angle) / 2.0)
+          > F64(gap) - float_error(corners)
         last_end = range.to.angle
       }
     }
@@ -257,8 +258,8 @@ fn touches_both_walls(corners: [Point], jam: Jam, gap: Int) -> Bool {
   (first, second) = jam.corners
   apart = rotated_x(corners[first], jam.angle) - rotated_x(corners[second], jam.angle)
   first < second
-    and apart.abs().is_near(F64(gap), tolerance(corners))
-    and extent(corners, jam.angle).is_near(F64(gap), tolerance(corners))
+    and apart.abs().is_near(F64(gap), float_error(corners))
+    and extent(corners, jam.angle).is_near(F64(gap), float_error(corners))
 }
 
 // How fast a jam's corners move apart across the slot as the angle grows, in units per radian. For
