@@ -3,7 +3,13 @@
 part of calipers
 
 // Whatever lies between two of the numbers, going round past the end, is a copy of the later point.
-proof fn gap_holds_copies(padded: [Point], points: [Point], numbers: [Int], at: Int, number: Int) {
+proof fn padding_copies_next(
+  padded: [Point],
+  points: [Point],
+  numbers: [Int],
+  at: Int,
+  number: Int,
+) {
   require is_padding(padded, points, numbers), 0 <= at < points.size, 0 <= number < padded.size
   require if at > 0 {
     numbers[at - 1] < number <= numbers[at]
@@ -20,7 +26,7 @@ proof fn gap_holds_copies(padded: [Point], points: [Point], numbers: [Int], at: 
   claim padded[number] == points[at]
 
   if number != numbers[at] {
-    gap_holds_copies(padded, points, numbers, at, successor(number, padded.size))
+    padding_copies_next(padded, points, numbers, at, successor(number, padded.size))
   }
 }
 
@@ -31,7 +37,7 @@ proof fn padding_keeps_places(padded: [Point], points: [Point], numbers: [Int]) 
 
   prove every number in 0..padded.size { points.has(padded[number]) } by {
     next = numbers.find_where(kept => kept >= number) else 0
-    gap_holds_copies(padded, points, numbers, next, number)
+    padding_copies_next(padded, points, numbers, next, number)
   }
 }
 
@@ -40,7 +46,7 @@ proof fn padding_keeps_contact(padded: [Point], points: [Point], numbers: [Int],
   claim has_length(padded, numbers[at]) == has_length(points, at)
   claim is_contact(padded, numbers[at]) == is_contact(points, at)
 
-  gap_holds_copies(
+  padding_copies_next(
     padded,
     points,
     numbers,
@@ -140,7 +146,7 @@ proof fn padding_keeps_area(padded: [Point], points: [Point], numbers: [Int], co
   } else {
     last = numbers[count - 1]
     padding_keeps_area(padded, points, numbers, count - 1)
-    gap_holds_copies(
+    padding_copies_next(
       padded,
       points,
       numbers,
@@ -164,8 +170,8 @@ proof fn padding_is_unique(a: [Point], b: [Point], points: [Point], numbers: [In
 
   prove every number in 0..a.size { a[number] == b[number] } by {
     next = numbers.find_where(kept => kept >= number) else 0
-    gap_holds_copies(a, points, numbers, next, number)
-    gap_holds_copies(b, points, numbers, next, number)
+    padding_copies_next(a, points, numbers, next, number)
+    padding_copies_next(b, points, numbers, next, number)
   }
 }
 

@@ -4,8 +4,8 @@ part of calipers
 
 // Points in any order, and their wrap: the smallest convex outline that holds them all.
 pub type Scan {
-  // The points by their numbers. In place of one that's left out is a copy of the next that
-  // remains. A new scan that's made from this list takes those copies for real points.
+  // The points by their numbers. In place of one that's left out is padding: a copy of the next
+  // that remains. A new scan that's made from this list takes the padding for real points.
   pub readonly points: List<Point>,
   is_left_out: List<Bool>,
   tolerance: Tolerance?,
@@ -53,9 +53,7 @@ pub fn Scan.new(take points: List<Point>, tolerance: Tolerance? = none) -> Scan 
   claim (fails :flat) == is_on_one_line(old points)
 
   // Any other scan is refused just when some point is deeper than the tolerance.
-  claim succeeds
-    == (not is_on_one_line(old points)
-      and if tolerance is some(limit) { is_within_tolerance(old points, limit) } else { true })
+  claim succeeds == (not is_on_one_line(old points) and meets(old points, tolerance))
   claim if fails :dent(dent) { is_deepest(dent, old points, (old points).size) }
 
   wrap = Wrap.around(points) else fail :flat
@@ -82,11 +80,10 @@ pub fn Scan.with_tolerance(self, tolerance: Tolerance) -> Scan fails ScanRefusal
   claim if succeeds { identical(result, Scan { ..self, tolerance }) }
 
   // It's refused just as a list of the remaining points would be.
-  spec rest = @points_without([])
-  claim succeeds == is_within_tolerance(rest, tolerance)
+  claim succeeds == is_within_tolerance(@remaining_points(), tolerance)
   claim succeeds or (fails :dent(dent) and @deepest_dent() == dent)
 
-  proof padding_keeps_tolerance(@points, rest, @numbers_without([], @points.size), tolerance)
+  proof padding_keeps_tolerance(@points, @remaining_points(), @remaining_numbers(), tolerance)
   @check_dents(tolerance)
   Scan { ..self, tolerance }
 }

@@ -1,8 +1,8 @@
 // Leaves stray points out of a scan, without changing the numbers of the rest.
 //
-// Each point that's left out gives way to a copy of the next one that remains. A run of equal
-// points counts as one and goes by its last number, so the copy changes no answer and is never
-// named.
+// In place of each point that's left out goes *padding*: a copy of the next point that remains. A
+// run of equal points counts as one and goes by its last number, so padding changes no answer and
+// is never named.
 
 part of calipers
 
@@ -65,10 +65,15 @@ pub fn Scan.without(self, numbers: [Int]) -> Scan fails NoSuchPoint | ScanRefusa
     is_left_out[number] = true
   }
 
-  points = fill_gaps(@points, is_left_out) else fail ScanRefusal.flat
+  points = pad(@points, is_left_out) else fail ScanRefusal.flat
   proof padding_keeps_places(points, rest, kept)
   proof padding_keeps_depths(points, rest, kept)
   proof padding_keeps_tolerance(points, rest, kept, @tolerance)
+
+  // It's safe to make a scan from padded points here. Padding changes none of its answers, and
+  // could only be named after the point that it copies is left out too. This scan keeps
+  // `is_left_out`, so that step will replace the padding as well, where a caller's new scan would
+  // keep it.
   Scan { ..Scan(points, @tolerance), is_left_out }
 }
 
@@ -117,32 +122,32 @@ pub proof fn steps_are_like_one(scan: Scan, first: [Int], second: [Int], both: [
   }
 }
 
-// Replaces each point that's left out with the next that remains, going round past the end. Returns
-// none if no point remains.
-fn fill_gaps(points: [Point], is_left_out: [Bool]) -> List<Point>? {
+// Replaces each point that's left out with a copy of the next that remains, going round past the
+// end. Returns none if no point remains.
+fn pad(points: [Point], is_left_out: [Bool]) -> List<Point>? {
   proved require is_left_out.size == points.size
   claim (result is none) == every at in 0..points.size { is_left_out[at] }
-  claim if result is some(filled) {
-    filled.size == points.size and every at in 0..points.size {
-      if is_left_out[at] { not has_length(filled, at) } else { filled[at] == points[at] }
+  claim if result is some(padded) {
+    padded.size == points.size and every at in 0..points.size {
+      if is_left_out[at] { not has_length(padded, at) } else { padded[at] == points[at] }
     }
   }
 
   first = try is_left_out.find(false)
-  var filled = copy points, next = points[first]
+  var padded = copy points, next = points[first]
   for at in reverse 0..points.size {
-    invariant next == if at < points.size { filled[at] } else { points[first] }
-    invariant every other in 0..points.size { is_left_out[other] or filled[other] == points[other] }
+    invariant next == if at < points.size { padded[at] } else { points[first] }
+    invariant every other in 0..points.size { is_left_out[other] or padded[other] == points[other] }
     invariant every done in at..points.size {
       if is_left_out[done] {
-        filled[done] == if done + 1 < points.size { filled[done + 1] } else { points[first] }
+        padded[done] == if done + 1 < points.size { padded[done + 1] } else { points[first] }
       }
     }
 
-    if is_left_out[at] { filled[at] = next } else { next = points[at] }
+    if is_left_out[at] { padded[at] = next } else { next = points[at] }
   }
 
-  filled
+  padded
 }
 
 spec fn Scan.still_has(self, number: Int) -> Bool {
@@ -166,6 +171,10 @@ spec fn Scan.numbers_without(self, strays: [Int], count: Int) -> [Int] {
 spec fn Scan.points_without(self, strays: [Int]) -> [Point] {
   @numbers_without(strays, @points.size).map(number => @points[number])
 }
+
+spec fn Scan.remaining_numbers(self) -> [Int] { @numbers_without([], @points.size) }
+
+spec fn Scan.remaining_points(self) -> [Point] { @points_without([]) }
 
 // It's the same dent, or lack of one, with each point going by its entry in `numbers`.
 spec fn is_renumbered(renumbered: Dent?, original: Dent?, numbers: [Int]) -> Bool {

@@ -91,7 +91,7 @@ test "a dent that's uncovered is refused by the original's tolerance, at any ste
   expect strict.without([2, 3]).deepest_dent() is none
 }
 
-test "in the list of points, the next that remains stands in for one that's left out" {
+test "the list of points is padded with the next that remains, in place of one that's left out" {
   scan = scan_of(specked_block).without([0, 1, 5])
   expect scan.points == points([(80, 0), (80, 0), (80, 0), (80, 30), (40, 28), (80, 0)])
 }
@@ -136,7 +136,7 @@ test "a new tolerance replaces the earlier one, and the original keeps its own" 
   }
 }
 
-test "a new scan that's made from a result's points takes the stand-ins for real points" {
+test "a new scan that's made from a result's points takes the padding for real points" {
   remade = Scan(scan_of(specked_block).without([1]).points, tolerance: 2)
   expect remade.without([2]).wrap_corners() == [0, 1, 3, 5]
 }
