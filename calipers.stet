@@ -22,6 +22,9 @@ part src/rectangle
 part src/width
 part src/slot
 part src/terms
+part proofs/arithmetic
+part proofs/plane
+part proofs/sides
 part proofs/convexity
 part proofs/refusal
 part proofs/acceptance

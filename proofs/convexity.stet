@@ -102,12 +102,6 @@ spec fn is_side(corners: [Point], from: Int, to: Int) -> Bool {
     and is_straight(corners, edge_of(corners, from), from, to)
 }
 
-spec fn are_in_order(turns: [Size], limit: Int) -> Bool {
-  every j in 0..turns.size {
-    turns[j] < limit and every i in 0..j { turns[i] < turns[j] }
-  }
-}
-
 spec fn splits_into_sides(corners: [Point], turns: [Size]) -> Bool {
   are_in_order(turns, corners.size) and every side in 0..turns.size {
     is_side(corners, turns[side], turns[successor(side, turns.size)])

@@ -79,8 +79,6 @@ proof fn contacts_flank(points: [Point], contacts: [Size], passed: Int, point: I
 
 // Depths.
 
-proof fn square_is_not_negative(value: Int) { claim value * value >= 0 }
-
 spec fn depth_so_far(deepest: Dent?, points: [Point]) -> Ratio {
   if deepest is some(dent) { dent_at(points, dent.point) } else { Ratio { top: 0, bottom: 1 } }
 }
@@ -95,12 +93,6 @@ proof fn deeper_stays_deepest(deepest: Dent?, points: [Point], next: Int) {
     rival.top > 0
       and every at in 0..next + 1 { is_no_better(rival, dent_at(points, at), at < next) }
   }
-}
-
-proof fn equal_ratios_compare_alike(a: Ratio, same: Ratio, other: Ratio) {
-  require a.bottom > 0, same.bottom > 0, other.bottom > 0, a.equals(same)
-  claim a.is_at_most(other) == same.is_at_most(other)
-    and other.is_at_most(a) == other.is_at_most(same)
 }
 
 // Reducing two depths doesn't change how they compare.

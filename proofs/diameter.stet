@@ -2,12 +2,6 @@
 
 part of calipers
 
-spec fn Wrap.into_side(self, side: Int) -> Direction {
-  x = @vertex_after(side).x - @vertices[side].x
-  y = @vertex_after(side).y - @vertices[side].y
-  if @winding is :counterclockwise { Direction { x: -y, y: x } } else { Direction { x: y, y: -x } }
-}
-
 // The start of this side is within a squared distance of whatever is opposite it.
 spec fn Wrap.is_covered(self, side: Int, limit: Int) -> Bool {
   0 <= side < @vertices.size and every at in 0..@vertices.size {
@@ -15,11 +9,6 @@ spec fn Wrap.is_covered(self, side: Int, limit: Int) -> Bool {
       squared_distance(@vertices[side], @vertices[at]) <= limit
     }
   }
-}
-
-proof fn signs_match(scale: Int, value: Int, other_scale: Int, other: Int) {
-  require scale > 0, other_scale > 0, scale * value == other_scale * other
-  claim value.sign() == other.sign()
 }
 
 proof fn rising_ends_meet(
@@ -113,13 +102,6 @@ proof fn climbs_to_far_end(
     == twice_area(winding, a, b, c) * (level(end, toward) - level(start, toward))
       + (twice_area(winding, start, end, b) - twice_area(winding, start, end, c))
         * (level(b, toward) - level(a, toward))
-}
-
-proof fn area_is_level(wrap: Wrap, side: Int, a: Point, b: Point) {
-  require 0 <= side < wrap.vertices.size
-  claim twice_area(wrap.winding, wrap.vertices[side], wrap.vertex_after(side), a)
-      - twice_area(wrap.winding, wrap.vertices[side], wrap.vertex_after(side), b)
-    == level(a, wrap.into_side(side)) - level(b, wrap.into_side(side))
 }
 
 proof fn far_end_is_opposite(wrap: Wrap, side: Int, at: Int) {

@@ -37,8 +37,6 @@ spec fn Wrap.can_all_jam(self, ranges: [RotationRange], gap: Int) -> Bool {
   }
 }
 
-spec fn Wrap.side(self, at: Int) -> Direction { departure(@vertices, at) }
-
 spec fn Wrap.span(self, near: Int, far: Int) -> Direction { aim(@vertices[near], @vertices[far]) }
 
 proof fn long_span_can_jam(wrap: Wrap, near: Int, far: Int, gap: Int) {

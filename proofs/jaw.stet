@@ -2,10 +2,6 @@
 
 part of calipers
 
-spec fn Wrap.vertex_before(self, at: Int) -> Point { @vertices[predecessor(at, @vertices.size)] }
-
-spec fn Wrap.vertex_after(self, at: Int) -> Point { @vertices[successor(at, @vertices.size)] }
-
 // Neither neighbor of this vertex is farther in the direction.
 spec fn Wrap.is_summit(self, at: Int, toward: Direction) -> Bool {
   0 <= at < @vertices.size
@@ -58,26 +54,6 @@ proof fn summit_is_outermost(wrap: Wrap, at: Int, toward: Direction) {
     wrap.vertex_after(at),
     farthest,
   )
-}
-
-proof fn level_points_are_in_line(
-  winding: Winding,
-  toward: Direction,
-  a: Point,
-  b: Point,
-  c: Point,
-) {
-  require toward.x != 0 or toward.y != 0
-  claim if level(a, toward) == level(b, toward) and level(b, toward) == level(c, toward) {
-    twice_area(winding, a, b, c) == 0
-  }
-
-  rise = level(b, toward) - level(a, toward)
-  other_rise = level(c, toward) - level(a, toward)
-  prove twice_area(:counterclockwise, a, b, c) * toward.x
-    == rise * (c.y - a.y) - other_rise * (b.y - a.y)
-  prove twice_area(:counterclockwise, a, b, c) * toward.y
-    == other_rise * (b.x - a.x) - rise * (c.x - a.x)
 }
 
 // Both ends of a level side at the top are summits, and its start is the first.

@@ -2,33 +2,6 @@
 
 part of calipers
 
-// Headings: two that point the same way turn alike against any third.
-
-spec fn is_same_way(a: Direction, b: Direction) -> Bool {
-  sweep(:counterclockwise, a, b) == 0 and a.dot(b) > 0
-}
-
-proof fn same_way_turns_alike(a: Direction, b: Direction, other: Direction) {
-  require is_same_way(a, b)
-  claim sweep(:counterclockwise, a, other).sign() == sweep(:counterclockwise, b, other).sign()
-  claim a.dot(other).sign() == b.dot(other).sign()
-
-  signs_match(
-    a.squared(),
-    sweep(:counterclockwise, b, other),
-    a.dot(b),
-    sweep(:counterclockwise, a, other),
-  )
-  signs_match(a.squared(), b.dot(other), a.dot(b), a.dot(other))
-}
-
-proof fn same_way_is_shared(shared: Direction, a: Direction, b: Direction) {
-  require is_same_way(a, shared), is_same_way(shared, b)
-  claim is_same_way(a, b)
-
-  same_way_turns_alike(a, shared, b)
-}
-
 // The turns: they're just the true corners.
 
 // These are the true corners among the first `count`.
@@ -73,11 +46,6 @@ proof fn heading_finds_turn(corners: [Point], heading: Vector, corner: Int, edge
   leaving = departure(corners, corner)
   same_way_turns_alike(direction_of(heading), arrival(corners, corner), leaving)
   square_is_not_parallel(direction_of(heading), leaving)
-}
-
-proof fn square_is_not_parallel(a: Direction, b: Direction) {
-  require a.x != 0 or a.y != 0
-  claim if sweep(:counterclockwise, a, b) == 0 and a.dot(b) == 0 { b.x == 0 and b.y == 0 }
 }
 
 spec fn is_reduced_to(corners: [Point], turns: [Size], vertices: [Point]) -> Bool {
@@ -130,18 +98,6 @@ proof fn vertex_turns_as_corner(corners: [Point], turns: [Size], vertices: [Poin
 }
 
 // The area: leaving out the corners within a side doesn't change it.
-
-// Twice the area of the triangles from the first vertex to each of the first `count` sides.
-spec fn fan_area(vertices: [Point], count: Int) -> Int {
-  closing = if 0 <= count < vertices.size { shoelace_term(vertices[count], vertices[0]) } else { 0 }
-  shoelace(vertices, count) + closing
-}
-
-proof fn parallels_are_parallel(heading: Direction, a: Direction, b: Direction) {
-  require heading.x != 0 or heading.y != 0
-  require sweep(:counterclockwise, heading, a) == 0, sweep(:counterclockwise, heading, b) == 0
-  claim sweep(:counterclockwise, a, b) == 0
-}
 
 proof fn straight_run_area(corners: [Point], heading: Vector, from: Int, to: Int) {
   require 0 <= from < corners.size, 0 <= to < corners.size, is_straight(corners, heading, from, to)
@@ -220,25 +176,6 @@ proof fn first_fault_is_named(corners: [Point], turns: [Size], vertices: [Point]
 
 spec fn never_turns(vertices: [Point]) -> Bool {
   every at in 0..vertices.size { vertex_turn(vertices, :counterclockwise, at) == 0 }
-}
-
-proof fn all_on_line(points: [Point], origin: Point, line: Direction) {
-  require line.x != 0 or line.y != 0
-  require every at in 0..points.size {
-    sweep(:counterclockwise, line, aim(origin, points[at])) == 0
-  }
-
-  claim is_on_one_line(points)
-
-  prove every a in 0..points.size {
-    every b in 0..points.size {
-      every c in 0..points.size {
-        twice_area(:counterclockwise, points[a], points[b], points[c]) == 0
-      }
-    }
-  } by {
-    parallels_are_parallel(line, aim(points[a], points[b]), aim(points[a], points[c]))
-  }
 }
 
 // A path that never bends stays on the line by which it arrived at its first corner.

@@ -4,11 +4,6 @@ part of calipers
 
 // The diameter and the width.
 
-proof fn root_is_smaller(a: Int, b: Int) {
-  require a * a <= b * b, b >= 0
-  claim a <= b
-}
-
 proof fn short_outline_slides(points: [Point], walls: Direction, gap: Int) {
   require points.size > 0
   require every a in points {
@@ -56,11 +51,6 @@ proof fn diameter_decides(corners: [Point], diameter: Diameter, gap: Int) {
   }
 }
 
-proof fn ratio_decides(width: Ratio, other: Ratio, limit: Int) {
-  require width.bottom > 0, other.bottom > 0, width.is_at_most(other)
-  claim if other.top <= limit * other.bottom { width.top <= limit * width.bottom }
-}
-
 proof fn width_decides(corners: [Point], across: Direction, width: Ratio, gap: Int) {
   require not across.is_zero(), width.equals(measure(:height, corners, across))
   require width.bottom > 0, is_least(:height, corners, width)
@@ -92,10 +82,6 @@ spec fn Wrap.grips(self, heading: Direction, near: Int, far: Int) -> Bool {
     and 0 <= far < @vertices.size
     and @headings_at(near).spans(@winding, heading)
     and @headings_at(far).negated().spans(@winding, heading)
-}
-
-spec fn inward_of(winding: Winding, heading: Direction) -> Direction {
-  if winding is :counterclockwise { heading.left() } else { heading.left().negated() }
 }
 
 proof fn side_rises(wrap: Wrap, side: Int, heading: Direction) {
@@ -263,16 +249,6 @@ proof fn jam_is_mixed(winding: Winding, wedge: Wedge, span: Direction, gap: Int)
   prove start_room * end_room == dot * dot + cross * cross
   product_grows(start_room, end_room, start * start, end * end)
   root_is_smaller(dot, start * end)
-}
-
-proof fn products_keep_order(excess: Int, a: Int, b: Int, c: Int, d: Int) {
-  require excess * a * a <= c * c, excess * b * b <= d * d, a >= 0, b >= 0, c * d >= 0
-  claim excess * a * b <= c * d
-
-  if excess > 0 {
-    product_grows(excess * a * a, excess * b * b, c * c, d * d)
-    root_is_smaller(excess * a * b, c * d)
-  }
 }
 
 proof fn fit_is_mixed(winding: Winding, wedge: Wedge, span: Direction, gap: Int) {

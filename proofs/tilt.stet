@@ -96,11 +96,6 @@ spec fn Factors.over(self, toward: Direction) -> Ratio {
   Ratio { top: @first * @second, bottom: toward.squared() }
 }
 
-proof fn sum_exceeds_root(a: Int, b: Int, root: Int) {
-  require a >= 0, b >= 0, a * b >= root * root
-  claim a + b >= 2 * root
-}
-
 proof fn mixed_product_is_bounded(value: Ratio, wedge: Wedge, start: Factors, end: Factors) {
   require value.top >= 0, value.bottom > 0
   require start.first >= 0, start.second >= 0, end.first >= 0, end.second >= 0
@@ -316,12 +311,6 @@ proof fn spread_scales(points: [Point], a: Direction, b: Direction) {
 
   reach_scales(points, a, b)
   reach_scales(points, a.negated(), b.negated())
-}
-
-proof fn ratio_scales(value: Ratio, a: Ratio, b: Ratio, scale: Int, other_scale: Int) {
-  require scale > 0, other_scale > 0
-  require scale * b.top == other_scale * a.top, scale * b.bottom == other_scale * a.bottom
-  claim value.is_at_most(a) == value.is_at_most(b)
 }
 
 // A measure depends on which way a direction points, and not on its length.

@@ -37,11 +37,6 @@ spec fn Wedge.blend(self, winding: Winding, toward: Direction, at_from: Int, at_
   sweep(winding, toward, @to) * at_from + sweep(winding, @from, toward) * at_to
 }
 
-proof fn turns_relate(winding: Winding, a: Direction, b: Direction, c: Direction, d: Direction) {
-  claim sweep(winding, a, c) * sweep(winding, b, d)
-    == sweep(winding, a, b) * sweep(winding, c, d) + sweep(winding, a, d) * sweep(winding, b, c)
-}
-
 proof fn later_start_is_inside(winding: Winding, a: Wedge, b: Wedge, toward: Direction) {
   require a.surrounds(winding, toward), b.surrounds(winding, toward)
   claim if sweep(winding, a.from, b.from) >= 0 { sweep(winding, b.from, a.to) > 0 }
@@ -90,11 +85,6 @@ spec fn is_steady(corners: [Point], wedge: Wedge) -> Bool {
   corners.size > 0
     and is_outermost(corners, wedge.from, corners[wedge.pivot(corners)])
     and is_outermost(corners, wedge.to, corners[wedge.pivot(corners)])
-}
-
-proof fn is_within_reach(corners: [Point], corner: Int, toward: Direction) {
-  require 0 <= corner < corners.size
-  claim level(corners[corner], toward) <= reach(corners, toward)
 }
 
 proof fn shared_corner_is_steady(corners: [Point], wedge: Wedge, corner: Int) {
@@ -146,8 +136,6 @@ spec fn Wrap.first_summit(self, toward: Direction) -> Int {
   top = peak(@vertices, toward, @vertices.size)
   if @is_first_summit(top, toward) { top } else { predecessor(top, @vertices.size) }
 }
-
-spec fn Wrap.out_of_side(self, side: Int) -> Direction { @into_side(side).negated() }
 
 spec fn Wrap.wedge_at(self, at: Int) -> Wedge {
   Wedge { from: @out_of_side(predecessor(at, @vertices.size)), to: @out_of_side(at) }

@@ -142,20 +142,6 @@ fn is_flat(vertices: [Point]) -> Bool {
   true
 }
 
-// The sign of the area decides, since any one corner might be the dent, and most of them can be.
-fn winding_of(vertices: [Point]) -> Winding {
-  claim result == direction_of_travel(vertices)
-
-  var sum: i128 = 0
-  for at, vertex in vertices {
-    invariant sum == fan_area(vertices, at)
-
-    sum += vertices[0].to(vertex).cross(edge_of(vertices, at))
-  }
-
-  if sum < 0 { :clockwise } else { :counterclockwise }
-}
-
 // Seen from the first vertex, the others have to go by in order, in less than half a turn.
 fn winds_once(vertices: [Point], winding: Winding) -> Bool {
   claim result == fans_out(vertices, winding, vertices.size)

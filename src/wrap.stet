@@ -51,6 +51,21 @@ fn Wrap.around(points: [Point]) -> Wrap? {
   Wrap { points: proof_only(points), turns, vertices, winding }
 }
 
+// Returns the direction of travel of an outline or a scan. The sign of the area decides, since any
+// one corner might be the dent, and most of them can be.
+fn winding_of(path: [Point]) -> Winding {
+  claim result == direction_of_travel(path)
+
+  var sum: i128 = 0
+  for at, point in path {
+    invariant sum == fan_area(path, at)
+
+    sum += path[0].to(point).cross(edge_of(path, at))
+  }
+
+  if sum < 0 { :clockwise } else { :counterclockwise }
+}
+
 // A run of equal points counts as one, and goes by its last number.
 fn ends_run(points: [Point], at: Size) -> Bool {
   proved require at < points.size
