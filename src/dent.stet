@@ -82,16 +82,3 @@ fn squared_offset(point: Point, from: Point, to: Point) -> Fraction {
   proof square_is_not_negative(across)
   Fraction(across * across, mouth.dot(mouth))
 }
-
-// Of the first `count` points, none is deeper than the dent, and no earlier one is as deep. If
-// there's no dent, none has any depth.
-spec fn is_deepest(deepest: Dent?, points: [Point], count: Int) -> Bool {
-  dent = deepest else return every at in 0..count { dent_at(points, at).top == 0 }
-  value = dent_at(points, dent.point)
-  dent.point < count
-    and value.top > 0
-    and ratio_of(dent.squared_depth).equals(value)
-    and dent.contacts.0 == contact_before(points, dent.point)
-    and dent.contacts.1 == contact_after(points, dent.point)
-    and every at in 0..count { is_no_better(value, dent_at(points, at), at < dent.point) }
-}

@@ -77,8 +77,3 @@ fn Diameter.beats(self, other: Diameter) -> Bool {
   if @squared != other.squared { return @squared > other.squared }
   (@first, @second) < (other.first, other.second)
 }
-
-spec fn Diameter.is_between_corners(self, corners: [Point]) -> Bool {
-  @first <= @second < corners.size
-    and @squared == squared_distance(corners[@first], corners[@second])
-}

@@ -122,45 +122,3 @@ fn Rectangle.locate(self, ahead: Int, inward: Int) -> (F64, F64) {
 fn Rectangle.scaled_base(self) -> Int { @reach_behind + @reach_ahead }
 
 fn Rectangle.squared_edge(self) -> Int { @along.dot(@along) }
-
-// It stands on the best of a route's edges, and its own numbers give its true measure.
-spec fn Rectangle.is_best_on(self, goal: Goal, points: [Point], route: [Int]) -> Bool {
-  @fits(points, route)
-    and @ratio(goal) == measure(goal, points, direction_of(@inward))
-    and is_best_edge(goal, points, route, @edge, @ratio(goal), route.size)
-}
-
-// It holds the points, and stands on the edge that it names.
-spec fn Rectangle.fits(self, points: [Point], route: [Int]) -> Bool {
-  @holds(points) and is_edge_from(points, route, @edge, direction_of(@along))
-}
-
-// The points that are named for its other three sides are among these corners.
-spec fn Rectangle.rests_on(self, corners: [Size]) -> Bool {
-  corners.has(@behind) and corners.has(@ahead) and corners.has(@opposite)
-}
-
-// No point is outside it, and each of its sides touches the point that's named for it.
-spec fn Rectangle.holds(self, points: [Point]) -> Bool {
-  along = direction_of(@along)
-  inward = direction_of(@inward)
-  @edge < points.size
-    and @origin == points[@edge]
-    and (inward == along.left() or inward == along.left().negated())
-    and is_outermost(points, inward.negated(), @origin)
-    and is_stopped_by(points, along.negated(), @behind, @origin, @reach_behind)
-    and is_stopped_by(points, along, @ahead, @origin, @reach_ahead)
-    and is_stopped_by(points, inward, @opposite, @origin, @reach_inward)
-}
-
-// What the rectangle's own numbers say that its measure is.
-spec fn Rectangle.ratio(self, goal: Goal) -> Ratio {
-  base = @reach_behind + @reach_ahead
-  top = match goal {
-    :height => @reach_inward * @reach_inward
-    :area => base * @reach_inward
-    :perimeter => (base + @reach_inward) * (base + @reach_inward)
-  }
-
-  Ratio { top, bottom: direction_of(@along).squared() }
-}

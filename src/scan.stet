@@ -140,14 +140,6 @@ pub proof fn tolerance_changes_no_answer(scan: Scan, tolerance: Tolerance, side:
   }
 }
 
-spec fn measure_alike(a: Scan, b: Scan) -> Bool {
-  a.diameter().squared == b.diameter().squared
-    and a.width().squared == b.width().squared
-    and a.least_area_rectangle().area() == b.least_area_rectangle().area()
-    and a.least_perimeter_rectangle().squared_half_perimeter()
-      == b.least_perimeter_rectangle().squared_half_perimeter()
-}
-
 // The map has the first `count` vertices at their positions, and nothing else.
 spec fn are_positions(positions: Map<Point, Size>, vertices: [Point], count: Int) -> Bool {
   count <= vertices.size

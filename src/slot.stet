@@ -81,32 +81,6 @@ pub proof fn slot_agrees_with_calipers(outline: Outline, gap: Gap) {
   width_decides(outline.corners, direction_of(outline.width().direction), ratio_of(width), gap)
 }
 
-// It says rightly whether every rotation passes, or none. Otherwise its ranges end at corners that
-// can jam.
-spec fn Passage.is_true_of(self, points: [Point], gap: Int) -> Bool {
-  (self is :at_any_rotation) == always_slides_through(points, gap)
-    and (self is :at_no_rotation) == never_slides_through(points, gap)
-    and if self is :within(ranges) {
-      ranges.size > 0 and every range in ranges {
-        can_jam(points, range.from.corners, gap) and can_jam(points, range.to.corners, gap)
-      }
-    } else {
-      true
-    }
-}
-
-spec fn Passage.jams_at_corners(self, wrap: Wrap) -> Bool {
-  :within(ranges) = self else return true
-  every range in ranges {
-    wrap.has_corners(range.from.corners) and wrap.has_corners(range.to.corners)
-  }
-}
-
-// These are two corners, in order, that are farther apart than the gap.
-spec fn can_jam(corners: [Point], pair: (Size, Size), gap: Int) -> Bool {
-  pair.0 < pair.1 < corners.size and squared_distance(corners[pair.0], corners[pair.1]) > gap * gap
-}
-
 // Two parallel jaws that run in this heading, and the vertices that they rest on.
 data Grip { heading: Vector, near: Size, far: Size }
 

@@ -149,39 +149,3 @@ fn pad(points: [Point], is_left_out: [Bool]) -> List<Point>? {
 
   padded
 }
-
-spec fn Scan.still_has(self, number: Int) -> Bool {
-  0 <= number < @points.size and not @is_left_out[number]
-}
-
-// Of the first `count` numbers, those that would remain, in order.
-spec fn Scan.numbers_without(self, strays: [Int], count: Int) -> [Int] {
-  claim every at in 0..result.size { 0 <= result[at] < min(count, @points.size) }
-  claim is_rising(result)
-  claim if count <= @points.size {
-    every at in 0..count { result.has(at) == not (@is_left_out[at] or strays.has(at)) }
-  }
-
-  if count <= 0 or count > @points.size { return [] }
-  earlier = @numbers_without(strays, count - 1)
-  if @is_left_out[count - 1] or strays.has(count - 1) { earlier } else { earlier + [count - 1] }
-}
-
-// The list that deleting these points by hand would give, along with those already left out.
-spec fn Scan.points_without(self, strays: [Int]) -> [Point] {
-  @numbers_without(strays, @points.size).map(number => @points[number])
-}
-
-spec fn Scan.remaining_numbers(self) -> [Int] { @numbers_without([], @points.size) }
-
-spec fn Scan.remaining_points(self) -> [Point] { @points_without([]) }
-
-// It's the same dent, or lack of one, with each point going by its entry in `numbers`.
-spec fn is_renumbered(renumbered: Dent?, original: Dent?, numbers: [Int]) -> Bool {
-  dent = original else return renumbered is none
-  renumbered is some(same)
-    and same.squared_depth == dent.squared_depth
-    and same.point == padded_number(numbers, dent.point)
-    and same.contacts.0 == padded_number(numbers, dent.contacts.0)
-    and same.contacts.1 == padded_number(numbers, dent.contacts.1)
-}

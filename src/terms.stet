@@ -1,4 +1,5 @@
-// The terms that the claims are written in. They use none of the code's arithmetic, and never run.
+// The terms that the claims on the public calls are written in. They use none of the code's
+// arithmetic, and never run. Terms that only a proof needs are in proofs/.
 
 part of calipers
 
@@ -203,6 +204,109 @@ spec fn is_stopped_by(
     and level(corners[corner], toward) - level(origin, toward) == distance
 }
 
+// These say what it means for each measurement, and for a slot's answer, to be right.
+
+spec fn Diameter.is_between_corners(self, corners: [Point]) -> Bool {
+  @first <= @second < corners.size
+    and @squared == squared_distance(corners[@first], corners[@second])
+}
+
+// It's measured from the best of a route's edges, and its square is the true one.
+spec fn Width.is_best_on(self, points: [Point], route: [Int]) -> Bool {
+  @fits(points, route)
+    and ratio_of(@squared).equals(measure(:height, points, direction_of(@direction)))
+    and is_best_edge(:height, points, route, @edge, ratio_of(@squared), route.size)
+}
+
+// It holds the points, and its direction is square to the edge that it names.
+spec fn Width.fits(self, points: [Point], route: [Int]) -> Bool {
+  square = direction_of(@direction).left()
+  @holds(points)
+    and (is_edge_from(points, route, @edge, square)
+      or is_edge_from(points, route, @edge, square.negated()))
+}
+
+// No point is beyond the edge's jaw or the opposite one's.
+spec fn Width.holds(self, points: [Point]) -> Bool {
+  inward = direction_of(@direction)
+  @edge < points.size
+    and @opposite < points.size
+    and is_outermost(points, inward.negated(), points[@edge])
+    and is_outermost(points, inward, points[@opposite])
+}
+
+// It stands on the best of a route's edges, and its own numbers give its true measure.
+spec fn Rectangle.is_best_on(self, goal: Goal, points: [Point], route: [Int]) -> Bool {
+  @fits(points, route)
+    and @ratio(goal) == measure(goal, points, direction_of(@inward))
+    and is_best_edge(goal, points, route, @edge, @ratio(goal), route.size)
+}
+
+// It holds the points, and stands on the edge that it names.
+spec fn Rectangle.fits(self, points: [Point], route: [Int]) -> Bool {
+  @holds(points) and is_edge_from(points, route, @edge, direction_of(@along))
+}
+
+// The points that are named for its other three sides are among these corners.
+spec fn Rectangle.rests_on(self, corners: [Size]) -> Bool {
+  corners.has(@behind) and corners.has(@ahead) and corners.has(@opposite)
+}
+
+// No point is outside it, and each of its sides touches the point that's named for it.
+spec fn Rectangle.holds(self, points: [Point]) -> Bool {
+  along = direction_of(@along)
+  inward = direction_of(@inward)
+  @edge < points.size
+    and @origin == points[@edge]
+    and (inward == along.left() or inward == along.left().negated())
+    and is_outermost(points, inward.negated(), @origin)
+    and is_stopped_by(points, along.negated(), @behind, @origin, @reach_behind)
+    and is_stopped_by(points, along, @ahead, @origin, @reach_ahead)
+    and is_stopped_by(points, inward, @opposite, @origin, @reach_inward)
+}
+
+// What the rectangle's own numbers say that its measure is.
+spec fn Rectangle.ratio(self, goal: Goal) -> Ratio {
+  base = @reach_behind + @reach_ahead
+  top = match goal {
+    :height => @reach_inward * @reach_inward
+    :area => base * @reach_inward
+    :perimeter => (base + @reach_inward) * (base + @reach_inward)
+  }
+
+  Ratio { top, bottom: direction_of(@along).squared() }
+}
+
+// It says rightly whether every rotation passes, or none. Otherwise its ranges end at corners that
+// can jam.
+spec fn Passage.is_true_of(self, points: [Point], gap: Int) -> Bool {
+  (self is :at_any_rotation) == always_slides_through(points, gap)
+    and (self is :at_no_rotation) == never_slides_through(points, gap)
+    and if self is :within(ranges) {
+      ranges.size > 0 and every range in ranges {
+        can_jam(points, range.from.corners, gap) and can_jam(points, range.to.corners, gap)
+      }
+    } else {
+      true
+    }
+}
+
+spec fn Passage.jams_at_corners(self, wrap: Wrap) -> Bool {
+  :within(ranges) = self else return true
+  every range in ranges {
+    wrap.has_corners(range.from.corners) and wrap.has_corners(range.to.corners)
+  }
+}
+
+// These are two corners, in order, that are farther apart than the gap.
+spec fn can_jam(corners: [Point], pair: (Size, Size), gap: Int) -> Bool {
+  pair.0 < pair.1 < corners.size and squared_distance(corners[pair.0], corners[pair.1]) > gap * gap
+}
+
+spec fn Wrap.has_corners(self, pair: (Size, Size)) -> Bool {
+  @turns.has(pair.0) and @turns.has(pair.1)
+}
+
 // These are for saying what's wrong with a path that may not be convex.
 
 spec fn is_on_one_line(points: [Point]) -> Bool {
@@ -288,7 +392,7 @@ spec fn is_convex(path: [Point]) -> Bool {
     and goes_around_once(path)
 }
 
-// The rest are for a scan. A run of equal points goes by its last, which starts an edge of some
+// These are for a scan. A run of equal points goes by its last, which starts an edge of some
 // length.
 
 // It's the lowest number that any run at its place goes by.
@@ -387,6 +491,19 @@ spec fn dent_at(points: [Point], at: Int) -> Ratio {
   offset_from(points[from], points[to], points[at])
 }
 
+// Of the first `count` points, none is deeper than the dent, and no earlier one is as deep. If
+// there's no dent, none has any depth.
+spec fn is_deepest(deepest: Dent?, points: [Point], count: Int) -> Bool {
+  dent = deepest else return every at in 0..count { dent_at(points, at).top == 0 }
+  value = dent_at(points, dent.point)
+  dent.point < count
+    and value.top > 0
+    and ratio_of(dent.squared_depth).equals(value)
+    and dent.contacts.0 == contact_before(points, dent.point)
+    and dent.contacts.1 == contact_after(points, dent.point)
+    and every at in 0..count { is_no_better(value, dent_at(points, at), at < dent.point) }
+}
+
 spec fn is_within_tolerance(points: [Point], tolerance: Int) -> Bool {
   every at in 0..points.size {
     dent_at(points, at).is_at_most(Ratio { top: tolerance * tolerance, bottom: 1 })
@@ -400,6 +517,42 @@ spec fn meets(points: [Point], tolerance: Tolerance?) -> Bool {
 spec fn have_same_places(a: [Point], b: [Point]) -> Bool {
   (every at in 0..a.size { b.has(a[at]) }) and every at in 0..b.size { a.has(b[at]) }
 }
+
+spec fn measure_alike(a: Scan, b: Scan) -> Bool {
+  a.diameter().squared == b.diameter().squared
+    and a.width().squared == b.width().squared
+    and a.least_area_rectangle().area() == b.least_area_rectangle().area()
+    and a.least_perimeter_rectangle().squared_half_perimeter()
+      == b.least_perimeter_rectangle().squared_half_perimeter()
+}
+
+// The rest are for a scan that has points left out.
+
+spec fn Scan.still_has(self, number: Int) -> Bool {
+  0 <= number < @points.size and not @is_left_out[number]
+}
+
+// Of the first `count` numbers, those that would remain, in order.
+spec fn Scan.numbers_without(self, strays: [Int], count: Int) -> [Int] {
+  claim every at in 0..result.size { 0 <= result[at] < min(count, @points.size) }
+  claim is_rising(result)
+  claim if count <= @points.size {
+    every at in 0..count { result.has(at) == not (@is_left_out[at] or strays.has(at)) }
+  }
+
+  if count <= 0 or count > @points.size { return [] }
+  earlier = @numbers_without(strays, count - 1)
+  if @is_left_out[count - 1] or strays.has(count - 1) { earlier } else { earlier + [count - 1] }
+}
+
+// The list that deleting these points by hand would give, along with those already left out.
+spec fn Scan.points_without(self, strays: [Int]) -> [Point] {
+  @numbers_without(strays, @points.size).map(number => @points[number])
+}
+
+spec fn Scan.remaining_numbers(self) -> [Int] { @numbers_without([], @points.size) }
+
+spec fn Scan.remaining_points(self) -> [Point] { @points_without([]) }
 
 spec fn is_rising(numbers: [Int]) -> Bool {
   every later in 0..numbers.size {
@@ -421,4 +574,14 @@ spec fn is_padding(padded: [Point], points: [Point], numbers: [Int]) -> Bool {
 // The number that a point goes by once its list is padded, or -1 if there's no such point.
 spec fn padded_number(numbers: [Int], at: Int) -> Int {
   if 0 <= at < numbers.size { numbers[at] } else { -1 }
+}
+
+// It's the same dent, or lack of one, with each point going by its entry in `numbers`.
+spec fn is_renumbered(renumbered: Dent?, original: Dent?, numbers: [Int]) -> Bool {
+  dent = original else return renumbered is none
+  renumbered is some(same)
+    and same.squared_depth == dent.squared_depth
+    and same.point == padded_number(numbers, dent.point)
+    and same.contacts.0 == padded_number(numbers, dent.contacts.0)
+    and same.contacts.1 == padded_number(numbers, dent.contacts.1)
 }

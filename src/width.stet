@@ -48,27 +48,3 @@ fn width_of(lowest: Rectangle) -> Width {
     squared: lowest.exact(:height),
   }
 }
-
-// It's measured from the best of a route's edges, and its square is the true one.
-spec fn Width.is_best_on(self, points: [Point], route: [Int]) -> Bool {
-  @fits(points, route)
-    and ratio_of(@squared).equals(measure(:height, points, direction_of(@direction)))
-    and is_best_edge(:height, points, route, @edge, ratio_of(@squared), route.size)
-}
-
-// It holds the points, and its direction is square to the edge that it names.
-spec fn Width.fits(self, points: [Point], route: [Int]) -> Bool {
-  square = direction_of(@direction).left()
-  @holds(points)
-    and (is_edge_from(points, route, @edge, square)
-      or is_edge_from(points, route, @edge, square.negated()))
-}
-
-// No point is beyond the edge's jaw or the opposite one's.
-spec fn Width.holds(self, points: [Point]) -> Bool {
-  inward = direction_of(@direction)
-  @edge < points.size
-    and @opposite < points.size
-    and is_outermost(points, inward.negated(), points[@edge])
-    and is_outermost(points, inward, points[@opposite])
-}

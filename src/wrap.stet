@@ -132,7 +132,3 @@ fn half_wrap(points: [Point], stops: [Size], winding: Winding) -> List<Size> {
   proof chain_is_half_wrap(points, chain, winding, toward, stops)
   chain
 }
-
-spec fn Wrap.has_corners(self, pair: (Size, Size)) -> Bool {
-  @turns.has(pair.0) and @turns.has(pair.1)
-}
