@@ -3,7 +3,9 @@ import random
 
 import calipers { Dent, NoSuchPoint, Point, Scan, ScanRefusal, Tolerance }
 
-import ./scans { gaps_for, grid_scans, is_flat, rectangles, sample_scans }
+import ./support/answers { gaps_for, rectangles }
+import ./support/model { is_flat }
+import ./support/shapes { grid_scans, sample_scans }
 
 fn renumbered(dent: Dent, numbers: [Int]) -> Dent {
   contacts = (numbers[dent.contacts.0], numbers[dent.contacts.1])

@@ -1,29 +1,30 @@
 import calipers { Dent, Fraction, Point, Scan, max_coordinate }
 
-import ./scans { grid_scans, is_flat, plain_wrap, run_number, sample_scans, scan_of }
-import ./shapes { leftness, squared_distance }
+import ./support/fixtures
+import ./support/model { is_flat, plain_wrap, run_number }
+import ./support/shapes { grid_scans, leftness, sample_scans, scan_of, squared_distance }
 
 fn dent(point: Size, contacts: (Size, Size), squared: calipers.Numerator) -> Dent {
   Dent { point, contacts, squared_depth: Fraction(squared) }
 }
 
 test "the deepest of a noisy block's dents is found" {
-  deepest = scan_of(scans.noisy_block).deepest_dent()
+  deepest = scan_of(fixtures.noisy_block).deepest_dent()
   expect deepest == dent(5, (4, 6), 4) and deepest?.depth() == 2.0
 }
 
 test "a notch is measured from its mouth, even when its bottom is nearer the far side" {
-  expect scan_of(scans.two_notches).deepest_dent() == dent(7, (2, 9), 625)
+  expect scan_of(fixtures.two_notches).deepest_dent() == dent(7, (2, 9), 625)
 }
 
 test "contacts are found past the end of the list, and a run goes by its last number" {
-  expect scan_of(scans.clockwise_from_dent).deepest_dent() == dent(1, (6, 3), 64)
+  expect scan_of(fixtures.clockwise_from_dent).deepest_dent() == dent(1, (6, 3), 64)
   expect scan_of([(0, 0), (9, 0), (0, 9), (2, 3), (0, 0)]).deepest_dent() == dent(3, (2, 0), 4)
   expect scan_of([(2, 3), (0, 0), (9, 0), (0, 9), (2, 3)]).deepest_dent() == dent(0, (3, 1), 4)
 }
 
 test "a crack from a corner is measured from that corner, and names both visits" {
-  expect scan_of(scans.cracked_corner).deepest_dent() == dent(1, (0, 2), 25)
+  expect scan_of(fixtures.cracked_corner).deepest_dent() == dent(1, (0, 2), 25)
 }
 
 test "a tie goes to the lowest number, even in a dent that runs past the end" {
@@ -33,7 +34,7 @@ test "a tie goes to the lowest number, even in a dent that runs past the end" {
 
 test "a depth is exact where floats can't show it, and at the largest size" {
   squared_depth = Fraction(320032002400080002, 320032002400080001)
-  expect scan_of(scans.deeper_by_a_hair).deepest_dent()
+  expect scan_of(fixtures.deeper_by_a_hair).deepest_dent()
     == Dent { point: 1, contacts: (0, 2), squared_depth }
 
   far = max_coordinate

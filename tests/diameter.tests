@@ -1,5 +1,6 @@
 import calipers { Diameter, Outline, Point, max_coordinate }
-import ./shapes { is_true_corner, outline_of, samples, squared_distance }
+
+import ./support/shapes { is_true_corner, outline_of, samples, squared_distance }
 
 test "a right triangle's diameter is its hypotenuse" {
   diameter = outline_of([(0, 0), (4, 0), (0, 3)]).diameter()

@@ -1,6 +1,9 @@
 import calipers { Outline, Point, Refusal, max_coordinate }
 import random
-import ./shapes { leftness, outline_of, previous_point, random_corners, samples, squared_distance }
+
+import ./support/shapes {
+  leftness, outline_of, previous_point, random_corners, samples, squared_distance,
+}
 
 test "a coordinate beyond the bound makes no point" {
   far = max_coordinate

@@ -2,7 +2,7 @@ import math { pi }
 
 import calipers { Outline, Vector, max_coordinate }
 
-import ./shapes { samples }
+import ./support/shapes { samples }
 
 test "an angle goes all the way around, from the x axis toward the y axis" {
   scale = each(1, 2 * max_coordinate)

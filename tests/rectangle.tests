@@ -2,8 +2,8 @@ import random
 
 import calipers { Fraction, Outline, Point, max_coordinate }
 
-import ./model { area, best_edge, bounds_toward, ratio_of, squared_half_perimeter }
-import ./shapes { farthest_corner, leftness, outline_of, samples }
+import ./support/model { area, best_edge, bounds_toward, ratio_of, squared_half_perimeter }
+import ./support/shapes { farthest_corner, leftness, outline_of, samples }
 
 test "a tilted rectangle is its own tightest rectangle" {
   rectangle = outline_of([(0, 0), (8, 6), (5, 10), (-3, 4)]).least_area_rectangle()

@@ -2,14 +2,17 @@ import random
 
 import calipers { Diameter, Fraction, Outline, Point, Rectangle, Scan, Vector }
 
-import ./model {
-  Bounds, Ratio, area, bounds_toward, ratio_of, squared_half_perimeter, squared_height,
+import ./support/answers { gaps_for, in_degrees, rectangles, width_facts }
+import ./support/fixtures
+import ./support/model {
+  Bounds, Ratio, area, bounds_toward, plain_wrap, ratio_of, squared_half_perimeter, squared_height,
 }
-import ./scans { gaps_for, in_degrees, plain_wrap, rectangles, sample_scans, scan_of, width_facts }
-import ./shapes { is_true_corner, leftness, outline_of, samples, squared_distance }
+import ./support/shapes {
+  is_true_corner, leftness, outline_of, sample_scans, samples, scan_of, squared_distance,
+}
 
 test "a noisy block is measured as the block" {
-  scan = scan_of(scans.noisy_block)
+  scan = scan_of(fixtures.noisy_block)
   expect scan.diameter() == Diameter { first: 0, second: 4, squared: 7300 }
   expect width_facts(scan) == (Fraction(900), 0, 2, 4)
   expect rectangles(scan).all(box => box.edge == 0 and box.area() == Fraction(2400))
@@ -18,7 +21,7 @@ test "a noisy block is measured as the block" {
 }
 
 test "loose points are measured by their own numbers" {
-  scan = scan_of(scans.loose_points)
+  scan = scan_of(fixtures.loose_points)
   expect scan.diameter() == Diameter { first: 1, second: 5, squared: 2500 }
   expect width_facts(scan) == (Fraction(576), 5, 1, 3)
   expect rectangles(scan).all(box => box.edge == 1 and box.area() == Fraction(1200))
@@ -26,13 +29,13 @@ test "loose points are measured by their own numbers" {
 }
 
 test "a tie goes to the lowest number, and not to the first on the way around" {
-  scan = scan_of(scans.ties_out_of_order)
+  scan = scan_of(fixtures.ties_out_of_order)
   expect scan.diameter() == Diameter { first: 0, second: 1, squared: 7300 }
   expect width_facts(scan) == (Fraction(900), 2, 0, 1)
 }
 
 test "a clockwise scan's sides run clockwise" {
-  expect width_facts(scan_of(scans.clockwise_from_dent)) == (Fraction(400), 4, 5, 3)
+  expect width_facts(scan_of(fixtures.clockwise_from_dent)) == (Fraction(400), 4, 5, 3)
 }
 
 test "an outline is measured from part of a side, and a scan only from a whole one" {

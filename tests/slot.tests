@@ -3,9 +3,8 @@ import random
 
 import calipers { Jam, Outline, Passage, Point, RotationRange, Scan, max_coordinate }
 
-import ./model { bounds_on_edge, squared_height }
-import ./scans { sample_scans, scan_of }
-import ./shapes { outline_of, samples, squared_distance }
+import ./support/model { bounds_on_edge, squared_height }
+import ./support/shapes { outline_of, sample_scans, samples, scan_of, squared_distance }
 
 fn ranges_of(passage: Passage) -> List<RotationRange> {
   :within(ranges) = passage else panic("expected some ranges")

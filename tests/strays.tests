@@ -1,7 +1,7 @@
 import calipers { Dent, Diameter, Fraction, NoSuchPoint, Scan, ScanRefusal }
 
-import ./scans { in_degrees, rectangles, scan_of, width_facts }
-import ./shapes { points }
+import ./support/answers { in_degrees, rectangles, width_facts }
+import ./support/shapes { points, scan_of }
 
 const specked_block: List<(Int, Int)> = [(0, 0), (40, -5), (80, 0), (80, 30), (40, 28), (0, 30)]
 

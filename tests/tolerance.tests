@@ -1,7 +1,7 @@
 import calipers { Dent, Fraction, Point, Scan, ScanRefusal, Tolerance }
 
-import ./scans { sample_scans, scan_of }
-import ./shapes { outline_of, points }
+import ./support/fixtures
+import ./support/shapes { outline_of, points, sample_scans, scan_of }
 
 fn expect_same_answers(scan: [Point], tolerance: Tolerance) {
   (a, b) = (Scan(scan, tolerance), Scan(scan))
@@ -18,14 +18,14 @@ fn expect_refusal(scan: [Point], tolerance: Tolerance) {
 }
 
 test "an equal depth passes, and a deeper one is refused with the deepest dent" {
-  expect_same_answers(points(scans.noisy_block), 2)
-  expect_refusal(points(scans.noisy_block), 1)
-  expect_same_answers(points(scans.two_notches), 25)
-  expect_refusal(points(scans.two_notches), each(24, 3))
+  expect_same_answers(points(fixtures.noisy_block), 2)
+  expect_refusal(points(fixtures.noisy_block), 1)
+  expect_same_answers(points(fixtures.two_notches), 25)
+  expect_refusal(points(fixtures.two_notches), each(24, 3))
 }
 
 test "a dent that's deeper by less than floats can show is still refused" {
-  scan = points(scans.deeper_by_a_hair)
+  scan = points(fixtures.deeper_by_a_hair)
   expect_refusal(scan, 1)
   expect_same_answers(scan, each(2, 9_000_000_000_000_000_000, Int.max_value()))
 }
@@ -42,14 +42,14 @@ test "a flat scan is refused as flat at any tolerance" {
 }
 
 test "a refusal gives the dent's point and depth" {
-  expect Scan(points(scans.noisy_block), tolerance: 1) fails refusal
+  expect Scan(points(fixtures.noisy_block), tolerance: 1) fails refusal
     and "{refusal}" == "the scan has a dent of depth 2 at point 5"
   expect Scan(points([(0, 0), (1, 1), (4, 3), (0, 3)]), tolerance: 0) fails refusal
     and "{refusal}" == "the scan has a dent of depth 0.2 at point 1"
 }
 
 test "given as an outline, a noisy block is still refused" {
-  expect outline_of(scans.noisy_block) fails :dent(1)
+  expect outline_of(fixtures.noisy_block) fails :dent(1)
 }
 
 test "doubling back along a side is a spike in an outline, and no dent in a scan" {
@@ -76,7 +76,7 @@ test "the least tolerance that passes is the depth, rounded up" (seed: u64) {
 }
 
 test "setting a tolerance goes by the exact depth, even where the refusal's text looks equal" {
-  scan = scan_of(scans.deeper_by_a_hair)
+  scan = scan_of(fixtures.deeper_by_a_hair)
   expect scan.with_tolerance(1) fails refusal
     and "{refusal}" == "the scan has a dent of depth 1 at point 1"
   expect scan.with_tolerance(1) fails :dent(dent)

@@ -2,8 +2,8 @@ import random
 
 import calipers { Fraction, Outline, Vector, Width, max_coordinate }
 
-import ./model { best_edge, bounds_toward, ratio_of, squared_height }
-import ./shapes { farthest_corner, leftness, outline_of, samples }
+import ./support/model { best_edge, bounds_toward, ratio_of, squared_height }
+import ./support/shapes { farthest_corner, leftness, outline_of, samples }
 
 test "a right triangle is thinnest across its hypotenuse" {
   width = outline_of([(0, 0), (4, 0), (0, 3)]).width()

@@ -1,26 +1,28 @@
 import calipers { Point, Scan, ScanRefusal }
 
-import ./scans { grid_scans, is_flat, plain_wrap, sample_scans, scan_of }
+import ./support/fixtures
+import ./support/model { is_flat, plain_wrap }
+import ./support/shapes { grid_scans, sample_scans, scan_of }
 
 test "a wrap has corners only where it really turns" {
-  expect scan_of(scans.noisy_block).wrap_corners() == [0, 2, 4, 6]
-  expect scan_of(scans.two_notches).wrap_corners() == [0, 1, 2, 9]
+  expect scan_of(fixtures.noisy_block).wrap_corners() == [0, 2, 4, 6]
+  expect scan_of(fixtures.two_notches).wrap_corners() == [0, 1, 2, 9]
   expect scan_of([(0, 0), (20, 0), (40, 0), (0, 30)]).wrap_corners() == [0, 2, 3]
 }
 
 test "a corner goes by the end of its run, and by the lowest of several visits" {
-  expect scan_of(scans.clockwise_from_dent).wrap_corners() == [3, 4, 5, 6]
-  expect scan_of(scans.loose_points).wrap_corners() == [1, 3, 5]
-  expect scan_of(scans.cracked_corner).wrap_corners() == [0, 3, 4, 5]
+  expect scan_of(fixtures.clockwise_from_dent).wrap_corners() == [3, 4, 5, 6]
+  expect scan_of(fixtures.loose_points).wrap_corners() == [1, 3, 5]
+  expect scan_of(fixtures.cracked_corner).wrap_corners() == [0, 3, 4, 5]
   expect scan_of([(0, 0), (0, 0), (4, 0), (0, 3), (0, 0)]).wrap_corners() == [1, 2, 3]
 }
 
 test "a scan with no area is wrapped counterclockwise" {
-  expect scan_of(scans.ties_out_of_order).wrap_corners() == [0, 3, 1, 2]
+  expect scan_of(fixtures.ties_out_of_order).wrap_corners() == [0, 3, 1, 2]
 }
 
 test "a side ends at the wrap's next corner, and no other number has an end" {
-  scan = scan_of(scans.loose_points)
+  scan = scan_of(fixtures.loose_points)
   expect scan.side_end(1) == 3 and scan.side_end(3) == 5 and scan.side_end(5) == 1
   expect scan.side_end(each(-1, 0, 2, 6, 8)) is none
 }

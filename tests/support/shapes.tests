@@ -1,10 +1,13 @@
-// Outlines for the tests to measure, and plain arithmetic that shares nothing with the package.
-import calipers { Outline, Point, max_coordinate }
+// Outlines and scans for the tests to measure, and plain arithmetic that shares nothing with the
+// package.
+import calipers { Outline, Point, Scan, max_coordinate }
 import random
 
 pub fn points(pairs: [(Int, Int)]) -> List<Point> { pairs.map(((x, y)) => Point { x, y }) }
 
 pub fn outline_of(pairs: [(Int, Int)]) -> Outline { Outline(points(pairs)) }
+
+pub fn scan_of(pairs: [(Int, Int)]) -> Scan { Scan(points(pairs)) }
 
 // Twice the area of a triangle, which is negative if it runs clockwise.
 pub fn leftness(a: Point, b: Point, c: Point) -> Int {
@@ -111,4 +114,43 @@ pub fn farthest_corner(corners: [Point], score: fn(Point) -> Int) -> Int {
   }
 
   panic("no true corner is farthest")
+}
+
+// The extreme outlines, and random scans that aren't flat: some in order, and some shuffled.
+pub fn sample_scans(seed: u64) -> List<List<Point>> {
+  var rng = random.new(seed)
+  extreme_corners() + List.filled_by(20, _ => random_scan(edit rng))
+}
+
+// A convex outline with strays put in: copies of its points, and points near or between them.
+fn random_scan(edit rng: random.Rng) -> List<Point> {
+  var scan = random_corners(edit rng)
+  for _ in 0..rng.below(10) {
+    a = scan[rng.below(scan.size)]
+    b = scan[rng.below(scan.size)]
+    stray = match rng.below(3) {
+      0 => a
+      1 => Point { x: (a.x + b.x) / 2, y: (a.y + b.y) / 2 }
+      else => Point.of(a.x + rng.below(3) - 1, a.y + rng.below(3) - 1) else a
+    }
+
+    at = rng.below(scan.size + 1)
+    for _ in 0..1 + rng.below(5) / 4 { scan.insert(at, stray) }
+  }
+
+  if rng.below(2) == 0 { rng.shuffle(edit scan) }
+  scan
+}
+
+// Every list of up to five points on a 3 by 3 grid.
+pub fn grid_scans() -> List<List<Point>> {
+  var scans = List<List<Point>>()
+  for size in 0..=5 {
+    for code in 0..9.pow(size) {
+      cells = List.filled_by(size, at => code / 9.pow(at) % 9)
+      scans.push(cells.map(cell => Point { x: cell % 3, y: cell / 3 }))
+    }
+  }
+
+  scans
 }

@@ -1,7 +1,10 @@
-// A slow model of the measurements. It projects every corner on a direction, in big integers.
+// A slow model of the measurements and of a scan's wrap, that's taken from the rules. It projects
+// every corner on a direction, in big integers, and tries every pair of points as a side.
 import big { Integer }
 
 import calipers { Fraction, Point }
+
+import ./shapes { leftness, squared_distance }
 
 pub data Ratio { top: Integer, bottom: Integer }
 
@@ -60,4 +63,42 @@ pub fn best_edge(corners: [Point], measure: fn(Bounds) -> Ratio) -> (Int, Ratio)
 
   scores.sort_with((a, b) => a.1.compare(b.1) < 0)
   scores[0]
+}
+
+pub fn is_flat(scan: [Point]) -> Bool { scan.all(a => scan.all(b => leftness(scan[0], a, b) == 0)) }
+
+// The number that a point goes by, which is the last of its run.
+pub fn run_number(scan: [Point], at: Int) -> Int {
+  var last = at
+  while scan[(last + 1) % scan.size] == scan[at] { last = (last + 1) % scan.size }
+  last
+}
+
+// Tries every pair of points as a side, and joins up those that have the whole scan inside them.
+pub fn plain_wrap(scan: [Point]) -> List<Int> {
+  var area: i128 = 0
+  for at in 1..scan.size { area += leftness(scan[0], scan[at - 1], scan[at]) }
+  sign = if area < 0 { -1 } else { 1 }
+
+  var ends = Map<Point, Point>()
+  for from in scan {
+    for to in scan {
+      if from != to and scan.all(point => is_inside_side(from, to, sign, point)) { ends[from] = to }
+    }
+  }
+
+  numbers = List.filled_by(scan.size, at => run_number(scan, at)).sorted()
+  var wrap = List<Int>()
+  var next = numbers.first_where(number => ends.has(scan[number]))
+  while next is some(corner) and not wrap.has(corner) {
+    wrap.push(corner)
+    next = numbers.first_where(number => ends.get(scan[corner]) == scan[number])
+  }
+
+  wrap
+}
+
+fn is_inside_side(from: Point, to: Point, sign: Int, point: Point) -> Bool {
+  if leftness(from, to, point) != 0 { return leftness(from, to, point).sign() == sign }
+  max(squared_distance(from, point), squared_distance(point, to)) <= squared_distance(from, to)
 }
