@@ -3,9 +3,9 @@ import random
 
 import calipers { Dent, NoSuchPoint, Point, Scan, ScanRefusal, Tolerance }
 
-import ./support/answers { gaps_for, rectangles }
+import ./support/answers { rectangles, telling_gaps }
 import ./support/model { is_flat }
-import ./support/shapes { grid_scans, sample_scans }
+import ./support/shapes { grid_paths, numbers_of, sample_scans }
 
 fn renumbered(dent: Dent, numbers: [Int]) -> Dent {
   contacts = (numbers[dent.contacts.0], numbers[dent.contacts.1])
@@ -32,7 +32,7 @@ fn answers(scan: Scan, numbers: [Int]) -> List<Text> {
     lines.push("size {box.area()} {box.squared_half_perimeter()}")
   }
 
-  for gap in gaps_for(scan) {
+  for gap in telling_gaps(scan.width(), scan.diameter()) {
     match scan.through_slot(gap) {
       :at_any_rotation => lines.push("gap {gap} always")
       :at_no_rotation => lines.push("gap {gap} never")
@@ -45,8 +45,6 @@ fn answers(scan: Scan, numbers: [Int]) -> List<Text> {
   if scan.deepest_dent() is some(dent) { lines.push("{renumbered(dent, numbers)}") }
   lines
 }
-
-fn numbers_of(points: [Point]) -> List<Int> { List.filled_by(points.size, at => at) }
 
 // Describes the answers of the scan that's made, or its refusal.
 fn outcome(numbers: [Int], make: fn() -> Scan fails NoSuchPoint | ScanRefusal) -> List<Text> {
@@ -83,7 +81,7 @@ fn whole_depth(scan: Scan) -> Int {
 
 test "in 2,000 short scans on a 3 by 3 grid, every choice of strays is the same as deleting them" {
   set_time_limit(120s)
-  var rng = random.new(1), all = grid_scans().filter(points => not is_flat(points))
+  var rng = random.new(1), all = grid_paths(5).filter(points => not is_flat(points))
   rng.shuffle(edit all)
   for points in all.first_items(2000) {
     for choice in 0..1 << points.size {

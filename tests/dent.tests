@@ -2,7 +2,7 @@ import calipers { Dent, Fraction, Point, Scan, max_coordinate }
 
 import ./support/fixtures
 import ./support/model { is_flat, plain_wrap, run_number }
-import ./support/shapes { grid_scans, leftness, sample_scans, scan_of, squared_distance }
+import ./support/shapes { grid_paths, leftness, sample_scans, scan_of, squared_distance }
 
 fn dent(point: Size, contacts: (Size, Size), squared: calipers.Numerator) -> Dent {
   Dent { point, contacts, squared_depth: Fraction(squared) }
@@ -74,7 +74,7 @@ fn plain_dent(points: [Point]) -> Dent? {
 
 test "every short scan on a 3 by 3 grid has the dent that's worked out plainly" {
   set_time_limit(120s)
-  for points in grid_scans() {
+  for points in grid_paths(5) {
     if not is_flat(points) { expect Scan(points).deepest_dent() == plain_dent(points) }
   }
 }

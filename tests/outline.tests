@@ -1,8 +1,9 @@
 import calipers { Outline, Point, Refusal, max_coordinate }
 import random
 
+import ./support/model { is_flat }
 import ./support/shapes {
-  leftness, outline_of, previous_point, random_corners, samples, squared_distance,
+  grid_paths, leftness, outline_of, previous_point, random_corners, samples, squared_distance,
 }
 
 test "a coordinate beyond the bound makes no point" {
@@ -110,7 +111,7 @@ fn passes(from: Point, to: Point, point: Point) -> Bool {
 
 // Works out the refusal for a path that isn't convex, one corner at a time.
 fn plain_refusal(corners: [Point]) -> Refusal {
-  if corners.all(a => corners.all(b => leftness(corners[0], a, b) == 0)) { return :flat }
+  if is_flat(corners) { return :flat }
 
   var area: i128 = 0
   for at in 1..corners.size { area += leftness(corners[0], corners[at - 1], corners[at]) }
@@ -140,12 +141,7 @@ fn expect_plain_verdict(corners: [Point]) {
 
 test "of all short paths on a 3 by 3 grid, the convex are accepted and the rest are told why not" {
   set_time_limit(120s)
-  for size in 0..=6 {
-    for code in 0..9.pow(size) {
-      cells = List.filled_by(size, at => code / 9.pow(at) % 9)
-      expect_plain_verdict(cells.map(cell => Point { x: cell % 3, y: cell / 3 }))
-    }
-  }
+  for corners in grid_paths(6) { expect_plain_verdict(corners) }
 }
 
 test "any path at all gets the verdict that's worked out plainly" (corners: List<Point>) {

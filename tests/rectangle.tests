@@ -3,7 +3,7 @@ import random
 import calipers { Fraction, Outline, Point, max_coordinate }
 
 import ./support/model { area, best_edge, bounds_toward, ratio_of, squared_half_perimeter }
-import ./support/shapes { farthest_corner, leftness, outline_of, samples }
+import ./support/shapes { farthest_corner, leftness, numbers_of, outline_of, samples }
 
 test "a tilted rectangle is its own tightest rectangle" {
   rectangle = outline_of([(0, 0), (8, 6), (5, 10), (-3, 4)]).least_area_rectangle()
@@ -54,11 +54,12 @@ test "each rectangle is the best of those on all the edges" (seed: u64) {
   for corners in samples(seed) {
     outline = Outline(corners)
     smallest = outline.least_area_rectangle()
-    (area_edge, least_area) = best_edge(corners, area)
+    (area_edge, _, least_area) = best_edge(corners, numbers_of(corners), area)
     expect smallest.edge == area_edge and ratio_of(smallest.area()).compare(least_area) == 0
 
     shortest = outline.least_perimeter_rectangle()
-    (perimeter_edge, least_half) = best_edge(corners, squared_half_perimeter)
+    (perimeter_edge, _, least_half) =
+      best_edge(corners, numbers_of(corners), squared_half_perimeter)
     expect shortest.edge == perimeter_edge
     expect ratio_of(shortest.squared_half_perimeter()).compare(least_half) == 0
     expect (shortest.perimeter() / least_half.to_float().sqrt()).is_near(2.0, 1e-14)

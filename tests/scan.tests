@@ -2,13 +2,14 @@ import random
 
 import calipers { Diameter, Fraction, Outline, Point, Rectangle, Scan, Vector }
 
-import ./support/answers { gaps_for, in_degrees, rectangles, width_facts }
+import ./support/answers { in_degrees, rectangles, telling_gaps, width_facts }
 import ./support/fixtures
 import ./support/model {
-  Bounds, Ratio, area, bounds_toward, plain_wrap, ratio_of, squared_half_perimeter, squared_height,
+  area, best_edge, plain_wrap, ratio_of, squared_half_perimeter, squared_height,
 }
 import ./support/shapes {
-  is_true_corner, leftness, outline_of, sample_scans, samples, scan_of, squared_distance,
+  is_true_corner, leftness, numbers_of, outline_of, sample_scans, samples, scan_of,
+  squared_distance,
 }
 
 test "a noisy block is measured as the block" {
@@ -67,20 +68,6 @@ test "the diameter is the largest of all pairs, and names the lowest corners" (s
   }
 }
 
-// Returns the lowest-numbered of the sides that give the least measure, its end, and that measure.
-fn best_side(points: [Point], measure: fn(Bounds) -> Ratio) -> (Int, Int, Ratio) {
-  wrap = plain_wrap(points)
-  var scores = List<(Int, Int, Ratio)>()
-  for at, side in wrap {
-    end = wrap[(at + 1) % wrap.size]
-    (x, y) = (points[end].x - points[side].x, points[end].y - points[side].y)
-    scores.push((side, end, measure(bounds_toward(points, x, y))))
-  }
-
-  scores.sort_with((a, b) => (a.2.compare(b.2), a.0) < (0, b.0))
-  scores[0]
-}
-
 // Returns the lowest-numbered corner of the wrap that no point outscores.
 fn farthest(points: [Point], score: fn(Point) -> Int) -> Int? {
   plain_wrap(points).filter(at => points.all(other => score(other) <= score(points[at]))).min()
@@ -89,7 +76,7 @@ fn farthest(points: [Point], score: fn(Point) -> Int) -> Int? {
 test "the width is the least over the wrap's sides" (seed: u64) {
   for points in sample_scans(seed) {
     width = Scan(points).width()
-    (side, end, least) = best_side(points, squared_height)
+    (side, end, least) = best_edge(points, plain_wrap(points), squared_height)
     expect width.edge == side and ratio_of(width.squared).compare(least) == 0
     expect width.opposite == farthest(points, p => leftness(points[side], points[end], p).abs())
     expect width.opposite
@@ -108,12 +95,12 @@ fn expect_stands_on(points: [Point], box: Rectangle, side: Int, end: Int) {
 test "each rectangle is the best of those on the wrap's sides" (seed: u64) {
   for points in sample_scans(seed) {
     smallest = Scan(points).least_area_rectangle()
-    (area_side, area_end, least_area) = best_side(points, area)
+    (area_side, area_end, least_area) = best_edge(points, plain_wrap(points), area)
     expect ratio_of(smallest.area()).compare(least_area) == 0
     expect_stands_on(points, smallest, area_side, area_end)
 
     shortest = Scan(points).least_perimeter_rectangle()
-    (side, end, least_half) = best_side(points, squared_half_perimeter)
+    (side, end, least_half) = best_edge(points, plain_wrap(points), squared_half_perimeter)
     expect ratio_of(shortest.squared_half_perimeter()).compare(least_half) == 0
     expect_stands_on(points, shortest, side, end)
   }
@@ -126,7 +113,7 @@ test "a slot passes a scan just as it does its wrap, and the jams go by the scan
     scan = Scan(points)
     wrap = plain_wrap(points)
     outline = Outline(wrap.map(at => points[at]))
-    for gap in gaps_for(scan) {
+    for gap in telling_gaps(scan.width(), scan.diameter()) {
       var expected = outline.through_slot(gap)
       if edit expected is :within(ranges) {
         for edit range in ranges {
@@ -164,14 +151,16 @@ test "shuffling the points changes no measurement" (seed: u64) {
 
 test "a convex outline with no corner inside a side gets the same answers as a scan" (seed: u64) {
   for sample in samples(seed) {
-    true_corners = List.filled_by(sample.size, at => at).filter(at => is_true_corner(sample, at))
+    true_corners = numbers_of(sample).filter(at => is_true_corner(sample, at))
     corners = sample.filter(corner => true_corners.any(at => sample[at] == corner))
     outline = Outline(corners)
     scan = Scan(corners)
     expect scan.diameter() == outline.diameter() and scan.width() == outline.width()
     expect_same(scan.least_area_rectangle(), outline.least_area_rectangle())
     expect_same(scan.least_perimeter_rectangle(), outline.least_perimeter_rectangle())
-    for gap in gaps_for(scan) { expect scan.through_slot(gap) == outline.through_slot(gap) }
+    for gap in telling_gaps(scan.width(), scan.diameter()) {
+      expect scan.through_slot(gap) == outline.through_slot(gap)
+    }
   }
 }
 

@@ -3,6 +3,7 @@ import random
 
 import calipers { Jam, Outline, Passage, Point, RotationRange, Scan, max_coordinate }
 
+import ./support/answers { telling_gaps }
 import ./support/model { bounds_on_edge, squared_height }
 import ./support/shapes { outline_of, sample_scans, samples, scan_of, squared_distance }
 
@@ -173,19 +174,11 @@ fn extent(corners: [Point], angle: F64) -> F64 {
   xs[xs.size - 1] - xs[0]
 }
 
-// Returns gaps at and around the width and the diameter, and a few between.
-fn telling_gaps(outline: Outline, edit rng: random.Rng) -> List<Int> {
-  width = outline.width().length().to_int() else panic("a width is finite")
-  diameter = outline.diameter().squared.isqrt()
-  between = List.filled_by(3, _ => width + rng.below(diameter - width + 1))
-  between + [width, width + 1, diameter, diameter + 1]
-}
-
 test "the outline fits at the rotations that are reported, and at no others" (seed: u64) {
   var rng = random.new(seed)
   for corners in samples(seed) {
     outline = Outline(corners)
-    for gap in telling_gaps(outline, edit rng) {
+    for gap in telling_gaps(outline.width(), outline.diameter(), seed) {
       passage = outline.through_slot(gap)
       for _ in 0..20 {
         angle = (rng.float() - 0.5) * 4.0 * pi
@@ -205,15 +198,14 @@ fn float_error(corners: [Point]) -> F64 {
 // Random rotations would miss a very short range, but each has an edge along a wall somewhere in
 // it.
 test "a range is reported just where some edge fits exactly along a wall" (seed: u64) {
-  var rng = random.new(seed)
   for corners in samples(seed) {
     outline = Outline(corners)
-    for gap in telling_gaps(outline, edit rng) {
+    for gap in telling_gaps(outline.width(), outline.diameter(), seed) {
       var fitting = List<F64>()
       for edge, from in corners {
-        height = squared_height(bounds_on_edge(corners, edge) else continue)
-        if height.top.compare(height.bottom.mul_int(gap).mul_int(gap)) > 0 { continue }
         to = corners[(edge + 1) % corners.size]
+        height = squared_height(bounds_on_edge(corners, from, to) else continue)
+        if height.top.compare(height.bottom.mul_int(gap).mul_int(gap)) > 0 { continue }
         fitting.push(F64(to.x - from.x).atan2(F64(to.y - from.y)))
       }
 
@@ -234,10 +226,9 @@ fn nearly_has(range: RotationRange, angle: F64) -> Bool {
 }
 
 test "the ranges are in order and apart, and end where the named corners jam" (seed: u64) {
-  var rng = random.new(seed)
   for corners in samples(seed) {
     outline = Outline(corners)
-    for gap in telling_gaps(outline, edit rng) {
+    for gap in telling_gaps(outline.width(), outline.diameter(), seed) {
       :within(ranges) = outline.through_slot(gap) else continue
       var last_end = ranges[ranges.size - 1].to.angle - pi
       for range in ranges {
@@ -275,7 +266,7 @@ test "a range has both its ends after every half turn, and nothing just past the
   var rng = random.new(seed)
   for corners in samples(seed) {
     outline = Outline(corners)
-    for gap in telling_gaps(outline, edit rng) {
+    for gap in telling_gaps(outline.width(), outline.diameter(), seed) {
       :within(ranges) = outline.through_slot(gap) else continue
       for range in ranges {
         shift = F64(rng.below(17) - 8) * pi
@@ -303,10 +294,9 @@ test "an outline that touches both walls passes, and a unit less stops it" (seed
 
 // Random rotations would miss a very short jam, but in each, some pair of corners is broadside.
 test "two corners that are farther apart than the gap never pass broadside" (seed: u64) {
-  var rng = random.new(seed)
   for corners in samples(seed) {
     outline = Outline(corners)
-    for gap in telling_gaps(outline, edit rng) {
+    for gap in telling_gaps(outline.width(), outline.diameter(), seed) {
       passage = outline.through_slot(gap)
       for at, a in corners {
         for b in corners[..at] {

@@ -3,7 +3,7 @@ import random
 import calipers { Fraction, Outline, Vector, Width, max_coordinate }
 
 import ./support/model { best_edge, bounds_toward, ratio_of, squared_height }
-import ./support/shapes { farthest_corner, leftness, outline_of, samples }
+import ./support/shapes { farthest_corner, leftness, numbers_of, outline_of, samples }
 
 test "a right triangle is thinnest across its hypotenuse" {
   width = outline_of([(0, 0), (4, 0), (0, 3)]).width()
@@ -28,11 +28,11 @@ test "the width is the least over all the edges, and no tilt is thinner" (seed: 
   var rng = random.new(seed)
   for corners in samples(seed) {
     width = Outline(corners).width()
-    (edge, least) = best_edge(corners, squared_height)
+    (edge, end, least) = best_edge(corners, numbers_of(corners), squared_height)
     expect width.edge == edge and ratio_of(width.squared).compare(least) == 0
     expect (width.length().powi(2) / least.to_float()).is_near(1.0, 2e-15)
 
-    (from, to) = (corners[edge], corners[(edge + 1) % corners.size])
+    (from, to) = (corners[edge], corners[end])
     expect width.opposite == farthest_corner(corners, point => leftness(from, to, point).abs())
 
     Vector { x, y } = width.direction

@@ -2,7 +2,7 @@ import calipers { Point, Scan, ScanRefusal }
 
 import ./support/fixtures
 import ./support/model { is_flat, plain_wrap }
-import ./support/shapes { grid_scans, sample_scans, scan_of }
+import ./support/shapes { grid_paths, sample_scans, scan_of }
 
 test "a wrap has corners only where it really turns" {
   expect scan_of(fixtures.noisy_block).wrap_corners() == [0, 2, 4, 6]
@@ -50,7 +50,7 @@ fn expect_plain_wrap(points: [Point]) {
 
 test "every short scan on a 3 by 3 grid gets the wrap that's worked out plainly" {
   set_time_limit(120s)
-  for points in grid_scans() { expect_plain_wrap(points) }
+  for points in grid_paths(5) { expect_plain_wrap(points) }
 }
 
 test "so does a random scan" (seed: u64) {

@@ -1,5 +1,7 @@
 // Ways to read a part's answers, so that tests can compare them.
-import calipers { Fraction, Passage, Rectangle, Scan }
+import random
+
+import calipers { Diameter, Fraction, Passage, Rectangle, Scan, Width }
 
 // A width's square, its side, that side's end, and the opposite point.
 pub fn width_facts(scan: Scan) -> (Fraction, Int, Int?, Int) {
@@ -18,9 +20,13 @@ pub fn in_degrees(passage: Passage) -> List<Text> {
   })
 }
 
-// Gaps from just under the width to just over the diameter.
-pub fn gaps_for(scan: Scan) -> List<Int> {
-  width = scan.width().length().to_int() else panic("a width is finite")
-  diameter = scan.diameter().squared.isqrt()
-  List.filled_by(5, step => width + (diameter - width) * step / 4) + [width + 1, diameter + 1]
+// Returns gaps at and around the width and the diameter, some that are evenly spaced between them,
+// and some that the seed picks.
+pub fn telling_gaps(width: Width, diameter: Diameter, seed: u64 = 0) -> List<Int> {
+  var rng = random.new(seed)
+  low = width.length().to_int() else panic("a width is finite")
+  high = diameter.squared.isqrt()
+  spaced = List.filled_by(5, step => low + (high - low) * step / 4)
+  picked = List.filled_by(3, _ => low + rng.below(high - low + 1))
+  Set.of(spaced + picked + [low + 1, high - 1, high + 1]).keys()
 }

@@ -36,9 +36,7 @@ fn spread(values: [Int]) -> Integer {
 }
 
 // Returns none if the edge has no length.
-pub fn bounds_on_edge(corners: [Point], edge: Int) -> Bounds? {
-  from = corners[edge]
-  to = corners[(edge + 1) % corners.size]
+pub fn bounds_on_edge(corners: [Point], from: Point, to: Point) -> Bounds? {
   if from == to { none } else { bounds_toward(corners, to.x - from.x, to.y - from.y) }
 }
 
@@ -54,14 +52,17 @@ pub fn squared_half_perimeter(bounds: Bounds) -> Ratio {
   Ratio { top: bounds.base.add(bounds.height).pow(2), bottom: bounds.scale }
 }
 
-// Returns the earliest of the edges that give the least measure, and that measure.
-pub fn best_edge(corners: [Point], measure: fn(Bounds) -> Ratio) -> (Int, Ratio) {
-  var scores = List<(Int, Ratio)>()
-  for edge in 0..corners.size {
-    if bounds_on_edge(corners, edge) is some(bounds) { scores.push((edge, measure(bounds))) }
+// A route has an edge from each of its numbers to the next. Returns the start and the end of the
+// lowest-numbered edge that gives the least measure, and that measure.
+pub fn best_edge(points: [Point], route: [Int], measure: fn(Bounds) -> Ratio) -> (Int, Int, Ratio) {
+  var scores = List<(Int, Int, Ratio)>()
+  for at, edge in route {
+    end = route[(at + 1) % route.size]
+    bounds = bounds_on_edge(points, points[edge], points[end]) else continue
+    scores.push((edge, end, measure(bounds)))
   }
 
-  scores.sort_with((a, b) => a.1.compare(b.1) < 0)
+  scores.sort_with((a, b) => (a.2.compare(b.2), a.0) < (0, b.0))
   scores[0]
 }
 

@@ -9,6 +9,8 @@ pub fn outline_of(pairs: [(Int, Int)]) -> Outline { Outline(points(pairs)) }
 
 pub fn scan_of(pairs: [(Int, Int)]) -> Scan { Scan(points(pairs)) }
 
+pub fn numbers_of(points: [Point]) -> List<Int> { List.filled_by(points.size, at => at) }
+
 // Twice the area of a triangle, which is negative if it runs clockwise.
 pub fn leftness(a: Point, b: Point, c: Point) -> Int {
   (b.x - a.x) * (c.y - a.y) - (b.y - a.y) * (c.x - a.x)
@@ -142,15 +144,15 @@ fn random_scan(edit rng: random.Rng) -> List<Point> {
   scan
 }
 
-// Every list of up to five points on a 3 by 3 grid.
-pub fn grid_scans() -> List<List<Point>> {
-  var scans = List<List<Point>>()
-  for size in 0..=5 {
+// Every list of up to this many points on a 3 by 3 grid.
+pub fn grid_paths(longest: Size) -> List<List<Point>> {
+  var paths = List<List<Point>>()
+  for size in 0..=longest {
     for code in 0..9.pow(size) {
       cells = List.filled_by(size, at => code / 9.pow(at) % 9)
-      scans.push(cells.map(cell => Point { x: cell % 3, y: cell / 3 }))
+      paths.push(cells.map(cell => Point { x: cell % 3, y: cell / 3 }))
     }
   }
 
-  scans
+  paths
 }
