@@ -1,64 +1,27 @@
 // Compares leaving points out with deleting them from the list and putting the numbers back.
 import random
 
-import calipers { Dent, NoSuchPoint, Point, Scan, ScanRefusal, Tolerance }
+import calipers { NoSuchPoint, Point, Scan, ScanRefusal, Tolerance }
 
-import ./support/answers { rectangles, telling_gaps }
+import ./support/answers { Answers, answers_of, renumbered_dent }
 import ./support/model { is_flat }
 import ./support/shapes { grid_paths, numbers_of, sample_scans }
 
-fn renumbered(dent: Dent, numbers: [Int]) -> Dent {
-  contacts = (numbers[dent.contacts.0], numbers[dent.contacts.1])
-  Dent { ..dent, point: numbers[dent.point], contacts }
-}
+type Outcome = measured(Answers) | refused(ScanRefusal)
 
-// Describes every answer, with each point that's named going by its entry in `numbers`.
-fn answers(scan: Scan, numbers: [Int]) -> List<Text> {
-  diameter = scan.diameter()
-  width = scan.width()
-  var lines: List<Text> = [
-    "wrap {scan.wrap_corners().map(corner => numbers[corner])}",
-    "diameter {diameter.squared} {numbers[diameter.first]} {numbers[diameter.second]}",
-    "width {width.squared} {width.direction} {numbers[width.edge]} {numbers[width.opposite]}",
-  ]
-
-  for side, number in numbers {
-    if scan.side_end(side) is some(end) { lines.push("side {number} {numbers[end]}") }
-  }
-
-  for box in rectangles(scan) {
-    named = [box.edge, box.behind, box.ahead, box.opposite].map(corner => numbers[corner])
-    lines.push("box {named} {box.along} {box.inward} {box.corners()}")
-    lines.push("size {box.area()} {box.squared_half_perimeter()}")
-  }
-
-  for gap in telling_gaps(scan.width(), scan.diameter()) {
-    match scan.through_slot(gap) {
-      :at_any_rotation => lines.push("gap {gap} always")
-      :at_no_rotation => lines.push("gap {gap} never")
-      :within(ranges) => for jam in ranges.flat_map(range => [range.from, range.to]) {
-        lines.push("gap {gap} {jam.angle} {numbers[jam.corners.0]} {numbers[jam.corners.1]}")
-      }
-    }
-  }
-
-  if scan.deepest_dent() is some(dent) { lines.push("{renumbered(dent, numbers)}") }
-  lines
-}
-
-// Describes the answers of the scan that's made, or its refusal.
-fn outcome(numbers: [Int], make: fn() -> Scan fails NoSuchPoint | ScanRefusal) -> List<Text> {
+// Returns the answers of the scan that's made, or its refusal.
+fn outcome(numbers: [Int], make: fn() -> Scan fails NoSuchPoint | ScanRefusal) -> Outcome {
   scan = make() catch ScanRefusal(refusal) {
     return match refusal {
-      :flat => ["refused as flat"]
-      :dent(dent) => ["refused for {renumbered(dent, numbers)}"]
+      :flat => :refused(:flat)
+      :dent(dent) => :refused(:dent(renumbered_dent(dent, numbers)))
     }
   }
 
-  answers(scan, numbers)
+  :measured(answers_of(scan, numbers))
 }
 
-fn by_hand(points: [Point], strays: [Int], tolerance: Tolerance?) -> List<Text> {
+fn by_hand(points: [Point], strays: [Int], tolerance: Tolerance?) -> Outcome {
   kept = numbers_of(points).filter(number => not strays.has(number))
   outcome(kept, () => Scan(kept.map(number => points[number]), tolerance))
 }
@@ -116,10 +79,11 @@ test "several steps measure the same as one, and change no earlier scan" (seed: 
       }
 
       scan = scan.without(more)
-      expect scan.points == at_once.points and answers(scan, numbers) == answers(at_once, numbers)
+      expect scan.points == at_once.points
+        and answers_of(scan, numbers) == answers_of(at_once, numbers)
     }
 
-    expect answers(original, numbers) == answers(Scan(points), numbers)
+    expect answers_of(original, numbers) == answers_of(Scan(points), numbers)
   }
 }
 

@@ -2,7 +2,9 @@ import random
 
 import calipers { Diameter, Fraction, Outline, Point, Rectangle, Scan, Vector }
 
-import ./support/answers { in_degrees, rectangles, telling_gaps, width_facts }
+import ./support/answers {
+  answers_of, in_degrees, measurements_of, rectangles, telling_gaps, width_facts,
+}
 import ./support/fixtures
 import ./support/model {
   area, best_edge, plain_wrap, ratio_of, squared_half_perimeter, squared_height,
@@ -153,18 +155,7 @@ test "a convex outline with no corner inside a side gets the same answers as a s
   for sample in samples(seed) {
     true_corners = numbers_of(sample).filter(at => is_true_corner(sample, at))
     corners = sample.filter(corner => true_corners.any(at => sample[at] == corner))
-    outline = Outline(corners)
-    scan = Scan(corners)
-    expect scan.diameter() == outline.diameter() and scan.width() == outline.width()
-    expect_same(scan.least_area_rectangle(), outline.least_area_rectangle())
-    expect_same(scan.least_perimeter_rectangle(), outline.least_perimeter_rectangle())
-    for gap in telling_gaps(scan.width(), scan.diameter()) {
-      expect scan.through_slot(gap) == outline.through_slot(gap)
-    }
+    expect answers_of(Scan(corners), numbers_of(corners)).measurements
+      == measurements_of(Outline(corners))
   }
-}
-
-fn expect_same(a: Rectangle, b: Rectangle) {
-  expect (a.edge, a.behind, a.ahead, a.opposite) == (b.edge, b.behind, b.ahead, b.opposite)
-  expect (a.along, a.inward, a.area(), a.corners()) == (b.along, b.inward, b.area(), b.corners())
 }

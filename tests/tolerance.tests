@@ -1,16 +1,12 @@
 import calipers { Dent, Fraction, Point, Scan, ScanRefusal, Tolerance }
 
+import ./support/answers { answers_of }
 import ./support/fixtures
-import ./support/shapes { outline_of, points, sample_scans, scan_of }
+import ./support/shapes { numbers_of, outline_of, points, sample_scans, scan_of }
 
-fn expect_same_answers(scan: [Point], tolerance: Tolerance) {
-  (a, b) = (Scan(scan, tolerance), Scan(scan))
-  expect a.wrap_corners() == b.wrap_corners() and a.deepest_dent() == b.deepest_dent()
-  expect a.diameter() == b.diameter() and a.width() == b.width()
-  expect a.least_area_rectangle().corners() == b.least_area_rectangle().corners()
-  expect a.least_perimeter_rectangle().corners() == b.least_perimeter_rectangle().corners()
-  gap = b.diameter().squared.isqrt() - 1
-  expect a.through_slot(gap) == b.through_slot(gap)
+fn expect_unchanged(scan: [Point], tolerance: Tolerance) {
+  numbers = numbers_of(scan)
+  expect answers_of(Scan(scan, tolerance), numbers) == answers_of(Scan(scan), numbers)
 }
 
 fn expect_refusal(scan: [Point], tolerance: Tolerance) {
@@ -18,20 +14,20 @@ fn expect_refusal(scan: [Point], tolerance: Tolerance) {
 }
 
 test "an equal depth passes, and a deeper one is refused with the deepest dent" {
-  expect_same_answers(points(fixtures.noisy_block), 2)
+  expect_unchanged(points(fixtures.noisy_block), 2)
   expect_refusal(points(fixtures.noisy_block), 1)
-  expect_same_answers(points(fixtures.two_notches), 25)
+  expect_unchanged(points(fixtures.two_notches), 25)
   expect_refusal(points(fixtures.two_notches), each(24, 3))
 }
 
 test "a dent that's deeper by less than floats can show is still refused" {
   scan = points(fixtures.deeper_by_a_hair)
   expect_refusal(scan, 1)
-  expect_same_answers(scan, each(2, 9_000_000_000_000_000_000, Int.max_value()))
+  expect_unchanged(scan, each(2, 9_000_000_000_000_000_000, Int.max_value()))
 }
 
 test "a scan with no dent passes a tolerance of 0" {
-  expect_same_answers(points([(0, 0), (20, 0), (40, 0), (0, 30)]), 0)
+  expect_unchanged(points([(0, 0), (20, 0), (40, 0), (0, 30)]), 0)
 }
 
 test "a flat scan is refused as flat at any tolerance" {
@@ -70,7 +66,7 @@ test "the least tolerance that passes is the depth, rounded up" (seed: u64) {
       whole.isqrt() + 1
     }
 
-    expect_same_answers(scan, least)
+    expect_unchanged(scan, least)
     if least > 0 { expect_refusal(scan, least - 1) }
   }
 }
