@@ -79,6 +79,6 @@ test "every short scan on a 3 by 3 grid has the dent that's worked out plainly" 
   }
 }
 
-test "so does a random scan" (seed: u64) {
+test "a random scan has the dent that's worked out plainly" (seed: u64) {
   for points in sample_scans(seed) { expect Scan(points).deepest_dent() == plain_dent(points) }
 }

@@ -148,7 +148,9 @@ test "any path at all gets the verdict that's worked out plainly" (corners: List
   expect_plain_verdict(corners)
 }
 
-test "so does a convex outline with a corner copied elsewhere, or traced twice" (seed: u64) {
+test "an outline with a corner copied elsewhere, or traced twice, gets the plain verdict" (
+  seed: u64,
+) {
   var rng = random.new(seed)
   for corners in samples(seed) {
     var damaged = copy corners

@@ -1,12 +1,11 @@
 import calipers { Dent, Diameter, Fraction, NoSuchPoint, Scan, ScanRefusal }
 
 import ./support/answers { in_degrees, rectangles, width_facts }
+import ./support/fixtures
 import ./support/shapes { points, scan_of }
 
-const specked_block: List<(Int, Int)> = [(0, 0), (40, -5), (80, 0), (80, 30), (40, 28), (0, 30)]
-
 test "a block without its speck is measured by its own numbers" {
-  original = scan_of(specked_block)
+  original = scan_of(fixtures.specked_block)
   scan = original.without([1])
   expect scan.wrap_corners() == [0, 2, 3, 5]
   expect scan.diameter() == Diameter { first: 0, second: 3, squared: 7300 }
@@ -16,12 +15,13 @@ test "a block without its speck is measured by its own numbers" {
   expect scan.through_slot(30) is :within([range]) and range.from.angle == range.to.angle
   expect scan.deepest_dent() == Dent { point: 4, contacts: (3, 5), squared_depth: Fraction(4) }
 
-  expect original.points == points(specked_block) and original.wrap_corners() == [0, 1, 2, 3, 5]
+  expect original.points == points(fixtures.specked_block)
+    and original.wrap_corners() == [0, 1, 2, 3, 5]
   expect width_facts(original) == (Fraction(1225), 3, 5, 1)
 }
 
 test "numbers may come in any order, repeat, or be already left out" {
-  block = scan_of(specked_block)
+  block = scan_of(fixtures.specked_block)
   for scan in [block.without([3, 1, 3]), block.without([1]).without([3]).without([1]).without([])] {
     expect scan.wrap_corners() == [0, 2, 4, 5] and scan.deepest_dent() is none
     expect scan.diameter() == Diameter { first: 2, second: 5, squared: 7300 }
@@ -30,7 +30,7 @@ test "numbers may come in any order, repeat, or be already left out" {
 }
 
 test "the first number that the scan never had is refused, before anything else" {
-  block = scan_of(specked_block)
+  block = scan_of(fixtures.specked_block)
   expect block.without([1, 6, -1]) fails NoSuchPoint { number: 6 }
   expect block.without([0, 1, 2, 3, 4, 5, 9]) fails NoSuchPoint { number: 9 }
 
@@ -40,7 +40,7 @@ test "the first number that the scan never had is refused, before anything else"
 }
 
 test "it's refused as flat if no three remaining points are out of line" {
-  block = scan_of(specked_block)
+  block = scan_of(fixtures.specked_block)
   expect block.without([1, 3, 4, 5]) fails ScanRefusal.flat
   expect block.without([0, 1, 2, 3, 4, 5]) fails ScanRefusal.flat
   expect scan_of([(0, 0), (1, 1), (2, 2), (0, 5)]).without([3]) fails ScanRefusal.flat
@@ -92,7 +92,7 @@ test "a dent that's uncovered is refused by the original's tolerance, at any ste
 }
 
 test "the list of points is padded with the next that remains, in place of one that's left out" {
-  scan = scan_of(specked_block).without([0, 1, 5])
+  scan = scan_of(fixtures.specked_block).without([0, 1, 5])
   expect scan.points == points([(80, 0), (80, 0), (80, 0), (80, 30), (40, 28), (80, 0)])
 }
 
@@ -102,41 +102,7 @@ test "the numbers that an answer gives can be left out as they are" {
   expect scan.without([scan.width().opposite]).wrap_corners() == [1, 2, 3]
 }
 
-test "a point that's left out stays out once a tolerance is set" {
-  scan = scan_of(specked_block).without([1]).with_tolerance(2)
-  expect scan.wrap_corners() == [0, 2, 3, 5] and scan.width().squared == Fraction(900)
-
-  rest = scan.without([2])
-  expect rest.wrap_corners() == [0, 3, 5] and width_facts(rest) == (Fraction(57600, 73), 0, 3, 5)
-}
-
-test "a tolerance that's refused leaves the scan as it was" {
-  scan = scan_of(specked_block).without([1])
-  expect scan.with_tolerance(1) fails :dent(dent)
-    and dent == Dent { point: 4, contacts: (3, 5), squared_depth: Fraction(4) }
-  expect scan.width().squared == Fraction(900) and scan.without([2]).wrap_corners() == [0, 3, 5]
-}
-
-test "a speck's false dents refuse a tolerance until it's left out" {
-  scan = scan_of([(0, 0), (20, 0), (30, -6), (40, 0), (80, 0), (80, 30), (0, 30)])
-  expect scan.with_tolerance(4) fails :dent(dent)
-    and dent == Dent { point: 3, contacts: (2, 4), squared_depth: Fraction(7200, 317) }
-  expect scan.without([2]).with_tolerance(0).wrap_corners() == [0, 4, 5, 6]
-}
-
-test "a new tolerance replaces the earlier one, and the original keeps its own" {
-  notched = points([(0, 0), (0, 30), (40, 15), (80, 0), (80, 30), (0, 30)])
-  notch = Dent { point: 2, contacts: (0, 3), squared_depth: Fraction(225) }
-  strict = Scan(notched, tolerance: 14)
-  expect strict.with_tolerance(15).without([1]).wrap_corners() == [0, 3, 4, 5]
-
-  for scan in [strict, Scan(notched, 15).with_tolerance(14), Scan(notched).with_tolerance(14)] {
-    expect scan.without([1]) fails ScanRefusal.dent(dent) and dent == notch
-    expect scan.without([1, 2]).wrap_corners() == [0, 3, 4, 5]
-  }
-}
-
 test "a new scan that's made from a result's points takes the padding for real points" {
-  remade = Scan(scan_of(specked_block).without([1]).points, tolerance: 2)
+  remade = Scan(scan_of(fixtures.specked_block).without([1]).points, tolerance: 2)
   expect remade.without([2]).wrap_corners() == [0, 1, 3, 5]
 }

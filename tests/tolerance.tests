@@ -1,6 +1,6 @@
 import calipers { Dent, Fraction, Point, Scan, ScanRefusal, Tolerance }
 
-import ./support/answers { answers_of }
+import ./support/answers { answers_of, width_facts }
 import ./support/fixtures
 import ./support/shapes { numbers_of, outline_of, points, sample_scans, scan_of }
 
@@ -68,6 +68,40 @@ test "the least tolerance that passes is the depth, rounded up" (seed: u64) {
 
     expect_unchanged(scan, least)
     if least > 0 { expect_refusal(scan, least - 1) }
+  }
+}
+
+test "a point that's left out stays out once a tolerance is set" {
+  scan = scan_of(fixtures.specked_block).without([1]).with_tolerance(2)
+  expect scan.wrap_corners() == [0, 2, 3, 5] and scan.width().squared == Fraction(900)
+
+  rest = scan.without([2])
+  expect rest.wrap_corners() == [0, 3, 5] and width_facts(rest) == (Fraction(57600, 73), 0, 3, 5)
+}
+
+test "a tolerance that's refused leaves the scan as it was" {
+  scan = scan_of(fixtures.specked_block).without([1])
+  expect scan.with_tolerance(1) fails :dent(dent)
+    and dent == Dent { point: 4, contacts: (3, 5), squared_depth: Fraction(4) }
+  expect scan.width().squared == Fraction(900) and scan.without([2]).wrap_corners() == [0, 3, 5]
+}
+
+test "a speck's false dents refuse a tolerance until it's left out" {
+  scan = scan_of([(0, 0), (20, 0), (30, -6), (40, 0), (80, 0), (80, 30), (0, 30)])
+  expect scan.with_tolerance(4) fails :dent(dent)
+    and dent == Dent { point: 3, contacts: (2, 4), squared_depth: Fraction(7200, 317) }
+  expect scan.without([2]).with_tolerance(0).wrap_corners() == [0, 4, 5, 6]
+}
+
+test "a new tolerance replaces the earlier one, and the original keeps its own" {
+  notched = points([(0, 0), (0, 30), (40, 15), (80, 0), (80, 30), (0, 30)])
+  notch = Dent { point: 2, contacts: (0, 3), squared_depth: Fraction(225) }
+  strict = Scan(notched, tolerance: 14)
+  expect strict.with_tolerance(15).without([1]).wrap_corners() == [0, 3, 4, 5]
+
+  for scan in [strict, Scan(notched, 15).with_tolerance(14), Scan(notched).with_tolerance(14)] {
+    expect scan.without([1]) fails ScanRefusal.dent(dent) and dent == notch
+    expect scan.without([1, 2]).wrap_corners() == [0, 3, 4, 5]
   }
 }
 

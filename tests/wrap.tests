@@ -53,8 +53,10 @@ test "every short scan on a 3 by 3 grid gets the wrap that's worked out plainly"
   for points in grid_paths(5) { expect_plain_wrap(points) }
 }
 
-test "so does a random scan" (seed: u64) {
+test "a random scan gets the wrap that's worked out plainly" (seed: u64) {
   for points in sample_scans(seed) { expect_plain_wrap(points) }
 }
 
-test "and so do any points at all" (points: List<Point>) { expect_plain_wrap(points) }
+test "any points at all get the wrap that's worked out plainly" (points: List<Point>) {
+  expect_plain_wrap(points)
+}

@@ -55,3 +55,5 @@ pub const deeper_by_a_hair: List<(Int, Int)> = [
 ]
 
 pub const cracked_corner: List<(Int, Int)> = [(0, 0), (3, 4), (0, 0), (20, 0), (20, 20), (0, 20)]
+
+pub const specked_block: List<(Int, Int)> = [(0, 0), (40, -5), (80, 0), (80, 30), (40, 28), (0, 30)]
