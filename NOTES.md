@@ -17,13 +17,18 @@ None.
 11. With points left out, at once or in steps that each pass rule 9, a scan gets the answers that deleting them from the list would give, but with the original numbers. A point that's left out is never named or measured again, whatever tolerances are set and whatever is left out afterwards. The rules above are about the points that remain.
 
 ## Other rules
-- An outline's direction of travel is the sign of its area, and counterclockwise if that's 0. Its dent is a turn against that direction. Of several dents and spikes, the lowest-numbered is named.
-- Only a corner at which the outline really turns is named as touching a jaw, or as a dent. Of a run of equal corners that's the last, so a closing copy of corner 0 goes by 0.
+- The direction of travel of an outline or a scan is the sign of its area, and counterclockwise if that's 0. An outline's dent is a turn against it. Of several dents and spikes, the lowest-numbered is named.
+- An outline's corner may repeat the one before it, or lie in the middle of a side. Only a corner at which it really turns is named as touching a jaw, or as a dent.
+- A run of equal points counts as one and goes by its last number, so a closing copy of point 0 goes by 0. A corner of a wrap that's visited several times goes by the lowest such number.
+- A wrap has corners only where it really turns, and they're listed in the direction of travel from the lowest-numbered. `side_end` gives none for any other number.
 - An edge of no length is never named. An outline's edge that's only part of a side can be.
 - Where a whole side touches a jaw, the lower-numbered of its ends is named.
 - Of several farthest pairs, the one with the lowest first corner is named, and then the lowest second.
 - Of several pairs that would jam at a range's end, the one that's farthest apart is named.
-- A slot's ranges are sorted by their ends, which are at least 0 and less than pi. An end that's only near 0 or pi stays where it is.
+- A slot's ranges are sorted by their ends, which are at least 0 and less than pi. An exact fit is a range of one angle. An end that's exactly at rotation 0 is exactly 0, and one that's only near 0 or pi stays where it is.
 - The allowance in `has` doesn't grow with the angle, so beyond four full turns it can turn away a range's end.
-- A dent's contacts go by the numbers of those visits, which needn't be the numbers that the wrap's corners go by.
+- A dent's contacts are found by going round past the end of the list, and go by the numbers of those visits, which needn't be the numbers that the wrap's corners go by. If they're at one place, its depth is measured from there. Of equally deep dents, the lowest-numbered is named.
+- The numbers to leave out may be in any order, repeated or already left out. The first that the scan never had is refused before anything else. Another point at a stray's place stays.
+- The padding in place of a stray is a copy of the next point that remains, going round past the end.
+- A new tolerance replaces any earlier one, whether it's stricter or looser.
 - On a scan of a million points, in any order, each call takes a few seconds at most.

@@ -1,42 +1,79 @@
 # calipers
-Measures a convex outline or a raw scan, whichever way it happens to lie: its diameter, its narrowest width, its tightest enclosing rectangles, and the rotations at which it passes through a slot. Each answer names the corners that fix it.
+This package measures a flat part, whichever way it happens to lie. It finds the part's diameter, its narrowest width, its tightest enclosing rectangles, and the rotations at which it passes through a slot. Each answer names the points that fix it.
 
-Add the package with `stet add PATH/TO/THIS/FOLDER shop/calipers`, and then:
+Use a `Scan` for points that came from a real part. They may be noisy, repeated or in any order. What's measured is their *wrap*, which is the smallest convex outline that holds them all.
+
+Use an `Outline` for a shape that must be exactly convex, such as one from a drawing. It refuses even the slightest dent, so it will refuse most real scans.
+
+## Measuring a scanned part
+Add the package with `stet add PATH/TO/THIS/FOLDER shop/calipers`. This program measures a block whose scan has some noise and a speck of dust:
 
 ```stet
-import shop/calipers { Outline, Point }
+import shop/calipers { Point, Scan }
 
 fn main() {
-  outline = Outline([Point { x: 0, y: 0 }, Point { x: 40, y: 0 }, Point { x: 0, y: 30 }])
+  pairs = [(0, 0), (20, 1), (40, -6), (80, 0), (79, 15), (80, 30), (40, 28), (0, 30)]
+  raw = Scan(pairs.map(((x, y)) => Point { x, y }))
+  Console.print("{raw.width().length()} wide, at point {raw.width().opposite}")
+  // 36 wide, at point 2
 
-  diameter = outline.diameter()
-  Console.print("{diameter.length()} from corner {diameter.first} to {diameter.second}")
-  // 50 from corner 1 to 2
+  // Point 2 is the speck. Leave it out, and then refuse any dent that's more than 2 deep.
+  scan = raw.without([2]).with_tolerance(2)
 
-  width = outline.width()
-  Console.print("{width.length()} from edge {width.edge} to corner {width.opposite}")
-  // 24 from edge 1 to corner 0
+  diameter = scan.diameter()
+  length = diameter.length().to_fixed(1)
+  Console.print("{length} long, from point {diameter.first} to {diameter.second}")
+  // 85.4 long, from point 0 to 5
 
-  box = outline.least_perimeter_rectangle()
-  Console.print("{box.base()} by {box.height()}, area {box.area()}")
-  // 40 by 30, area 1200
+  Console.print("{scan.width().length()} wide")
+  // 30 wide
 
-  if outline.through_slot(25) is :within(ranges) {
+  box = scan.least_area_rectangle()
+  Console.print("it fits in a box of {box.base()} by {box.height()}")
+  // it fits in a box of 80 by 30
+
+  if scan.through_slot(35) is :within(ranges) {
     for range in ranges {
       from = range.from.angle.to_degrees().to_fixed(1)
-      Console.print("turn it by {from} to {range.to.angle.to_degrees().to_fixed(1)} degrees")
-      // turn it by 123.6 to 128.7 degrees
+      to = range.to.angle.to_degrees().to_fixed(1)
+      Console.print("it passes a slot of 35 if it's turned by {from} to {to} degrees")
+      // it passes a slot of 35 if it's turned by 86.4 to 93.6 degrees
     }
   }
+
+  _ = scan.with_tolerance(1) catch refusal { Console.print("{refusal}") }
+  // the scan has a dent of depth 2 at point 6
 }
 ```
 
-demo/main.stet is a longer program, which also handles a refusal.
+Coordinates are whole numbers within ±1,000,000,000, so choose a unit that's fine enough, such as micrometers. A gap or a tolerance is any whole number from 0 up. **Your code panics if it makes a `Point`, a `Vector`, a `Fraction`, a gap or a tolerance from a number that's out of range.** For coordinates from outside, use `Point.of(x, y)`, which returns none instead.
 
-## The outline
-`Outline(corners)` takes the corners in order, clockwise or counterclockwise. Coordinates are whole numbers within ±1,000,000,000, so choose a unit that's fine enough, such as micrometers. For numbers from outside, use `Point.of(x, y)`, which returns none if one is out of range.
+## Reading the answers
+| Call | Exact | As floats | What fixes it |
+|-|-|-|-|
+| `diameter()` | `squared` | `length()` | `first` and `second` |
+| `width()` | `squared`, `direction` | `length()`, `direction.angle()` | `edge` and `opposite` |
+| `least_area_rectangle()`, `least_perimeter_rectangle()` | `area()`, `squared_half_perimeter()`, `along`, `inward` | `base()`, `height()`, `perimeter()`, `corners()`, `along.angle()` | `edge`, `behind`, `ahead` and `opposite` |
+| `through_slot(gap)` | Which ranges there are | Each range's `from.angle` and `to.angle` | `from.corners` and `to.corners`, the pairs that jam |
 
-Corners are numbered from 0 as you gave them, and edge i runs from corner i to the next. A corner may repeat the one before it or lie in the middle of a side, and the last may repeat the first. Anything that isn't convex fails with a `Refusal`:
+Points are numbered from 0 as you gave them. In a scan, an `edge` is a side of the wrap, and goes by the corner where it starts. `side_end(side)` gives the corner where it ends, and `wrap_corners()` lists the wrap's corners. An exact value that needn't be whole is a `Fraction` in lowest terms. NOTES.md says which point is named when several would do.
+
+A slot's walls run along the y axis, `gap` apart. The part is rotated first and then slides straight through, and it may touch both walls. The answer is `:at_any_rotation`, `:at_no_rotation` or `:within(ranges)`. Angles are in radians, from the x axis toward the y axis.
+
+Each range includes its ends and repeats every half turn, and the first may start below 0, so **test a rotation with `range.has(angle)`.** The ends are rounded, so `has` counts an angle within 1e-14 radians of an end as that end. That covers angles of up to four full turns either way.
+
+## Dents and strays in a scan
+A point at a corner of the wrap is a *contact*. Any other point's *depth* is its distance from the endless line through the contacts before and after it in the list, so a notch is measured from its mouth. `deepest_dent()` returns the deepest point, or none if no depth is above 0.
+
+`Scan(points, tolerance: 2)` and `scan.with_tolerance(2)` fail with `:dent(dent)` if the deepest dent is deeper than 2. The exact depth decides, so the rounded one in the refusal's text can look equal. A scan fails with `:flat` if its points are all on one line. `without(numbers)` gives the answers that deleting those points would, but with the original numbers. It fails with `NoSuchPoint` for a number that the scan never had. Both methods return a new scan, and leave the original as it was.
+
+- **Depths only mean something for points that were traced in order, once around the part.** For any others, leave the tolerance out.
+- **A speck makes false dents,** so leave it out before you set a tolerance, as the example does.
+- **The tolerance applies each time that you leave points out,** and leaving one out can uncover a deeper dent. If that's a stray too, leave both out in one call.
+- **Don't make a new scan from a result's `points`.** That list is padded with a copy of another point in place of each stray, so that the numbers still index it. A new scan takes the padding for real points, so a number that you left out can be named and measured again. Look a stray up in the original scan.
+
+## Measuring an outline
+`Outline(corners)` takes the corners in order, clockwise or counterclockwise, and has the same measurements. Edge i runs from corner i to the next. demo/main.stet shows one in use. Anything that isn't convex fails with a `Refusal`:
 
 | Refusal | Meaning |
 |-|-|
@@ -45,166 +82,29 @@ Corners are numbered from 0 as you gave them, and edge i runs from corner i to t
 | `:winds_more_than_once` | It always turns the same way, but crosses or retraces itself, as a star does. |
 | `:flat` | It doesn't have three corners that are out of line. |
 
-When an outline crosses itself, the corner that's named may be a sound one. In (0, 0), (100, 0), (100, 10), (50, -30), (0, 10), corner 3 is the stray, but the dent is reported at corner 0.
+**When an outline crosses itself, the corner that's named may be a sound one.** In (0, 0), (100, 0), (100, 10), (50, -30), (0, 10), corner 3 is the stray, but the dent is reported at corner 0.
 
-## A scan
-A real scan is never quite convex, so give it to `Scan` as it is:
-
-```stet
-import shop/calipers { Point, Scan }
-
-fn main() {
-  pairs = [(0, 0), (40, 1), (80, 0), (79, 15), (80, 30), (40, 28), (0, 30), (0, 0)]
-  points = pairs.map(((x, y)) => Point { x, y })
-  scan = Scan(points, tolerance: 2)
-  Console.print("{scan.wrap_corners()}")
-  // [0, 2, 4, 6]
-
-  width = scan.width()
-  if scan.side_end(width.edge) is some(end) {
-    Console.print("{width.length()} from side {width.edge}-{end} to point {width.opposite}")
-    // 30 from side 0-2 to point 4
-  }
-
-  if scan.deepest_dent() is some(dent) {
-    Console.print("point {dent.point} is {dent.depth()} deep, between {dent.contacts}")
-    // point 5 is 2 deep, between (4, 6)
-  }
-
-  _ = Scan(points, tolerance: 1) catch refusal { Console.print("{refusal}") }
-  // the scan has a dent of depth 2 at point 5
-}
-```
-
-The points may be in any order, with repeats and inside points. What's measured is their *wrap*: the smallest convex outline that holds them all, with corners only where it really turns. A scan has all the measurements below, and each answer uses the scan's own numbers:
-- A run of equal points counts as one and goes by its last number, so a closing copy of point 0 goes by 0. A corner that's visited several times goes by the lowest such number.
-- `wrap_corners()` lists the corners from the lowest-numbered, in the scan's direction of travel. That's the sign of its area, and counterclockwise if that's 0.
-- A result's `edge` is a side of the wrap, which goes by the corner where it starts. `side_end(side)` gives the corner where it ends, or none if no side goes by that number.
-
-A point that lies at a corner of the wrap is a *contact*. Any other point's depth is its distance from the endless line through the contacts before and after it in the list, going round past the end, or from their place if they coincide. So a notch is measured from its mouth. `deepest_dent()` gives the `point`, its two `contacts`, the exact `squared_depth`, and `depth()` as a float. A tie goes to the lowest number, and it's none if no depth is above 0.
-
-**Depths only mean something for points that were traced in order, once around the part.** For any others, leave the tolerance out.
-
-The tolerance is any whole number from 0 up, and never changes a measurement. A scan fails with a `ScanRefusal`:
-
-| Refusal | Meaning |
-|-|-|
-| `:dent(dent)` | This is its deepest dent, and it's deeper than the tolerance. An equal depth passes. The exact depth decides, so the rounded one in the text can look equal. |
-| `:flat` | It doesn't have three points that are out of line. |
-
-## Leaving strays out
-One speck of dust can set a measurement. `without(numbers)` gives the same scan without those points, and the rest keep their numbers:
-
-```stet
-import shop/calipers { Point, Scan }
-
-fn main() {
-  pairs = [(0, 0), (40, -5), (80, 0), (80, 30), (40, 28), (0, 30)]
-  scan = Scan(pairs.map(((x, y)) => Point { x, y }))
-  Console.print("{scan.width().length()} wide, at point {scan.width().opposite}")
-  // 35 wide, at point 1
-
-  clean = scan.without([1])
-  Console.print("{clean.width().length()} wide, with corners {clean.wrap_corners()}")
-  // 30 wide, with corners [0, 2, 3, 5]
-}
-```
-
-Every answer is the one that you'd get by deleting those points yourself, but with the original numbers. Another point at the same place stays, and the original scan doesn't change. The numbers may be in any order, repeated or already left out, and more can be left out of the result.
-
-It fails with `NoSuchPoint { number }` for the first number that the scan never had. Otherwise it fails with a `ScanRefusal` if what remains is flat, or has a dent that's deeper than the scan's tolerance. **The tolerance still applies at each step,** and leaving a point out can uncover a deeper dent. If that's a stray too, leave both out in one call.
-
-The result's `points` is as long as the original's, so an answer's numbers still index it. In place of a point that's left out, it has a copy of the next one that remains, going round past the end. Look a stray up in the original scan. **Don't make a new scan from a result's `points`.** It takes those copies for real points, so one that you left out can be named and measured again.
-
-## Setting a tolerance afterwards
-A speck makes false dents, so a scan with a tolerance may be refused before you can leave the speck out. Make it with no tolerance, leave the speck out, and then call `with_tolerance`:
-
-```stet
-import shop/calipers { Point, Scan }
-
-fn main() {
-  pairs = [(0, 0), (20, 0), (30, -6), (40, 0), (80, 0), (80, 30), (0, 30)]
-  scan = Scan(pairs.map(((x, y)) => Point { x, y }))
-  _ = scan.with_tolerance(4) catch :dent(dent) { Console.print("a dent at point {dent.point}") }
-  // a dent at point 3
-
-  clean = scan.without([2]).with_tolerance(4)
-  Console.print("{clean.width().length()} wide, with corners {clean.wrap_corners()}")
-  // 30 wide, with corners [0, 4, 5, 6]
-}
-```
-
-It gives the same scan with that tolerance, in place of any earlier one, whether stricter or looser. Points that were left out stay out, and the rest keep their numbers. It fails with `:dent(dent)`, the deepest dent of the remaining points, if that's deeper than the tolerance. The original scan doesn't change, and keeps its own tolerance.
-
-## The measurements
-| Call | Exact | As floats | What fixes it |
-|-|-|-|-|
-| `diameter()` | `squared` | `length()` | Corners `first` and `second` |
-| `width()` | `squared`, `direction` | `length()`, `direction.angle()` | `edge`, and corner `opposite` |
-| `least_area_rectangle()`, `least_perimeter_rectangle()` | `area()`, `squared_half_perimeter()`, `along`, `inward` | `base()`, `height()`, `perimeter()`, `corners()`, `along.angle()` | `edge`, and corners `behind`, `ahead` and `opposite` |
-| `through_slot(gap)` | Which ranges there are | Each range's `from.angle` and `to.angle` | `from.corners` and `to.corners`, the pairs that jam |
-
-An exact value that needn't be whole is a `Fraction` in lowest terms, with `numerator`, `denominator`, `compare` and `to_float`. Where edges or sides tie, the lowest-numbered wins.
-
-A slot's walls run along the y axis, `gap` apart. The outline is rotated first and then slides through, and may touch both walls. The answer is `:at_any_rotation`, `:at_no_rotation` or `:within(ranges)`. Angles are in radians, from the x axis toward the y axis. Each range includes its ends and repeats every half turn, and the first may start below 0, so test a rotation with `range.has(angle)`. An exact fit gives a range of one angle. The ends are rounded, so `has` counts an angle within 1e-14 radians of an end as that end. That covers the rounding in angles of up to four full turns either way.
-
-The first range runs from 0 or below to 0 or above just when the part fits as it lies. Where a range starts or ends exactly at rotation 0, that end is exactly 0.
-
-Each call takes time in proportion to the number of corners, apart from sorting a slot's ranges. For 3.5 million corners, the slowest took about a quarter of a second. Making a scan sorts its points. For a million of them, in order or shuffled, that and every measurement took about half a second in all.
+## Speed
+Each call takes time in proportion to the number of points, apart from sorting a scan's points and a slot's ranges. **These times are for a native build,** such as `stet build` makes. On an outline of 3.5 million corners, the slowest call took about a quarter of a second. Making a scan of a million points and taking every measurement took up to about a second in all.
 
 ## What's proved
-These hold for every list of corners or points within the bounds, every gap and every tolerance. The claims are on the public calls, in words that src/terms.stet defines without the code's arithmetic. They take the standard library's claims, such as those about sorting, as given.
+The proofs cover the exact answers, for every input within the bounds. They take the standard library's claims as given. The claims are on the public calls, and src/terms.stet defines their words, apart from those about fractions in src/fraction.stet.
 
-**The proofs cover the exact answers, and no float's value.** So `length()`, `depth()`, every angle, and a rectangle's `base()`, `height()`, `perimeter()` and `corners()` are only tested.
-
-Accepting an outline:
-- It's accepted just when it's convex: its corners aren't all on one line, none is outside any edge, and it doesn't turn at the same point twice.
-- The refusal is `:flat` just when the corners are all on one line. Otherwise it names the lowest-numbered dent or spike, if there is one, and says which of the two it is. Any other refusal is `:winds_more_than_once`.
-
-Accepting a scan:
-- It's refused as `:flat` just when its points are all on one line. Otherwise it's refused just when there's a tolerance and some point is deeper, and the refusal has the deepest dent.
-- The wrap holds every point, really turns at each of its corners, and has none twice. It runs in the direction of travel from its lowest number, and its corners are numbered as "A scan" says above. `side_end` gives the next corner, and none for any other number.
-- The deepest dent's squared depth is exact, and its contacts are the nearest before and after it. No point is deeper, and no lower-numbered one is as deep. There's none just when every depth is 0.
-
-Measuring an outline or a scan (for a scan, read "point" for "corner", and "side of the wrap" for "edge"):
-- The squared diameter is exactly that of the two corners that are named, and no two corners are farther apart.
-- Every corner is between the width's jaws and inside each rectangle. One jaw or side lies along the named edge, and the named corners touch the others.
-- The squared width, the area and the squared half perimeter are exact. No direction gives a smaller one, whether or not it's an edge's, and no lower-numbered edge gives an equal one.
-- In a scan, every point that a measurement or a slot names is one of `wrap_corners()`.
-- Shuffling a scan, or changing its tolerance, changes neither its diameter, its width, its least area nor its least perimeter.
-- Every fraction is in lowest terms, and reducing it kept its value. Comparing two is exact, by `compare` or by `==`.
-
-A slot, for an outline or a scan:
-- The answer is `:at_any_rotation` just when the outline fits in every direction, which is when the gap is at least the diameter.
-- It's `:at_no_rotation` just when the outline fits in no direction, which is when the gap is less than the width.
-- Otherwise there's at least one range, and each end names two corners, lower first, that are farther apart than the gap. **Which rotations pass is only tested.**
-
-Leaving points out of a scan:
-- Just the numbered points go, along with any that had gone already. The rest keep their numbers and places, and neither a refusal nor an answer of the result names one that has gone.
-- It fails with `NoSuchPoint` just when the scan never had one of the numbers, and names the first. Otherwise it's refused just when the remaining points are all on one line, which gives `:flat`, or have a dent that's deeper than the scan's tolerance.
-- The result has the same exact diameter, width, least area, least perimeter and direction of travel as a scan of just the remaining points. It has the same deepest dent too, by the original numbers.
-- If a first step is accepted, a second gives the same scan as leaving all their points out at once, or both ways are refused.
-
-Setting a scan's tolerance:
-- It's refused just when the remaining points have a deeper dent, and the refusal has the scan's deepest dent.
-- Otherwise the result has the new tolerance, and nothing else changes. The wrap, the deepest dent, every measurement and every slot's answer are the same.
-- A point that was left out stays out, whatever tolerances are set and whatever is left out afterwards.
-
-Every call:
-- None overflows or panics, including those that return floats, as long as memory lasts. A number that's out of range panics before the call, as the last section says.
-- Making an outline or a scan, leaving points out, setting a tolerance, finding the exact measurements or the deepest dent, and trying a slot always end.
-
-"Every direction" means that of every vector with whole coordinates, however large, and those come as near as you like to any angle.
+- An outline is accepted just when it's convex. A scan is accepted just when it isn't flat and has no dent deeper than its tolerance. A refusal gives the true reason.
+- A scan's wrap holds every point, and its deepest dent is exact.
+- The diameter is exact, and no two points are farther apart.
+- The whole part fits within the width and inside each rectangle, and the points that are named touch them. Their sizes are exact, no direction gives a smaller one, and a tie goes to the lowest-numbered edge. "Direction" means that of any vector with whole coordinates, and those come as near as you like to every angle.
+- A slot says `:at_any_rotation` just when the gap is at least the diameter, and `:at_no_rotation` just when it's less than the width.
+- Shuffling a scan changes neither its diameter, its width, its least area nor its least perimeter. Leaving points out gives the same four sizes and deepest dent as deleting them, and they're never named again. `with_tolerance` changes no answer.
+- Fractions are in lowest terms, and compare exactly.
+- No call overflows or panics, as long as memory lasts. Making a scan or an outline always ends, and so does each measurement.
 
 ## What's only tested
-- A slot's ranges: how many there are, their order, their angles, that the named corners are the ones that jam there, and `has`. They're compared with rotating the corners: at random, at and just past each end, at exact fits, and with each pair of corners broadside.
-- That the first range has rotation 0 just when the part fits as it lies, and which ends are exactly 0. They're compared with whole-number answers, for random outlines and scans in gaps at and beside their extent along x.
-- Which corners are named when several would do.
-- That leaving points out gives the same wrap, the same named corners and sides, the same ranges in a slot and the same dent in a refusal as deleting them does.
-- That making a scan with a tolerance changes no other part of an answer, and that a convex outline with no corner in the middle of a side gets the same answers as a scan.
-- The value of every other float.
-- `Point.of`, and the wording of refusals and fractions.
-- The speed, by test/largest.stet, which fails if measuring 3.5 million corners takes over a minute, or if measuring a scan of a million points, leaving points out of it or setting its tolerance takes over 15 seconds.
+The tests in tests/ compare the package with worked cases and with slow models.
 
-## What's checked as it runs
-Where your own code writes a `Point`, a `Vector`, a `Fraction`, a gap or a tolerance from a number that's out of range, it panics there. `Point.of` returns none instead.
+- **No float's value is proved.** That includes `length()`, `depth()`, every angle, and a rectangle's `base()`, `height()`, `perimeter()` and `corners()`.
+- **Which rotations pass a slot is only tested.** So are the ranges' order, the corners that jam, `has`, and which ends are exactly 0.
+- Which points a measurement names when several would do is only tested.
+- Tests alone show that leaving points out gives the same wrap, named points, ranges and refused dent as deleting them.
+- They also show that a tolerance given to `Scan` changes nothing that's named and no range, and that a convex outline with no corner in the middle of a side gets the same answers as a scan.
+- `Point.of`, the wording of refusals and fractions, and the speed are only tested. test/largest.stet fails if 3.5 million corners take over a minute, or a scan of a million points takes over 15 seconds.
