@@ -127,6 +127,8 @@ proof fn fan_grows(vertices: [Point], winding: Winding, count: Int) {
 
   start = vertices[count - 1]
   end = vertices[successor(count - 1, vertices.size)]
+
+  // Each side adds one triangle.
   prove fan_area(vertices, count)
     == fan_area(vertices, count - 1) + twice_area(:counterclockwise, start, end, vertices[0])
   if count > 2 { fan_grows(vertices, winding, count - 1) }

@@ -128,9 +128,12 @@ proof fn crosses_alike(heading: Vector, from: Point, to: Point, x: Int, y: Int) 
   dy = to.y - from.y
   scale = heading.x * heading.x + heading.y * heading.y
   share = heading.x * dx + heading.y * dy
-  prove scale * dx == share * heading.x
-  prove scale * dy == share * heading.y
+
+  // The step is a multiple of the heading.
+  prove scale * dx == share * heading.x and scale * dy == share * heading.y
   prove from == to or share > 0
+
+  // So its cross product is the same multiple of the heading's.
   prove scale * (dx * y - dy * x) == share * (heading.x * y - heading.y * x)
 }
 

@@ -71,10 +71,6 @@ spec fn Wrap.rise(self, base: Int, side: Int) -> Int { sweep(@winding, @side(bas
 proof fn sides_turn_inward(wrap: Wrap, at: Int) {
   require 0 <= at < wrap.vertices.size
   claim wrap.rise(predecessor(at, wrap.vertices.size), at) > 0
-
-  previous = predecessor(at, wrap.vertices.size)
-  prove wrap.side(previous) == aim(wrap.vertices[previous], wrap.vertices[at])
-  prove wrap.side(at) == aim(wrap.vertices[at], wrap.vertex_after(at))
 }
 
 proof fn rise_is_level(wrap: Wrap, base: Int, side: Int) {
@@ -117,7 +113,6 @@ proof fn has_no_valley(wrap: Wrap, base: Int, side: Int) {
   next = successor(side, wrap.vertices.size)
   outward = wrap.into_side(base).negated()
   rise_is_level(wrap, base, side)
-  rise_is_level(wrap, base, next)
   if wrap.rise(base, next) >= 0 {
     summit_is_outermost(wrap, next, outward)
     is_within_reach(wrap.points, wrap.turns[base], outward)

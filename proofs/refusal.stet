@@ -13,15 +13,6 @@ spec fn are_true_corners(corners: [Point], turns: [Size], count: Int) -> Bool {
   }
 }
 
-proof fn one_more_corner(corners: [Point], turns: [Size], corner: Size) {
-  require are_true_corners(corners, turns, corner)
-  claim if is_true_corner(corners, corner) {
-    are_true_corners(corners, turns + [corner], corner + 1)
-  } else {
-    are_true_corners(corners, turns, corner + 1)
-  }
-}
-
 spec fn leads_to(corners: [Point], from: Int, to: Int) -> Bool {
   is_same_way(departure(corners, from), arrival(corners, to))
 }

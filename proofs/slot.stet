@@ -63,7 +63,6 @@ proof fn width_decides(corners: [Point], across: Direction, width: Ratio, gap: I
       ratio_decides(width, measure(:height, corners, walls.left()), gap * gap)
     }
   } else {
-    measure_is_defined(:height, corners, across)
     ratio_decides(measure(:height, corners, across), width, gap * gap)
     prove slides_through(corners, across.left().negated(), gap)
   }
@@ -113,7 +112,6 @@ proof fn grip_is_spread(wrap: Wrap, heading: Direction, near: Int, far: Int, gap
   jaw_is_outermost(wrap, heading.negated(), far)
   prove inward_of(wrap.winding, heading.negated()) == inward.negated()
   is_within_reach(wrap.points, wrap.turns[near], inward)
-  prove spread(wrap.points, heading.left()) == spread(wrap.points, inward)
   prove spread(wrap.points, inward) == sweep(wrap.winding, heading, wrap.span(near, far))
 }
 
@@ -167,8 +165,6 @@ proof fn jaw_moves_on(wrap: Wrap, at: Int) {
   spec wedge = wrap.headings_at(successor(at, wrap.vertices.size))
   claim wedge.spans(wrap.winding, wrap.side(at))
   claim wedge.negated().spans(wrap.winding, wrap.side(at).negated())
-
-  sides_turn_inward(wrap, successor(at, wrap.vertices.size))
 }
 
 proof fn wedge_is_convex(winding: Winding, outer: Wedge, inner: Wedge, toward: Direction) {

@@ -56,12 +56,6 @@ spec fn are_ranked(points: [Point], stops: [Size]) -> Bool {
   }
 }
 
-proof fn first_of_place_is_first_visit(points: [Point], stops: [Size], at: Int) {
-  require are_run_ends(points, stops, points.size), are_ranked(points, stops), 0 <= at < stops.size
-  require at == 0 or points[stops[at - 1]] != points[stops[at]]
-  claim is_first_visit(points, stops[at])
-}
-
 proof fn dedup_so_far(points: [Point], stops: [Size], count: Int) {
   require are_run_ends(points, stops, points.size),
     are_ranked(points, stops),
@@ -73,12 +67,7 @@ proof fn dedup_so_far(points: [Point], stops: [Size], count: Int) {
   claim count == 0 or points[kept[kept.size - 1]] == points[stops[count - 1]]
   claim every at in 0..count { has_place(points, kept, points[stops[at]]) }
 
-  if count > 0 {
-    dedup_so_far(points, stops, count - 1)
-    if count == 1 or points[stops[count - 2]] != points[stops[count - 1]] {
-      first_of_place_is_first_visit(points, stops, count - 1)
-    }
-  }
+  if count > 0 { dedup_so_far(points, stops, count - 1) }
 }
 
 proof fn first_visits_remain(points: [Point], stops: [Size]) {

@@ -68,8 +68,6 @@ proof fn better_stays_best(
     along = along_edge(points, route, at)
     along.is_zero()
       or is_no_better(measure(goal, points, along.left()), rival, route[at] < route[next])
-  } by {
-    measure_is_defined(goal, points, along_edge(points, route, at).left())
   }
 }
 
@@ -78,6 +76,8 @@ proof fn triangle_is_bounded(winding: Winding, a: Point, b: Point, c: Point) {
 
   // Twice the area is a sum of three terms, whose rises add up to twice the triangle's height.
   term_is_bounded(a.x, b.y - c.y)
+
+  // This is the second term.
   term_is_bounded(b.x, c.y - a.y)
 
   // This is the third term.

@@ -266,8 +266,9 @@ proof fn tilt_is_no_better(wrap: Wrap, goal: Goal, value: Ratio, upward: Directi
     wedge_rotates(winding, sideways, upward.left().negated())
     overlap_is_inside(winding, upright, sideways.left(), upward)
     measure_is_symmetric(goal, corners, sideways.from)
+
+    // The same goes for the wedge's other bound.
     measure_is_symmetric(goal, corners, sideways.to)
-    prove sideways.negated().negated() == sideways
     spread_blends(corners, winding, sideways.negated(), wedge.left(), upward.left())
   }
 
@@ -309,6 +310,7 @@ proof fn spread_scales(points: [Point], a: Direction, b: Direction) {
   require is_same_way(a, b), points.size > 0
   claim a.squared() * spread(points, b) == a.dot(b) * spread(points, a)
 
+  // Each of the two jaws scales alike.
   reach_scales(points, a, b)
   reach_scales(points, a.negated(), b.negated())
 }

@@ -129,7 +129,6 @@ proof fn stays_steady(corners: [Point], winding: Winding, wedge: Wedge, inner: W
 
   reach_blends(corners, winding, wedge, inner.from)
   reach_blends(corners, winding, wedge, inner.to)
-  shared_corner_is_steady(corners, inner, wedge.pivot(corners))
 }
 
 spec fn Wrap.first_summit(self, toward: Direction) -> Int {
@@ -151,8 +150,6 @@ proof fn side_is_outermost(wrap: Wrap, side: Int, toward: Direction) {
   claim is_outermost(wrap.points, outward, wrap.vertex_after(side))
   claim (sweep(wrap.winding, outward, toward) > 0) == (rise > 0)
 
-  prove turns_inward(wrap.vertices, wrap.winding, side)
-  is_within_reach(wrap.points, wrap.turns[side], outward)
   area_is_level(
     wrap,
     side,

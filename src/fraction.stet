@@ -96,7 +96,6 @@ proof fn no_factor_is_left(top: Numerator, bottom: Denominator, common: Int, fac
     spec greater = factor * common
     spec a = top / common / factor
     spec b = bottom / common / factor
-    prove top / common == a * factor and bottom / common == b * factor
     prove common < greater <= bottom
 
     // It divides both terms, and so it divides their remainder, and their gcd.

@@ -12,10 +12,6 @@ fn Wrap.roll_jaw(self, from: Size, direction: Vector) -> Size {
 
   var at = from
   while direction.dot(@side_from(at)) > 0 {
-    invariant at < @vertices.size
-      and (at == from
-        or level(@vertex_before(at), direction_of(direction))
-          < level(@vertices[at], direction_of(direction)))
     decreases @headroom(at, direction_of(direction))
 
     at = after(at, @vertices.size)

@@ -99,7 +99,6 @@ fn turning_corners(corners: [Point]) -> List<Size> {
 
     edge = edge_of(corners, corner)
     proof heading_finds_turn(corners, heading, corner, edge)
-    proof one_more_corner(corners, turns, corner)
     if not edge.is_zero() and not edge.has_direction_of(heading) {
       turns.push(corner)
       heading = edge

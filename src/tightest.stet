@@ -11,7 +11,6 @@ fn Outline.tightest(self, goal: Goal) -> Rectangle {
   claim result.is_best_on(goal, @corners, @route())
   claim is_least(goal, @corners, result.ratio(goal))
 
-  prove has_length(@corners, @wrap.turns[0])
   best = @wrap.tightest(goal, @corners, numbers: none)
   proof best_edge_is_least(self, goal, best.edge, best.ratio(goal))
   best
@@ -22,11 +21,6 @@ fn Scan.tightest(self, goal: Goal) -> Rectangle {
   claim result.is_best_on(goal, @points, @wrap.turns) and result.rests_on(@wrap.turns)
   claim is_least(goal, @points, result.ratio(goal))
 
-  prove every side in 0..@wrap.vertices.size { has_length(@wrap.vertices, side) } by {
-    prove turns_inward(@wrap.vertices, @wrap.winding, side)
-  }
-
-  prove has_length(@wrap.vertices, 0)
   best = @wrap.tightest(goal, @wrap.vertices, numbers: @wrap.turns)
   proof no_tilt_is_better(@wrap, goal, best.ratio(goal))
   best

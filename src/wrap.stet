@@ -104,8 +104,9 @@ fn half_wrap(points: [Point], stops: [Size], winding: Winding) -> List<Size> {
   spec toward = trend(points, stops)
   var chain = List<Size>()
   for at, stop in stops {
-    // The chain runs from the first stop to the latest, and holds all of those between.
     invariant is_chain(points, chain, winding, toward)
+
+    // The chain runs from the first stop to the latest, and holds all of those between.
     invariant chain_holds(points, chain, winding, stops, at)
     invariant if at == 0 {
       chain.size == 0
